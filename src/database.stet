@@ -1,0 +1,24 @@
+// The tables, and the rules that the database itself keeps.
+import server/db
+import server/idempotency_sql
+
+pub type Migrations {}
+
+// At startup the server runs any of these that it hasn't run before. To change a table, add a step
+// at the end, and never edit one that has run.
+pub Migrations is db.Schema {
+  steps = [
+    // Another app has another id, so neither starts on the other's database.
+    db.app_id("746f153a79e401cc"),
+    idempotency_sql.create_table,
+    db.step(
+      "create_site",
+      """
+        create table site (
+          code text primary key,
+          name text not null,
+          transit_days int not null check (transit_days between 1 and 365))
+        """,
+    ),
+  ]
+}
