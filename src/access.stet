@@ -19,15 +19,25 @@ pub Role is Row
 
 pub type Admin = Staff<Text>
 
+// A migration adds this account.
 const admin_id: Str = "1"
 
-// The admin's token is a setting.
+data TokenOwner is Row { id: Int, role: Role }
+
+// The first admin's token is a setting. Every other is stored, as its hash.
 pub fn sign_in(request: http.SignInRequest, admin_token: keys.Key) -> auth.SignIn<Text> {
   proof = auth.verify_key("ADMIN_TOKEN", request.bearer(), admin_token) catch e {
     return auth.key_unavailable(e)
   }
 
-  auth.by_proof_lookup(proof, _ => :found(copy admin_id, Int(Role.admin)))
+  if proof is not none {
+    return auth.by_proof_lookup(proof, _ => :found(copy admin_id, Int(Role.admin)))
+  }
+
+  auth.by_hash(request.bearer(), hash => {
+    owner = Accounts.whole().find_by_token<TokenOwner>("token_hash", hash) else return :unknown
+    :found("{owner.id}", Int(owner.role))
+  })
 }
 
 // ## Tables
@@ -44,4 +54,19 @@ pub Sites is row_ids.Table {
   fn column() -> row_ids.Column { Sites.whole().ids_in("code") }
 }
 
+pub fn sites() -> sql.Rows<Sites> { Sites.rows().read_only() }
 pub fn sites_for(_: Admin) -> sql.Writable<Sites, sql.Everyone> { Sites.rows() }
+
+pub type Accounts {}
+
+Accounts is tables.Shared {
+  name = "account"
+  fixed = ["role", "site"]
+}
+
+pub Accounts is row_ids.Table {
+  Key = Int
+  fn column() -> row_ids.Column { Accounts.whole().ids_in("id") }
+}
+
+pub fn accounts_for(_: Admin) -> sql.Writable<Accounts, sql.Everyone> { Accounts.rows() }

@@ -20,5 +20,18 @@ pub Migrations is db.Schema {
           transit_days int not null check (transit_days between 1 and 365))
         """,
     ),
+    db.step(
+      "create_account",
+      """
+        create table account (
+          id bigserial primary key,
+          name text not null,
+          role text not null check (role in ('technician', 'depot', 'admin')),
+          site text references site,
+          token_hash bytea unique,
+          check ((role = 'technician') = (site is not null)));
+        insert into account (name, role) values ('admin', 'admin')
+        """,
+    ),
   ]
 }

@@ -1,4 +1,5 @@
 // These tests run the real server beside an empty database, on a simulated network and clock.
+import json
 import keys { FakeKeys }
 import server/db { Schema }
 import server/scenarios { TestClient, anonymous, as_user }
@@ -20,7 +21,24 @@ fn with_token(name: Str, token: Str) -> TestClient {
 
 fn admin() -> TestClient { with_token("admin", admin_token) }
 
-// ## Sites
+fn add_site(site: Str, transit_days: Int = 20) {
+  details = json.object().put("name", site).put("transit_days", transit_days).finish()
+  expect admin().put("/sites/{site}", details).status() == 200
+}
+
+fn add_account(name: Str, details: Str) -> TestClient {
+  id = admin().post("/accounts", details).int_at("id")
+  with_token(name, admin().post("/accounts/{id}/token", "").text_at("token"))
+}
+
+fn add_clerk() -> TestClient { add_account("clerk", `{"name":"Clerk","role":"depot"}`) }
+
+fn add_technician(site: Str) -> TestClient {
+  details = json.object().put("name", site).put("role", "technician").put("site", site)
+  add_account(site, details.finish())
+}
+
+// ## Sites and accounts
 
 test "a site has one row, however its code is spelled" {
   with_server(() => {
@@ -30,5 +48,29 @@ test "a site has one row, however its code is spelled" {
     expect admin().put("/sites/AKL", details.replace("21", "30")).int_at("transit_days") == 30
     expect admin().put("/sites/akl", details.replace("21", "0")).status() == 400
     expect test_db.rows("select code from site").size == 1
+  })
+}
+
+test "only an admin hands out tokens, and a token ends when it's replaced or revoked" {
+  with_server(() => {
+    add_site("akl")
+    (clerk, technician) = (add_clerk(), add_technician("akl"))
+    expect clerk.get("/sites").int_at("items.size") == 1
+    expect clerk.post("/accounts/3/token", "").status() == 403
+    expect technician.get("/accounts").status() == 403
+    expect admin().get("/accounts").text_at("items.2.site") == "akl"
+
+    expect admin().post("/accounts/2/token", "").status() == 201
+    expect admin().delete("/accounts/3/token").status() == 204
+    expect clerk.get("/sites").status() == 401 and technician.get("/sites").status() == 401
+  })
+}
+
+test "a technician belongs to a site that exists" {
+  with_server(() => {
+    expect admin().post("/accounts", `{"name":"Ann","role":"technician"}`).status() == 400
+    expect admin().post("/accounts", `{"name":"Ann","role":"depot","site":"akl"}`).status() == 400
+    reply = admin().post("/accounts", `{"name":"Ann","role":"technician","site":"akl"}`)
+    expect reply.text_at("code") == "unknown_site"
   })
 }
