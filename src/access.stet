@@ -70,3 +70,33 @@ pub Accounts is row_ids.Table {
 }
 
 pub fn accounts_for(_: Admin) -> sql.Writable<Accounts, sql.Everyone> { Accounts.rows() }
+
+pub type Families {}
+
+Families is tables.Shared {
+  name = "family"
+  fixed = ["code"]
+}
+
+pub Families is row_ids.Table {
+  Key = Code
+  fn column() -> row_ids.Column { Families.whole().ids_in("code") }
+}
+
+pub fn families() -> sql.Rows<Families> { Families.rows().read_only() }
+pub fn families_for(_: Admin) -> sql.Writable<Families, sql.Everyone> { Families.rows() }
+
+pub type Models {}
+
+Models is tables.Shared {
+  name = "model"
+  fixed = ["code", "family"]
+}
+
+pub Models is row_ids.Table {
+  Key = Code
+  fn column() -> row_ids.Column { Models.whole().ids_in("code") }
+}
+
+pub fn models() -> sql.Rows<Models> { Models.rows().read_only() }
+pub fn models_for(_: Admin) -> sql.Writable<Models, sql.Everyone> { Models.rows() }

@@ -33,5 +33,21 @@ pub Migrations is db.Schema {
         insert into account (name, role) values ('admin', 'admin')
         """,
     ),
+    db.step(
+      "create_catalog",
+      """
+        create table family (
+          code text primary key,
+          name text not null,
+          annual_failure_percent numeric(5, 2) not null
+            check (annual_failure_percent between 0.01 and 100),
+          repair_days int not null check (repair_days between 1 and 365));
+        create table model (
+          code text primary key,
+          name text not null,
+          family text not null references family,
+          unique (family, code))
+        """,
+    ),
   ]
 }

@@ -38,6 +38,19 @@ fn add_technician(site: Str) -> TestClient {
   add_account(site, details.finish())
 }
 
+// Drives of the models "hd-a" and "hd-b", and power supplies of the model "ps-a".
+fn add_catalog() {
+  family = `{"name":"Parts","annual_failure_percent":10,"repair_days":10}`
+  for code in ["drive", "psu"] {
+    expect admin().put("/families/{code}", family).status() == 200
+  }
+
+  for (model, code) in [("hd-a", "drive"), ("hd-b", "drive"), ("ps-a", "psu")] {
+    details = json.object().put("name", model).put("family", code).finish()
+    expect admin().put("/models/{model}", details).status() == 200
+  }
+}
+
 // ## Sites and accounts
 
 test "a site has one row, however its code is spelled" {
@@ -72,5 +85,26 @@ test "a technician belongs to a site that exists" {
     expect admin().post("/accounts", `{"name":"Ann","role":"depot","site":"akl"}`).status() == 400
     reply = admin().post("/accounts", `{"name":"Ann","role":"technician","site":"akl"}`)
     expect reply.text_at("code") == "unknown_site"
+  })
+}
+
+// ## The catalog
+
+test "a model can be renamed, but stays in its family" {
+  with_server(() => {
+    add_catalog()
+    expect admin().put("/models/hd-a", `{"name":"New","family":"drive"}`).text_at("name") == "New"
+    expect admin().put("/models/hd-a", `{"name":"New","family":"psu"}`).status() == 409
+    expect admin().put("/models/fan-a", `{"name":"New","family":"fan"}`).status() == 404
+    expect admin().get("/models").text_at("items.0.family") == "drive"
+  })
+}
+
+test "a family's rated failures are above zero" {
+  with_server(() => {
+    family = `{"name":"Drives","annual_failure_percent":1.25,"repair_days":10}`
+    expect admin().put("/families/drive", family.replace("1.25", "0")).status() == 400
+    expect admin().put("/families/drive", family).status() == 200
+    expect admin().get("/families").json_at("items.0.annual_failure_percent") == "1.25"
   })
 }
