@@ -100,3 +100,24 @@ pub Models is row_ids.Table {
 
 pub fn models() -> sql.Rows<Models> { Models.rows().read_only() }
 pub fn models_for(_: Admin) -> sql.Writable<Models, sql.Everyone> { Models.rows() }
+
+pub type Bases {}
+
+Bases is tables.Shared {
+  name = "base"
+  fixed = ["site", "family"]
+}
+
+pub fn bases() -> sql.Rows<Bases> { Bases.rows().read_only() }
+pub fn bases_for(_: Admin) -> sql.Writable<Bases, sql.Everyone> { Bases.rows() }
+
+pub type Fits {}
+Fits is tables.Shared { name = "fit" }
+
+pub fn fits() -> sql.Rows<Fits> { Fits.rows().read_only() }
+pub fn fits_for(_: Admin) -> sql.Writable<Fits, sql.Everyone> { Fits.rows() }
+
+pub type Periods {}
+Periods is tables.Shared { name = "base_period" }
+
+pub fn periods_for(_: Admin) -> sql.Writable<Periods, sql.Everyone> { Periods.rows() }

@@ -49,5 +49,34 @@ pub Migrations is db.Schema {
           unique (family, code))
         """,
     ),
+    db.step(
+      "create_base",
+      """
+        create table base (
+          site text not null references site,
+          family text not null references family,
+          installed int not null,
+          empty_bays int not null check (empty_bays between 0 and installed),
+          primary key (site, family));
+        create index base_by_family on base (family, site);
+        create table fit (
+          site text not null,
+          family text not null,
+          model text not null,
+          primary key (site, family, model),
+          foreign key (site, family) references base,
+          foreign key (family, model) references model (family, code));
+        create table base_period (
+          id bigserial primary key,
+          site text not null,
+          family text not null,
+          installed int not null,
+          began_at timestamptz not null default now(),
+          ended_at timestamptz check (ended_at >= began_at),
+          foreign key (site, family) references base);
+        create index period_by_base on base_period (family, site);
+        create unique index one_open_period on base_period (site, family) where ended_at is null
+        """,
+    ),
   ]
 }

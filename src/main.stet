@@ -10,6 +10,7 @@ import server/db { Db }
 import server/http
 import ./access { Role }
 import ./accounts
+import ./bases
 import ./catalog
 import ./database
 import ./sites
@@ -18,6 +19,7 @@ fn add_routes(edit router: http.Router<Text>) {
   sites.add_routes(edit router)
   accounts.add_routes(edit router)
   catalog.add_routes(edit router)
+  bases.add_routes(edit router)
   router.health("/healthz", () => true)
 }
 

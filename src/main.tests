@@ -2,7 +2,7 @@
 import json
 import keys { FakeKeys }
 import server/db { Schema }
-import server/scenarios { TestClient, anonymous, as_user }
+import server/scenarios { Reply, TestClient, anonymous, as_user }
 import server/test_db
 
 with scenarios
@@ -49,6 +49,11 @@ fn add_catalog() {
     details = json.object().put("name", model).put("family", code).finish()
     expect admin().put("/models/{model}", details).status() == 200
   }
+}
+
+fn put_drives(site: Str, installed: Int, models: [Text] = ["hd-a"]) -> Reply {
+  details = json.object().put("installed", installed).put("models", models).finish()
+  admin().put("/sites/{site}/installed/drive", details)
 }
 
 // ## Sites and accounts
@@ -106,5 +111,32 @@ test "a family's rated failures are above zero" {
     expect admin().put("/families/drive", family.replace("1.25", "0")).status() == 400
     expect admin().put("/families/drive", family).status() == 200
     expect admin().get("/families").json_at("items.0.annual_failure_percent") == "1.25"
+  })
+}
+
+// ## What's installed
+
+test "a site lists the models that fit it, which have to be of the right family" {
+  with_server(() => {
+    add_catalog()
+    add_site("akl")
+    expect put_drives("akl", 40, ["hd-b", "HD-A", "hd-a"]).json_at("models") == `["hd-a","hd-b"]`
+    expect put_drives("akl", 50, ["hd-b"]).status() == 200
+    expect put_drives("akl", 60, ["hd-a", "ps-a"]).status() == 400
+    expect put_drives("nan", 60).status() == 404
+
+    listed = admin().get("/sites/akl/installed")
+    expect listed.int_at("items.0.installed") == 50
+      and listed.json_at("items.0.models") == `["hd-b"]`
+  })
+}
+
+test "a new count keeps the empty bays, and can't be below them" {
+  with_server(() => {
+    add_catalog()
+    add_site("akl")
+    _ = admin().put("/sites/akl/installed/drive", `{"installed":9,"empty_bays":2,"models":[]}`)
+    expect put_drives("akl", 2).int_at("empty_bays") == 2
+    expect put_drives("akl", 1).text_at("code") == "too_many_empty"
   })
 }

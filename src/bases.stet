@@ -1,0 +1,99 @@
+// A base is one site's installed parts of one family: how many there are, and which models fit.
+import error
+import json { Json }
+import sql { Row }
+import server/db { Page, Tx }
+import server/http { SignedIn }
+import server/row
+import server/row_ids { Id }
+import server/verbs { Verbs }
+import ./access { Admin, Sites }
+import ./catalog
+import ./names { Code }
+import ./paging { Paging }
+import ./sites
+
+pub fn add_routes(edit router: http.Router<Text>) {
+  router.query("GET /sites/:site/installed", list_bases)
+  router.change("PUT /sites/:site/installed/:family", put_base)
+}
+
+pub type Bays = Int where 0 <= it <= 100_000
+
+pub data Base is Json, Row {
+  site: Id<Sites>,
+  family: Code,
+  installed: Bays,
+  empty_bays: Bays,  // Those of `installed` whose part was pulled, and hasn't been replaced.
+  models: List<Code>,
+}
+
+pub fn all() -> sql.Rows<Base> {
+  """
+    select site, family, installed, empty_bays,
+      array(
+        select fit.model from {access.fits()}
+        where fit.site = base.site and fit.family = base.family order by fit.model) as models
+    from {access.bases()}
+    """
+}
+
+pub fn find(edit tx: Tx, site: Code, family: Code) -> Base? {
+  tx.one<Base>("select * from {all()} bases where site = {site} and family = {family}")
+}
+
+fn list_bases(_: SignedIn<Text>, edit tx: Tx, site: Code, paging: Paging) -> Page<Base> {
+  sites.check_exists(edit tx, site)
+  tx.page<Base>(all().where("site = {site}"), "family", paging.page())
+}
+
+// If `empty_bays` is left out, it stays as the technicians' swaps have left it.
+data BaseDetails is Json { installed: Bays, models: List<Code>, empty_bays: Bays? }
+
+fn put_base(admin: Admin, edit tx: Tx, site: Code, family: Code, details: BaseDetails) -> Base {
+  sites.check_exists(edit tx, site)
+  _ = catalog.find_family(edit tx, family)
+  before = find(edit tx, site, family)
+  empty_bays = details.empty_bays else before?.empty_bays else 0
+  if empty_bays > details.installed {
+    fail error.conflict("{empty_bays} bays are empty, which is too many", code: "too_many_empty")
+  }
+
+  tx.execute("""
+    insert into {access.bases_for(admin)} (site, family, installed, empty_bays)
+    values ({site}, {family}, {details.installed}, {empty_bays})
+    on conflict (site, family) do update
+    set installed = excluded.installed, empty_bays = excluded.empty_bays
+    """)
+  replace_fits(admin, edit tx, site, family, details.models)
+  if before?.installed != details.installed {
+    begin_period(admin, edit tx, site, family, details.installed)
+  }
+
+  row.required(find(edit tx, site, family))
+}
+
+fn replace_fits(admin: Admin, edit tx: Tx, site: Code, family: Code, models: [Code]) {
+  known = tx.all<Code>(
+    "select code from {access.models()} where family = {family} and code = any({models})"
+  )
+  error.check(Set.of(known) == Set.of(models), "each model has to be one of that family's")
+
+  fits = access.fits_for(admin)
+  tx.execute("delete from {fits} where site = {site} and family = {family}")
+  _ = tx.insert_all(fits, known.map(model => Fit { site, family, model }))
+}
+
+data Fit is Row { site: Code, family: Code, model: Code }
+
+// Earlier counts are kept, so that past failures are set against the parts that were running then.
+fn begin_period(admin: Admin, edit tx: Tx, site: Code, family: Code, installed: Bays) {
+  periods = access.periods_for(admin)
+  tx.execute("""
+    update {periods} set ended_at = greatest(began_at, now())
+    where site = {site} and family = {family} and ended_at is null
+    """)
+  tx.execute(
+    "insert into {periods} (site, family, installed) values ({site}, {family}, {installed})"
+  )
+}
