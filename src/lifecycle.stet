@@ -1,0 +1,131 @@
+// Where a unit can be, and what may happen to it there. Every change to a unit goes through `next`.
+import json { Json }
+import sql { Row }
+import ./names { Code }
+
+pub type Place = depot | to_site | shelf | installed | to_depot | lost | scrapped
+pub Place is Json
+pub Place is Row
+
+pub type Condition =
+  | untested  // It's new, or nobody has vouched for it since it came back or went missing.
+  | suspect   // It was pulled from a server as failed, and the depot hasn't looked at it yet.
+  | faulty    // It failed a test.
+  | repaired  // It has been mended, and hasn't been tested since.
+  | working
+
+pub Condition is Json
+pub Condition is Row
+
+pub data State is Row {
+  place: Place,
+  site: Code?,  // The site that it's at, going to or coming from.
+  condition: Condition,
+  no_fault_returns: Size = 0,
+} where (site is none) == (place is :depot | :lost | :scrapped)
+
+pub type Action =
+  | pull(Code)
+  | install(Code)
+  | send_back(Code)
+  | arrive_at_site(Code)
+  | arrive_at_depot
+  | pass_test
+  | fail_test
+  | repair
+  | ship(Code)
+  | scrap
+  | lose
+
+pub fn Action.site(self) -> Code? {
+  match self {
+    :pull(site) | :install(site) | :send_back(site) | :arrive_at_site(site) | :ship(site) => site
+    :arrive_at_depot | :pass_test | :fail_test | :repair | :scrap | :lose => none
+  }
+}
+
+pub type Refusal = wrong_place | not_working | incompatible | needs_repair
+
+pub const returns_to_flag = 2
+
+pub fn State.is_flagged(self) -> Bool { @no_fault_returns >= returns_to_flag }
+
+// `fits` says whether the unit's model fits the site that the action names.
+pub fn State.next(self, action: Action, fits: Bool) -> State {
+  // A scrapped unit never comes back.
+  claim if @place == :scrapped { fails }
+
+  // Only a working unit that fits is sent to a site or put in a server.
+  claim if succeeds and result.place is :to_site | :installed {
+    @condition == :working and fits and result.site == action.site()
+  }
+
+  // A unit only comes to be working by passing a test at the depot.
+  claim if succeeds and result.condition == :working and @condition != :working {
+    action == :pass_test and @place == :depot
+  }
+
+  // A site can't touch a unit that's at the depot, or that belongs to another site.
+  claim if succeeds and action.site() is some(site) and action is not :ship(_) {
+    @site == some(site) or @place == :lost
+  }
+
+  // A unit that was pulled as failed and then passes, with no repair, had no fault found.
+  claim if succeeds {
+    was_no_fault_found = @condition == :suspect and result.condition == :working
+    result.no_fault_returns == @no_fault_returns + if was_no_fault_found { 1 } else { 0 }
+  }
+
+  // Nothing clears a flag.
+  claim if succeeds and @is_flagged() { result.is_flagged() }
+
+  if not @is_placed_for(action) { fail Refusal.wrong_place }
+  if action is :install(_) | :ship(_) {
+    if @condition != :working { fail Refusal.not_working }
+    if not fits { fail Refusal.incompatible }
+  }
+
+  // A fault that comes and goes is still a fault.
+  if action == :pass_test and @condition == :faulty { fail Refusal.needs_repair }
+
+  is_no_fault_found = action == :pass_test and @condition == :suspect
+  State {
+    place: place_after(action),
+    site: action.site(),
+    condition: condition_after(action, @condition),
+    no_fault_returns: @no_fault_returns + if is_no_fault_found { 1 } else { 0 },
+  }
+}
+
+// A lost unit can turn up anywhere.
+fn State.is_placed_for(self, action: Action) -> Bool {
+  match action {
+    :pull(site) => @is_at(:installed, site) or @place == :lost
+    :install(site) | :send_back(site) => @is_at(:shelf, site)
+    :arrive_at_site(site) => @is_at(:to_site, site) or @place == :lost
+    :arrive_at_depot => @place is :to_depot | :lost
+    :pass_test | :fail_test | :repair | :ship(_) | :scrap => @place == :depot
+    :lose => @place is not :lost | :scrapped
+  }
+}
+
+fn State.is_at(self, place: Place, site: Code) -> Bool { @place == place and @site == some(site) }
+
+table place_after(action: Action) -> Place {
+  :pull(_) or :arrive_at_site(_) => :shelf
+  :install(_)                    => :installed
+  :send_back(_)                  => :to_depot
+  :arrive_at_depot or :pass_test or :fail_test or :repair => :depot
+  :ship(_)                       => :to_site
+  :scrap                         => :scrapped
+  :lose                          => :lost
+}
+
+table condition_after(action: Action, before: Condition) -> Condition {
+  :pull(_)                  | _        => :suspect
+  :pass_test                | _        => :working
+  :fail_test                | _        => :faulty
+  :repair                   | _        => :repaired
+  :arrive_at_depot or :lose | :working => :untested
+  _                         | _        => before
+}
