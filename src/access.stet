@@ -5,10 +5,11 @@ import json { Json }
 import keys
 import sql { Row }
 import server/auth
-import server/http { Staff }
+import server/http { SignedIn, Staff }
 import server/row_ids
 import server/tables
-import ./names { Code }
+import server/verbs
+import ./names { Code, Serial }
 
 // ## Callers
 
@@ -38,6 +39,24 @@ pub fn sign_in(request: http.SignInRequest, admin_token: keys.Key) -> auth.SignI
     owner = Accounts.whole().find_by_token<TokenOwner>("token_hash", hash) else return :unknown
     :found("{owner.id}", Int(owner.role))
   })
+}
+
+// Whoever may record what happens to a unit. Its history names their account.
+pub check Recorder { pub account: Int }
+
+fn Recorder.new(by: SignedIn<Text>) -> Recorder {
+  Recorder { account: by.id.to_int() else panic("sign_in gives an account's number") }
+}
+
+// Someone from the depot, or an admin.
+pub check AtDepot { pub recorder: Recorder }
+
+pub AtDepot is verbs.Caller<Text> {
+  checks = ["depot"]
+  role = Int(Role.depot)
+  fn admit(take by: SignedIn<Text>, _given: (), edit _tx: verbs.NoDatabase) -> AtDepot {
+    AtDepot { recorder: Recorder(by) }
+  }
 }
 
 // ## Tables
@@ -121,3 +140,24 @@ pub type Periods {}
 Periods is tables.Shared { name = "base_period" }
 
 pub fn periods_for(_: Admin) -> sql.Writable<Periods, sql.Everyone> { Periods.rows() }
+
+pub type Units {}
+
+Units is tables.Shared {
+  name = "unit"
+  fixed = ["serial", "model", "family"]
+}
+
+pub Units is row_ids.Table {
+  Key = Serial
+  fn column() -> row_ids.Column { Units.whole().ids_in("serial") }
+}
+
+pub fn units() -> sql.Rows<Units> { Units.rows().read_only() }
+pub fn units_for(_: Recorder) -> sql.Writable<Units, sql.Everyone> { Units.rows() }
+
+pub type Events {}
+Events is tables.Shared { name = "event" }
+
+pub fn events() -> sql.Rows<Events> { Events.rows().read_only() }
+pub fn events_for(_: Recorder) -> sql.Writable<Events, sql.Everyone> { Events.rows() }

@@ -1,5 +1,6 @@
 // The tables, and the rules that the database itself keeps.
 import server/db
+import server/db_rules
 import server/idempotency_sql
 
 pub type Migrations {}
@@ -78,5 +79,53 @@ pub Migrations is db.Schema {
         create unique index one_open_period on base_period (site, family) where ended_at is null
         """,
     ),
+    db.step(
+      "create_unit",
+      """
+        create table unit (
+          serial text primary key check (serial = upper(serial)),
+          model text not null,
+          family text not null,
+          place text not null check (place in
+            ('depot', 'to_site', 'shelf', 'installed', 'to_depot', 'lost', 'scrapped')),
+          site text references site,
+          condition text not null check (condition in
+            ('untested', 'suspect', 'faulty', 'repaired', 'working')),
+          no_fault_returns int not null,
+          last_event int not null,
+          foreign key (family, model) references model (family, code),
+          constraint one_place check ((site is null) = (place in ('depot', 'lost', 'scrapped'))),
+          constraint only_working_units_go_out
+            check (condition = 'working' or place not in ('to_site', 'installed')));
+        create index unit_by_family on unit (family, place);
+        create index unit_by_site on unit (site, serial);
+        create table event (
+          serial text not null references unit,
+          number int not null,
+          family text not null,
+          at timestamptz not null default now(),
+          account bigint not null references account,
+          action text not null,
+          place text not null,
+          site text,
+          condition text not null,
+          note text,
+          primary key (serial, number))
+        """,
+    ),
+    db_rules.always(
+      "unit_is_as_its_history_says",
+      "unit",
+      """
+        exists (
+          select 1 from event
+          where event.serial = unit.serial and event.number = unit.last_event
+            and event.place = unit.place and event.condition = unit.condition
+            and event.site is not distinct from unit.site)
+        """,
+    ),
+    db_rules.on_update("scrapping_is_final", "unit", "old.place <> 'scrapped'"),
+    db_rules.on_update("event_is_never_changed", "event", "false"),
+    db_rules.on_delete("event_is_never_removed", "event", "false"),
   ]
 }

@@ -13,13 +13,17 @@ import ./accounts
 import ./bases
 import ./catalog
 import ./database
+import ./depot
 import ./sites
+import ./units
 
 fn add_routes(edit router: http.Router<Text>) {
   sites.add_routes(edit router)
   accounts.add_routes(edit router)
   catalog.add_routes(edit router)
   bases.add_routes(edit router)
+  units.add_routes(edit router)
+  depot.add_routes(edit router)
   router.health("/healthz", () => true)
 }
 

@@ -1,6 +1,7 @@
 // These tests run the real server beside an empty database, on a simulated network and clock.
 import json
 import keys { FakeKeys }
+import tasks
 import server/db { Schema }
 import server/scenarios { Reply, TestClient, anonymous, as_user }
 import server/test_db
@@ -54,6 +55,18 @@ fn add_catalog() {
 fn put_drives(site: Str, installed: Int, models: [Text] = ["hd-a"]) -> Reply {
   details = json.object().put("installed", installed).put("models", models).finish()
   admin().put("/sites/{site}/installed/drive", details)
+}
+
+// A tested unit, at the depot or on a site's shelf.
+fn add_spare(serial: Str, model: Str = "hd-a", site: Text? = none) {
+  unit = json.object().put("serial", serial).put("model", model).put("site", site)
+  expect admin().post("/units", unit.put("is_tested", true).finish()).status() == 201
+}
+
+// Returns a unit's place and condition, as in "shelf working".
+fn whereabouts(serial: Str) -> Text {
+  unit = admin().get("/units/{serial}")
+  "{unit.text_at("place")} {unit.text_at("condition")}"
 }
 
 // ## Sites and accounts
@@ -138,5 +151,36 @@ test "a new count keeps the empty bays, and can't be below them" {
     _ = admin().put("/sites/akl/installed/drive", `{"installed":9,"empty_bays":2,"models":[]}`)
     expect put_drives("akl", 2).int_at("empty_bays") == 2
     expect put_drives("akl", 1).text_at("code") == "too_many_empty"
+  })
+}
+
+// ## Units
+
+test "the depot registers a unit, which is untested unless it says otherwise" {
+  with_server(() => {
+    add_catalog()
+    add_site("akl")
+    unit = `{"serial":"d1","model":"hd-a"}`
+    expect add_technician("akl").post("/units", unit).status() == 403
+    expect add_clerk().post("/units", unit).text_at("serial") == "D1"
+    expect whereabouts("D1") == "depot untested"
+    expect admin().get("/units/d1/history").int_at("items.0.account") == 3
+
+    add_spare("D2", site: "akl")
+    expect whereabouts("D2") == "shelf working"
+    for filter in ["site=akl", "place=shelf", "condition=working&family=drive&model=hd-a"] {
+      listed = admin().get("/units?{filter}")
+      expect listed.int_at("items.size") == 1 and listed.text_at("items.0.serial") == "D2"
+    }
+  })
+}
+
+test "a serial number is registered once, even in two spellings at the same time" {
+  with_server(() => {
+    add_catalog()
+    bodies = [`{"serial":"d1","model":"hd-a"}`, `{"serial":"D1","model":"ps-a"}`]
+    statuses = tasks.map_index(2, i => admin().post("/units", bodies[i]).status())
+    expect statuses.sorted() == [201, 409]
+    expect admin().get("/units").int_at("items.size") == 1
   })
 }

@@ -8,14 +8,27 @@ pub Code is Shown {
 }
 
 pub Code is FromText {
-  misfit =
-    "must be 1 to 64 letters, digits, dots, hyphens or underscores, and not begin with a mark"
+  misfit = not_a_name
 
   fn read(text: Str) -> Code? { Code.of(text.lower_ascii()) }
 }
 
+// A unit's serial number. It's kept in upper case, so that one unit can't be registered twice.
+pub type Serial = distinct Text where is_name(it) and it == it.upper_ascii()
+
+pub Serial is Shown {
+  fn text(self) -> Text { Text(self) }
+}
+
+pub Serial is FromText {
+  misfit = not_a_name
+  fn read(text: Str) -> Serial? { Serial.of(text.upper_ascii()) }
+}
+
 // What a person would call it, such as "Auckland 1".
 pub type Title = Text where 1 <= it.char_count() <= 100
+
+const not_a_name: Str = "must be 1 to 64 letters, digits or . - _, with a letter or digit first"
 
 // A name can go in a path as it is.
 fn is_name(text: Str) -> Bool {
