@@ -42,6 +42,10 @@ pub fn find(edit tx: Tx, site: Code, family: Code) -> Base? {
   tx.one<Base>("select * from {all()} bases where site = {site} and family = {family}")
 }
 
+pub fn fits(edit tx: Tx, site: Code, family: Code, model: Code) -> Bool {
+  find(edit tx, site, family) is some(base) and base.models.has(model)
+}
+
 fn list_bases(_: SignedIn<Text>, edit tx: Tx, site: Code, paging: Paging) -> Page<Base> {
   sites.check_exists(edit tx, site)
   tx.page<Base>(all().where("site = {site}"), "family", paging.page())

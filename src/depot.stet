@@ -7,9 +7,16 @@ import ./access { AtDepot }
 import ./lifecycle { State }
 import ./names { Code, Serial }
 import ./sites
-import ./units { UnitView }
+import ./units { Note, Report, UnitView }
 
-pub fn add_routes(edit router: http.Router<Text>) { router.change("POST /units", register) }
+pub fn add_routes(edit router: http.Router<Text>) {
+  router.change("POST /units", register)
+  router.change("POST /depot/arrivals", receive)
+  router.change("POST /depot/tests", record_test)
+  router.change("POST /depot/repairs", repair)
+  router.change("POST /depot/scrap", scrap)
+  router.change("POST /depot/losses", lose)
+}
 
 // `site` is for a spare that was on a site's shelf before the service knew of it.
 data NewUnit is Json { serial: Serial, model: Code, site: Code?, is_tested: Bool = false }
@@ -23,4 +30,33 @@ fn register(caller: AtDepot, edit tx: Tx, new: NewUnit) -> Created<UnitView> {
   }
 
   Created(units.register(edit tx, caller.recorder, new.serial, new.model, state).view())
+}
+
+fn receive(caller: AtDepot, edit tx: Tx, report: Report) -> UnitView {
+  units.record(edit tx, caller.recorder, report, :arrive_at_depot)
+}
+
+data TestResult is Json { serial: Serial, passed: Bool, note: Note? }
+
+fn record_test(caller: AtDepot, edit tx: Tx, tested: TestResult) -> UnitView {
+  report = Report { serial: tested.serial, note: tested.note }
+  units.record(
+    edit tx,
+    caller.recorder,
+    report,
+    if tested.passed { :pass_test } else { :fail_test },
+  )
+}
+
+fn repair(caller: AtDepot, edit tx: Tx, report: Report) -> UnitView {
+  units.record(edit tx, caller.recorder, report, :repair)
+}
+
+fn scrap(caller: AtDepot, edit tx: Tx, report: Report) -> UnitView {
+  units.record(edit tx, caller.recorder, report, :scrap)
+}
+
+// For any unit that isn't where it's recorded as being, such as a shipment that never arrives.
+fn lose(caller: AtDepot, edit tx: Tx, report: Report) -> UnitView {
+  units.record(edit tx, caller.recorder, report, :lose)
 }

@@ -1,6 +1,7 @@
 // These tests run the real server beside an empty database, on a simulated network and clock.
 import json
 import keys { FakeKeys }
+import sql
 import tasks
 import server/db { Schema }
 import server/scenarios { Reply, TestClient, anonymous, as_user }
@@ -67,6 +68,14 @@ fn add_spare(serial: Str, model: Str = "hd-a", site: Text? = none) {
 fn whereabouts(serial: Str) -> Text {
   unit = admin().get("/units/{serial}")
   "{unit.text_at("place")} {unit.text_at("condition")}"
+}
+
+fn report(client: TestClient, path: Str, serial: Str) -> Reply {
+  client.post(path, json.object().put("serial", serial).finish())
+}
+
+fn record_test(serial: Str, passed: Bool) -> Reply {
+  admin().post("/depot/tests", json.object().put("serial", serial).put("passed", passed).finish())
 }
 
 // ## Sites and accounts
@@ -183,4 +192,75 @@ test "a serial number is registered once, even in two spellings at the same time
     expect statuses.sorted() == [201, 409]
     expect admin().get("/units").int_at("items.size") == 1
   })
+}
+
+// ## The depot
+
+test "a faulty unit is repaired and tested, and its history says so" {
+  with_server(() => {
+    add_catalog()
+    add_spare("D1")
+    expect record_test("D1", false).text_at("condition") == "faulty"
+    expect record_test("D1", true).text_at("code") == "needs_repair"
+    repaired = add_clerk().post("/depot/repairs", `{"serial":"D1","note":"New board"}`)
+    expect repaired.text_at("condition") == "repaired"
+    expect record_test("D1", true).text_at("condition") == "working"
+    expect record_test("D9", true).text_at("code") == "unknown_unit"
+
+    history = admin().get("/units/D1/history")
+    expect history.int_at("items.size") == 4
+    expect history.text_at("items.2.action") == "repair"
+    expect history.text_at("items.2.note") == "New board"
+  })
+}
+
+test "a lost unit can turn up, but a scrapped one can't" {
+  with_server(() => {
+    add_catalog()
+    add_site("akl")
+    add_spare("D1", site: "akl")
+    expect report(admin(), "/depot/scrap", "D1").text_at("code") == "wrong_place"
+    expect report(admin(), "/depot/losses", "D1").text_at("place") == "lost"
+    expect report(admin(), "/depot/arrivals", "D1").status() == 200
+    expect whereabouts("D1") == "depot untested"
+
+    expect report(admin(), "/depot/scrap", "D1").text_at("place") == "scrapped"
+    for path in ["/depot/arrivals", "/depot/repairs", "/depot/losses", "/depot/scrap"] {
+      expect report(admin(), path, "D1").text_at("code") == "wrong_place"
+    }
+
+    expect admin().post("/units", `{"serial":"D1","model":"hd-a"}`).text_at("code")
+      == "serial_taken"
+  })
+}
+
+test "the database itself refuses to move a unit unrecorded, or to rewrite its history" {
+  with_server(() => {
+    add_catalog()
+    add_site("akl")
+    for serial in ["D1", "D2"] { add_spare(serial) }
+    _ = report(admin(), "/depot/scrap", "D2")
+
+    bad_writes: List<(Sql, Text)> = [
+      ("update unit set site = 'akl' where serial = 'D1'", "one_place"),
+      (
+        "update unit set place = 'to_site', site = 'akl', condition = 'faulty' where serial = 'D1'",
+        "only_working_units_go_out",
+      ),
+      ("update unit set place = 'lost' where serial = 'D1'", "unit_is_as_its_history_says"),
+      ("update unit set no_fault_returns = 1 where serial = 'D2'", "scrapping_is_final"),
+      ("update event set note = 'changed'", "event_is_never_changed"),
+      ("delete from event where serial = 'D2' and number = 1", "event_is_never_removed"),
+    ]
+
+    with db.Pool = db.new_pool(), Db = test_db.of_scene() {
+      for (statement, rule) in bad_writes { expect refusal(statement).contains(rule) }
+    }
+  })
+}
+
+// Returns why the database refused a statement, or "" if it didn't.
+fn refusal(statement: Sql) -> Text {
+  db.transaction(tx => tx.execute(db.unchecked(statement))) catch e { return e.operator_message() }
+  ""
 }

@@ -7,8 +7,9 @@ import server/http { SignedIn }
 import server/row_ids { Id }
 import server/verbs { Verbs }
 import ./access { Recorder, Units }
+import ./bases
 import ./catalog
-import ./lifecycle { Condition, Place, State }
+import ./lifecycle { Action, Condition, Place, Refusal, State }
 import ./names { Code, Serial }
 import ./paging { Paging }
 
@@ -41,6 +42,50 @@ pub fn register(edit tx: Tx, by: Recorder, serial: Serial, model: Code, state: S
   tx.insert(access.units_for(by), unit)
   add_event(edit tx, by, unit, "register", none)
   unit
+}
+
+// Returns the unit as the action leaves it, or fails with 409 if that can't happen to it now.
+pub fn apply(edit tx: Tx, by: Recorder, unit: Unit, action: Action, note: Note?) -> Unit {
+  fits = action.site() is some(site) and bases.fits(edit tx, site, unit.family, unit.model)
+  state = unit.state.next(action, fits) catch refusal { fail refused(refusal, unit.state) }
+
+  changed = Unit { ..copy unit, state, last_event: unit.last_event + 1 }
+  tx.save(access.units_for(by), unit, changed)
+  add_event(edit tx, by, changed, name_in_history(action), note)
+  changed
+}
+
+pub fn refused(refusal: Refusal, state: State) -> error.Error {
+  match refusal {
+    :wrong_place => error.conflict(
+      "the unit is recorded as somewhere else (its place is {state.place})",
+      code: "wrong_place",
+    )
+    :not_working => error.conflict("the unit is {state.condition}", code: "not_working")
+    :incompatible => error.conflict("the unit's model doesn't fit that site", code: "incompatible")
+    :needs_repair => error.conflict("the unit has failed a test", code: "needs_repair")
+  }
+}
+
+table name_in_history(action: Action) -> Str {
+  :pull(_)                               => "pull"
+  :install(_)                            => "install"
+  :send_back(_)                          => "send_back"
+  :arrive_at_site(_) or :arrive_at_depot => "arrive"
+  :pass_test                             => "pass_test"
+  :fail_test                             => "fail_test"
+  :repair                                => "repair"
+  :ship(_)                               => "ship"
+  :scrap                                 => "scrap"
+  :lose                                  => "lose"
+}
+
+// A request that names a unit and has nothing else to say of it.
+pub data Report is Json { serial: Serial, note: Note? }
+
+pub fn record(edit tx: Tx, by: Recorder, report: Report, action: Action) -> UnitView {
+  unit = get(edit tx, report.serial)
+  apply(edit tx, by, unit, action, report.note).view()
 }
 
 fn add_event(edit tx: Tx, by: Recorder, unit: Unit, action: Str, note: Note?) {
