@@ -1,11 +1,14 @@
 // Who is calling, and which rows they may reach. Everyone works for one company, so whoever is
 // signed in may read the stock. A statement takes each table from one of these functions.
 
+import error
 import json { Json }
 import keys
 import sql { Row }
 import server/auth
+import server/db { Tx }
 import server/http { SignedIn, Staff }
+import server/row
 import server/row_ids
 import server/tables
 import server/verbs
@@ -56,6 +59,23 @@ pub AtDepot is verbs.Caller<Text> {
   role = Int(Role.depot)
   fn admit(take by: SignedIn<Text>, _given: (), edit _tx: verbs.NoDatabase) -> AtDepot {
     AtDepot { recorder: Recorder(by) }
+  }
+}
+
+// A technician of the site in the path, or an admin.
+pub check AtSite { pub recorder: Recorder, pub site: Code }
+
+data SiteInPath { site: Code }
+data Posting is Row { id: Int, role: Role, site: Code? }
+
+pub AtSite is verbs.Caller<Text> {
+  checks = ["own site"]
+  fn admit(take by: SignedIn<Text>, given: SiteInPath, edit tx: Tx) -> AtSite {
+    recorder = Recorder(by)
+    posting = row.required(tx.find<Posting>(Accounts.rows(), recorder.account))
+    if posting.role != :admin and posting.site != some(given.site) { fail error.forbidden() }
+    _ = error.found(tx.one<Code>("select code from {sites()} where code = {given.site}"))
+    AtSite { recorder, site: given.site }
   }
 }
 
@@ -129,6 +149,10 @@ Bases is tables.Shared {
 
 pub fn bases() -> sql.Rows<Bases> { Bases.rows().read_only() }
 pub fn bases_for(_: Admin) -> sql.Writable<Bases, sql.Everyone> { Bases.rows() }
+
+pub fn bases_at(caller: AtSite) -> sql.Writable<Bases, sql.Everyone> {
+  Bases.rows().restrict_to("site = {caller.site}")
+}
 
 pub type Fits {}
 Fits is tables.Shared { name = "fit" }

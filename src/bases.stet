@@ -7,7 +7,7 @@ import server/http { SignedIn }
 import server/row
 import server/row_ids { Id }
 import server/verbs { Verbs }
-import ./access { Admin, Sites }
+import ./access { Admin, AtSite, Sites }
 import ./catalog
 import ./names { Code }
 import ./paging { Paging }
@@ -45,6 +45,32 @@ pub fn find(edit tx: Tx, site: Code, family: Code) -> Base? {
 pub fn fits(edit tx: Tx, site: Code, family: Code, model: Code) -> Bool {
   find(edit tx, site, family) is some(base) and base.models.has(model)
 }
+
+// ## Empty bays
+
+pub fn check_has_running_part(edit tx: Tx, site: Code, family: Code) {
+  if not (find(edit tx, site, family) is some(base) and base.empty_bays < base.installed) {
+    fail error.conflict("the site has no part of that family installed", code: "none_installed")
+  }
+}
+
+pub fn empty_a_bay(caller: AtSite, edit tx: Tx, family: Code) {
+  tx.must_change(
+    "update {access.bases_at(caller)} set empty_bays = empty_bays + 1 where family = {family}"
+  )
+}
+
+pub fn fill_a_bay(caller: AtSite, edit tx: Tx, family: Code) {
+  filled = tx.execute_and_count("""
+    update {access.bases_at(caller)} set empty_bays = empty_bays - 1
+    where family = {family} and empty_bays > 0
+    """)
+  if filled == 0 {
+    fail error.conflict("no bay is empty, so record a swap", code: "no_empty_bay")
+  }
+}
+
+// ## Routes
 
 fn list_bases(_: SignedIn<Text>, edit tx: Tx, site: Code, paging: Paging) -> Page<Base> {
   sites.check_exists(edit tx, site)

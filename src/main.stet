@@ -14,6 +14,7 @@ import ./bases
 import ./catalog
 import ./database
 import ./depot
+import ./field
 import ./sites
 import ./units
 
@@ -24,6 +25,7 @@ fn add_routes(edit router: http.Router<Text>) {
   bases.add_routes(edit router)
   units.add_routes(edit router)
   depot.add_routes(edit router)
+  field.add_routes(edit router)
   router.health("/healthz", () => true)
 }
 

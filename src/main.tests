@@ -78,6 +78,28 @@ fn record_test(serial: Str, passed: Bool) -> Reply {
   admin().post("/depot/tests", json.object().put("serial", serial).put("passed", passed).finish())
 }
 
+fn record_swap(client: TestClient, site: Str, failed: Str, replacement: Text? = none) -> Reply {
+  swap = json.object().put("failed", failed).put("failed_model", "hd-a")
+  client.post("/sites/{site}/swaps", swap.put("replacement", replacement).finish())
+}
+
+fn empty_bays(site: Str) -> Int {
+  admin().get("/sites/{site}/installed").int_at("items.0.empty_bays")
+}
+
+// Two sites, "akl" and "nan", that each have 100 drives and take the model "hd-a".
+fn with_network(scene: fn()) {
+  with_server(() => {
+    add_catalog()
+    for site in ["akl", "nan"] {
+      add_site(site)
+      expect put_drives(site, 100).status() == 200
+    }
+
+    scene()
+  })
+}
+
 // ## Sites and accounts
 
 test "a site has one row, however its code is spelled" {
@@ -263,4 +285,92 @@ test "the database itself refuses to move a unit unrecorded, or to rewrite its h
 fn refusal(statement: Sql) -> Text {
   db.transaction(tx => tx.execute(db.unchecked(statement))) catch e { return e.operator_message() }
   ""
+}
+
+// ## The sites
+
+test "a swap installs the spare, and the failed unit goes back to the depot" {
+  with_network(() => {
+    add_spare("S1", site: "akl")
+    technician = add_technician("akl")
+    swapped = record_swap(technician, "akl", "F1", "S1")
+    expect swapped.text_at("replacement.place") == "installed" and empty_bays("akl") == 0
+    expect whereabouts("F1") == "shelf suspect"
+    expect report(admin(), "/depot/arrivals", "F1").text_at("code") == "wrong_place"
+    expect report(technician, "/sites/akl/returns", "F1").text_at("place") == "to_depot"
+    expect report(admin(), "/depot/arrivals", "F1").status() == 200
+    expect whereabouts("F1") == "depot suspect"
+  })
+}
+
+test "a swap with anything but one of the site's spares saves nothing" {
+  with_network(() => {
+    _ = admin().put("/sites/akl/installed/psu", `{"installed":4,"models":["ps-a"]}`)
+    _ = admin().post("/units", `{"serial":"UNTESTED","model":"hd-a","site":"akl"}`)
+    add_spare("MISFIT", "hd-b", "akl")
+    add_spare("PSU", "ps-a", "akl")
+    add_spare("ELSEWHERE", site: "nan")
+    for (replacement, code) in [
+      ("UNTESTED", "not_working"),
+      ("MISFIT", "incompatible"),
+      ("PSU", "incompatible"),
+      ("ELSEWHERE", "wrong_place"),
+      ("UNHEARD-OF", "unknown_unit"),
+      ("F1", "not_working"),
+    ] {
+      expect record_swap(admin(), "akl", "F1", replacement).text_at("code") == code
+    }
+
+    expect admin().get("/units/F1").status() == 404
+  })
+}
+
+test "the failed unit has to be one that could be installed there" {
+  with_network(() => {
+    add_spare("S1", site: "akl")
+    add_spare("S2", "hd-b")
+    expect record_swap(admin(), "akl", "S1").text_at("code") == "wrong_place"
+    expect record_swap(admin(), "akl", "S2").text_at("code") == "other_model"
+    expect admin().post("/sites/akl/swaps", `{"failed":"F1"}`).text_at("field") == "failed_model"
+    psu = `{"failed":"F1","failed_model":"ps-a"}`
+    expect admin().post("/sites/akl/swaps", psu).text_at("code") == "none_installed"
+  })
+}
+
+test "a failure with no spare leaves a bay empty, until a spare is installed" {
+  with_network(() => {
+    _ = put_drives("akl", 1)
+    expect record_swap(admin(), "akl", "F1").status() == 200 and empty_bays("akl") == 1
+    expect record_swap(admin(), "akl", "F2").text_at("code") == "none_installed"
+    expect empty_bays("nan") == 0
+
+    for serial in ["S1", "S2"] { add_spare(serial, site: "akl") }
+    expect report(admin(), "/sites/akl/installs", "S1").status() == 200 and empty_bays("akl") == 0
+    expect report(admin(), "/sites/akl/installs", "S2").text_at("code") == "no_empty_bay"
+    expect whereabouts("S2") == "shelf working"
+  })
+}
+
+test "a technician records only what happens at their own site" {
+  with_network(() => {
+    add_spare("S1", site: "akl")
+    (outsider, clerk) = (add_technician("nan"), add_clerk())
+    for route in ["swaps", "installs", "returns", "arrivals"] {
+      expect report(outsider, "/sites/akl/{route}", "S1").status() == 403
+      expect report(clerk, "/sites/akl/{route}", "S1").status() == 403
+    }
+
+    expect report(outsider, "/sites/nan/returns", "S1").text_at("code") == "wrong_place"
+    expect report(outsider, "/depot/losses", "S1").status() == 403
+    expect report(admin(), "/sites/nowhere/returns", "S1").status() == 404
+  })
+}
+
+test "when two swaps take the same spare at once, only one gets it" {
+  with_network(() => {
+    add_spare("S1", site: "akl")
+    statuses = tasks.map_index(2, i => record_swap(admin(), "akl", "F{i}", "S1").status())
+    expect statuses.sorted() == [200, 409]
+    expect admin().get("/units?condition=suspect").int_at("items.size") == 1
+  })
 }
