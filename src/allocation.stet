@@ -1,0 +1,70 @@
+// Decides which site gets a working part.
+import ./names { Code }
+import ./risk { Chance, Demand }
+import ./stock { Stock }
+
+// All that the decision knows of one site's parts of one family.
+pub data Outlook { site: Code, fitting: List<Code>, stock: Stock, demand: Demand }
+
+pub fn Outlook.chance_of_running_out(self) -> Chance {
+  @demand.chance_of_running_out(@stock.cover())
+}
+
+// How far the site's risk would fall if it were sent one more part.
+spec fn Outlook.gain(self) -> Int {
+  cover = @stock.on_shelf + @stock.on_the_way - @stock.empty_bays
+  @demand.exact_shortfall(cover) - @demand.exact_shortfall(cover + 1)
+}
+
+spec fn Outlook.has_unfilled_bay(self) -> Bool {
+  @stock.empty_bays > @stock.on_shelf + @stock.on_the_way
+}
+
+// Several sites may be certain to run out, so a tie goes to the one with the least cover.
+pub fn Outlook.urgency(self) -> (Int, Int) { (@chance_of_running_out(), -@stock.cover()) }
+
+// Returns the position of the site that a part of this model should go to. Of equals, it's the
+// first.
+pub fn best_site(sites: [Outlook], model: Code) -> Size? {
+  // The part fits the site that gets it, and does some good there.
+  claim if result is some(best) {
+    best < sites.size and sites[best].fitting.has(model) and sites[best].gain() > 0
+  }
+
+  // It would do no more good at any other site that it fits, and only stays if it would do none.
+  claim every site in sites {
+    if site.fitting.has(model) {
+      site.gain() <= if result is some(best) { sites[best].gain() } else { 0 }
+    }
+  }
+
+  // A site that has already run out is never passed over for one that hasn't.
+  claim every site in sites {
+    if site.fitting.has(model) and site.has_unfilled_bay() {
+      result is some(best) and sites[best].has_unfilled_bay()
+    }
+  }
+
+  var chosen: Size? = none
+  for at, site in sites {
+    if site.chance_of_running_out() == 0 or not site.fitting.has(model) { continue }
+    if chosen is some(best) and site.urgency() <= sites[best].urgency() { continue }
+    chosen = at
+  }
+
+  chosen
+}
+
+// Chooses a site for a part, and counts the part as on its way there.
+pub fn send(edit sites: List<Outlook>, model: Code) -> Size? {
+  claim result == best_site(old sites, model)
+  claim sites.size == (old sites).size
+  claim every at, before in old sites {
+    on_the_way = before.stock.on_the_way + if result == some(at) { 1 } else { 0 }
+    sites[at] == Outlook { ..before, stock: Stock { ..before.stock, on_the_way } }
+  }
+
+  best = try best_site(sites, model)
+  sites[best].stock.on_the_way += 1
+  best
+}
