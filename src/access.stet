@@ -185,3 +185,9 @@ Events is tables.Shared { name = "event" }
 
 pub fn events() -> sql.Rows<Events> { Events.rows().read_only() }
 pub fn events_for(_: Recorder) -> sql.Writable<Events, sql.Everyone> { Events.rows() }
+
+pub type Legs {}
+Legs is tables.Shared { name = "leg" }
+
+pub fn legs() -> sql.Rows<Legs> { Legs.rows().read_only() }
+pub fn legs_for(_: Recorder) -> sql.Writable<Legs, sql.Everyone> { Legs.rows() }

@@ -127,5 +127,22 @@ pub Migrations is db.Schema {
     db_rules.on_update("scrapping_is_final", "unit", "old.place <> 'scrapped'"),
     db_rules.on_update("event_is_never_changed", "event", "false"),
     db_rules.on_delete("event_is_never_removed", "event", "false"),
+    db.step(
+      "create_leg",
+      """
+        create table leg (
+          id bigserial primary key,
+          serial text not null references unit,
+          kind text not null check (kind in ('return_trip', 'repair', 'delivery')),
+          site text references site,
+          family text not null,
+          began_at timestamptz not null default now(),
+          ended_at timestamptz check (ended_at >= began_at),
+          check ((site is null) = (kind = 'repair')));
+        create unique index one_open_leg on leg (serial) where ended_at is null;
+        create index trip_by_site on leg (site, began_at);
+        create index repair_by_family on leg (family, began_at) where kind = 'repair'
+        """,
+    ),
   ]
 }

@@ -4,8 +4,10 @@ import keys { FakeKeys }
 import sql
 import tasks
 import server/db { Schema }
-import server/scenarios { Reply, TestClient, anonymous, as_user }
+import server/scenarios { Reply, TestClient, anonymous, as_user, day, kill, start, wait }
 import server/test_db
+import ./legs
+import ./names { Code }
 
 with scenarios
 
@@ -98,6 +100,13 @@ fn with_network(scene: fn()) {
 
     scene()
   })
+}
+
+// Time passes quickest while the server is off.
+fn pass_days(days: Int) {
+  kill()
+  wait(day * days)
+  start([])
 }
 
 // ## Sites and accounts
@@ -372,5 +381,45 @@ test "when two swaps take the same spare at once, only one gets it" {
     statuses = tasks.map_index(2, i => record_swap(admin(), "akl", "F{i}", "S1").status())
     expect statuses.sorted() == [200, 409]
     expect admin().get("/units?condition=suspect").int_at("items.size") == 1
+  })
+}
+
+// ## Turnaround times
+
+fn typical_days(leg: legs.Leg, subject: Code) -> Int {
+  measured = with db.Pool = db.new_pool(), Db = test_db.of_scene() {
+    db.snapshot(tx => legs.measure(edit tx, [Code("akl"), Code("nan")], [Code("drive")]))
+  }
+
+  legs.typical_time(measured, leg, subject, quoted: day * 10) / day
+}
+
+test "a return is timed from the swap, and a repair until the unit passes its test" {
+  with_network(() => {
+    for serial in ["F1", "F2"] { _ = record_swap(admin(), "akl", serial) }
+    pass_days(10)
+    for serial in ["F1", "F2"] { _ = report(admin(), "/sites/akl/returns", serial) }
+    pass_days(30)
+    _ = report(admin(), "/depot/losses", "F2")
+    _ = report(admin(), "/depot/arrivals", "F1")
+    pass_days(12)
+    _ = report(admin(), "/depot/repairs", "F1")
+    pass_days(8)
+    _ = record_test("F1", true)
+    pass_days(50)
+
+    expect typical_days(:return_trip, Code("akl")) == (10 + 40) / 2
+    expect typical_days(:repair, Code("drive")) == (10 + 20) / 2
+    expect typical_days(:return_trip, Code("nan")) == 10
+  })
+}
+
+test "a return that's overdue counts before it arrives, and is forgotten after a year" {
+  with_network(() => {
+    _ = record_swap(admin(), "akl", "F1")
+    pass_days(90)
+    expect typical_days(:return_trip, Code("akl")) == (10 + 90) / 2
+    pass_days(280)
+    expect typical_days(:return_trip, Code("akl")) == 10
   })
 }

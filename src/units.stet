@@ -9,6 +9,7 @@ import server/verbs { Verbs }
 import ./access { Recorder, Units }
 import ./bases
 import ./catalog
+import ./legs
 import ./lifecycle { Action, Condition, Place, Refusal, State }
 import ./names { Code, Serial }
 import ./paging { Paging }
@@ -52,6 +53,7 @@ pub fn apply(edit tx: Tx, by: Recorder, unit: Unit, action: Action, note: Note?)
   changed = Unit { ..copy unit, state, last_event: unit.last_event + 1 }
   tx.save(access.units_for(by), unit, changed)
   add_event(edit tx, by, changed, name_in_history(action), note)
+  legs.follow(edit tx, by, unit.serial, unit.family, unit.state, state)
   changed
 }
 
