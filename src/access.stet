@@ -163,6 +163,7 @@ pub fn fits_for(_: Admin) -> sql.Writable<Fits, sql.Everyone> { Fits.rows() }
 pub type Periods {}
 Periods is tables.Shared { name = "base_period" }
 
+pub fn periods() -> sql.Rows<Periods> { Periods.rows().read_only() }
 pub fn periods_for(_: Admin) -> sql.Writable<Periods, sql.Everyone> { Periods.rows() }
 
 pub type Units {}

@@ -144,5 +144,9 @@ pub Migrations is db.Schema {
         create index repair_by_family on leg (family, began_at) where kind = 'repair'
         """,
     ),
+    db.step(
+      "index_failures",
+      "create index failure_by_base on event (family, site, at) where action = 'pull'",
+    ),
   ]
 }

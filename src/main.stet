@@ -15,6 +15,7 @@ import ./catalog
 import ./database
 import ./depot
 import ./field
+import ./reports
 import ./sites
 import ./units
 
@@ -26,6 +27,7 @@ fn add_routes(edit router: http.Router<Text>) {
   units.add_routes(edit router)
   depot.add_routes(edit router)
   field.add_routes(edit router)
+  reports.add_routes(edit router)
   router.health("/healthz", () => true)
 }
 

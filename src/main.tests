@@ -423,3 +423,68 @@ test "a return that's overdue counts before it arrives, and is forgotten after a
     expect typical_days(:return_trip, Code("akl")) == 10
   })
 }
+
+// ## Risk
+
+// Returns one field of the risk to a site's drives, as JSON.
+fn risk(site: Str, field: Str) -> Text {
+  admin().get("/sites/{site}/risk").json_at("items.0.{field}")
+}
+
+// Time moves a little between a test's requests, so this rounds an estimate.
+fn estimate(site: Str, field: Str) -> Text {
+  (risk(site, field).to_float() else panic("it's a number")).to_fixed(2)
+}
+
+test "with no history, the risk comes from the maker's rate and the quoted times" {
+  with_network(() => {
+    // 146 drives at 10% a year lose two in 20 + 10 + 20 days.
+    _ = put_drives("nan", 146)
+    for i in 0..3 { add_spare("S{i}", site: "nan") }
+    expect risk("nan", "turnaround_days") == "50.0"
+      and estimate("nan", "expected_failures") == "2.00"
+    expect risk("nan", "chance_of_running_out") == "0.142877"
+    expect estimate("nan", "expected_shortfall") == "0.22"
+
+    _ = put_drives("akl", 1)
+    listed = admin().get("/families/drive/risk")
+    expect listed.text_at("items.0.site") == "nan" and listed.text_at("items.1.site") == "akl"
+    expect admin().get("/families/psu/risk").int_at("items.size") == 0
+    expect admin().get("/families/fan/risk").status() == 404
+    expect admin().get("/sites/nowhere/risk").status() == 404
+  })
+}
+
+test "an untested, failed or incompatible part isn't a spare" {
+  with_network(() => {
+    _ = admin().post("/units", `{"serial":"UNTESTED","model":"hd-a","site":"akl"}`)
+    _ = record_swap(admin(), "akl", "FAILED")
+    add_spare("MISFIT", "hd-b", "akl")
+    add_spare("PSU", "ps-a", "akl")
+    add_spare("ELSEWHERE", site: "nan")
+    expect risk("akl", "on_shelf") == "0" and risk("akl", "empty_bays") == "1"
+    expect risk("akl", "chance_of_running_out") == "1.000000"
+
+    _ = put_drives("akl", 100, ["hd-b"])
+    _ = put_drives("nan", 100, ["hd-b"])
+    expect risk("akl", "on_shelf") == "1" and risk("nan", "on_shelf") == "0"
+  })
+}
+
+test "failures are set against the parts that were running then, for a year" {
+  with_network(() => {
+    pass_days(73)
+    _ = put_drives("akl", 200)
+    for i in 0..9 { _ = record_swap(admin(), "akl", "F{i}") }
+    pass_days(73)
+
+    // Akl has had 9 failures in 60 part-years, and nan none in 40. So akl's rate is
+    // (3 + 9) / (30 + 40 + 60), and nan's is 3 / (3 / ((3 + 9) / (30 + 60)) + 40).
+    expect estimate("akl", "annual_failure_percent") == "9.23"
+    expect estimate("nan", "annual_failure_percent") == "4.80"
+
+    // In the last year there have been none in 200 + 100 part-years.
+    pass_days(300)
+    expect estimate("akl", "annual_failure_percent") == "0.91"
+  })
+}
