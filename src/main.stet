@@ -16,6 +16,7 @@ import ./database
 import ./depot
 import ./field
 import ./reports
+import ./shipments
 import ./sites
 import ./units
 
@@ -28,6 +29,7 @@ fn add_routes(edit router: http.Router<Text>) {
   depot.add_routes(edit router)
   field.add_routes(edit router)
   reports.add_routes(edit router)
+  shipments.add_routes(edit router)
   router.health("/healthz", () => true)
 }
 

@@ -488,3 +488,112 @@ test "failures are set against the parts that were running then, for a year" {
     expect estimate("akl", "annual_failure_percent") == "0.91"
   })
 }
+
+// ## Shipments
+
+fn ship(serial: Str, client: TestClient = admin()) -> Reply {
+  report(client, "/depot/shipments", serial)
+}
+
+test "a repaired part goes to the site that needs it most, once it's tested" {
+  with_network(() => {
+    _ = record_swap(admin(), "nan", "F1")
+    _ = report(admin(), "/sites/nan/returns", "F1")
+    expect ship("F1").text_at("code") == "wrong_place"
+    _ = report(admin(), "/depot/arrivals", "F1")
+    _ = report(admin(), "/depot/repairs", "F1")
+    expect ship("F1").text_at("code") == "not_working"
+    _ = record_test("F1", true)
+
+    shipment = ship("F1")
+    expect shipment.text_at("unit.site") == "nan"
+    expect shipment.json_at("effect.chance_before") == "1.000000"
+    expect shipment.json_at("effect.chance_after") == risk("nan", "chance_of_running_out")
+    expect ship("F1").text_at("code") == "wrong_place"
+    expect report(admin(), "/sites/akl/arrivals", "F1").text_at("code") == "wrong_place"
+    expect report(admin(), "/sites/nan/arrivals", "F1").status() == 200
+    expect risk("nan", "on_shelf") == "1" and risk("nan", "on_the_way") == "0"
+  })
+}
+
+test "a part only goes where it fits, and stays if no site needs it" {
+  with_network(() => {
+    _ = put_drives("nan", 1, ["hd-b"])
+    for serial in ["B1", "B2"] { add_spare(serial, "hd-b") }
+    add_spare("P1", "ps-a")
+    expect ship("B1").text_at("unit.site") == "nan"
+    expect ship("P1").text_at("code") == "not_needed"
+
+    _ = put_drives("nan", 0, ["hd-b"])
+    expect ship("B2").text_at("code") == "not_needed" and whereabouts("B2") == "depot working"
+  })
+}
+
+test "a part on its way is counted, until it's reported lost" {
+  with_network(() => {
+    for serial in ["S1", "S2", "S3"] { add_spare(serial) }
+    expect ship("S1").text_at("unit.site") == "akl"
+    expect ship("S2").text_at("unit.site") == "nan"
+    _ = report(admin(), "/depot/losses", "S2")
+    expect ship("S3").text_at("unit.site") == "nan"
+  })
+}
+
+test "a site whose deliveries are slow is given more" {
+  with_network(() => {
+    for serial in ["S1", "S2", "S3"] { add_spare(serial) }
+    for serial in ["S1", "S2"] { _ = ship(serial) }
+    pass_days(10)
+    _ = report(admin(), "/sites/akl/arrivals", "S1")
+    pass_days(50)
+    _ = report(admin(), "/sites/nan/arrivals", "S2")
+    expect risk("akl", "turnaround_days") == "45.0" and risk("nan", "turnaround_days") == "70.0"
+    expect ship("S3").text_at("unit.site") == "nan"
+  })
+}
+
+test "parts that are shipped at once are each counted before the next is placed" {
+  with_network(() => {
+    for i in 0..4 { add_spare("S{i}") }
+    chosen = tasks.map_index(4, i => ship("S{i}").text_at("unit.site"))
+    expect chosen.sorted() == ["akl", "akl", "nan", "nan"]
+  })
+}
+
+test "a part that two people ship at once goes to one site" {
+  with_network(() => {
+    add_spare("S1")
+    expect tasks.map_index(2, _ => ship("S1").status()).sorted() == [200, 409]
+    expect admin().get("/units/S1/history").int_at("items.size") == 2
+  })
+}
+
+test "a clerk whose reply is lost can ask again, and is told the same site" {
+  set_time_limit(5m)
+  with_network(() => {
+    add_spare("S1")
+    clerk = add_clerk().with_header("idempotency-key", "k")
+    _ = simulate(() => ship("S1", clerk))
+    expect ship("S1", clerk).text_at("unit.site") == "akl"
+    expect risk("akl", "on_the_way") == "1" and risk("nan", "on_the_way") == "0"
+  })
+}
+
+test "a unit that keeps coming back with no fault found is flagged" {
+  with_network(() => {
+    _ = put_drives("nan", 0)
+    for round in 1..=2 {
+      expect admin().get("/units?is_flagged=true").int_at("items.size") == 0
+      _ = record_swap(admin(), "akl", "F1")
+      _ = report(admin(), "/sites/akl/returns", "F1")
+      _ = report(admin(), "/depot/arrivals", "F1")
+      expect record_test("F1", true).int_at("no_fault_returns") == round
+      _ = ship("F1")
+      _ = report(admin(), "/sites/akl/arrivals", "F1")
+      expect report(admin(), "/sites/akl/installs", "F1").status() == 200
+    }
+
+    expect admin().get("/units?is_flagged=true").json_at("items.0.is_flagged") == "true"
+    expect admin().get("/units?is_flagged=false").int_at("items.size") == 0
+  })
+}
