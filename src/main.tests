@@ -579,21 +579,62 @@ test "a clerk whose reply is lost can ask again, and is told the same site" {
   })
 }
 
+fn return_with_no_fault(serial: Str) {
+  _ = record_swap(admin(), "akl", serial)
+  _ = report(admin(), "/sites/akl/returns", serial)
+  _ = report(admin(), "/depot/arrivals", serial)
+  expect record_test(serial, true).status() == 200
+}
+
+fn put_back(serial: Str) {
+  _ = ship(serial)
+  _ = report(admin(), "/sites/akl/arrivals", serial)
+  expect report(admin(), "/sites/akl/installs", serial).status() == 200
+}
+
 test "a unit that keeps coming back with no fault found is flagged" {
   with_network(() => {
     _ = put_drives("nan", 0)
-    for round in 1..=2 {
-      expect admin().get("/units?is_flagged=true").int_at("items.size") == 0
-      _ = record_swap(admin(), "akl", "F1")
-      _ = report(admin(), "/sites/akl/returns", "F1")
-      _ = report(admin(), "/depot/arrivals", "F1")
-      expect record_test("F1", true).int_at("no_fault_returns") == round
-      _ = ship("F1")
-      _ = report(admin(), "/sites/akl/arrivals", "F1")
-      expect report(admin(), "/sites/akl/installs", "F1").status() == 200
-    }
-
+    return_with_no_fault("F1")
+    expect admin().get("/units?is_flagged=true").int_at("items.size") == 0
+    put_back("F1")
+    return_with_no_fault("F1")
+    expect admin().get("/units/F1").int_at("no_fault_returns") == 2
     expect admin().get("/units?is_flagged=true").json_at("items.0.is_flagged") == "true"
     expect admin().get("/units?is_flagged=false").int_at("items.size") == 0
+  })
+}
+
+// Returns each planned shipment's serial number and site.
+fn plan(query: Str = "") -> List<(Text, Text)> {
+  reply = admin().get("/families/drive/plan{query}")
+  List.filled_by(reply.int_at("items.size"), i => {
+    (reply.text_at("items.{i}.serial"), reply.text_at("items.{i}.site"))
+  })
+}
+
+test "the plan saves a part that fits anywhere for the site that has no other, and comes true" {
+  with_network(() => {
+    _ = put_drives("akl", 110, ["hd-a", "hd-b"])
+    _ = admin().post("/units", `{"serial":"UNTESTED","model":"hd-a"}`)
+    add_spare("A1")
+    add_spare("B1", "hd-b")
+    expect plan() == [("B1", "akl"), ("A1", "nan")]
+    expect plan("?limit=1") == [("B1", "akl")]
+
+    for (serial, site) in plan() { expect ship(serial).text_at("unit.site") == site }
+    expect plan().is_empty()
+  })
+}
+
+test "the plan has flagged units last, and leaves out those that no site needs" {
+  with_network(() => {
+    _ = put_drives("nan", 0, ["hd-b"])
+    return_with_no_fault("F1")
+    put_back("F1")
+    return_with_no_fault("F1")
+    add_spare("S1")
+    for serial in ["B1", "B2"] { add_spare(serial, "hd-b") }
+    expect plan() == [("S1", "akl"), ("F1", "akl")]
   })
 }

@@ -2,16 +2,21 @@
 import error
 import json { Json }
 import server/db { Tx }
-import server/http
+import server/http { SignedIn }
 import server/verbs { Verbs }
 import ./access { AtDepot }
 import ./allocation { Outlook }
+import ./catalog
 import ./forecast
-import ./names { Code }
+import ./lifecycle
+import ./names { Code, Serial }
 import ./reports { Figure }
-import ./units { Report, UnitView }
+import ./units { Report, Unit, UnitView }
 
-pub fn add_routes(edit router: http.Router<Text>) { router.change("POST /depot/shipments", ship) }
+pub fn add_routes(edit router: http.Router<Text>) {
+  router.change("POST /depot/shipments", ship)
+  router.query("GET /families/:family/plan", show_plan)
+}
 
 // What one more part does to a site's chance of running out.
 data Effect { chance_before: Figure, chance_after: Figure }
@@ -31,6 +36,44 @@ fn ship(caller: AtDepot, edit tx: Tx, report: Report) -> Shipment {
 
   shipped = units.apply(edit tx, caller.recorder, unit, :ship(site), report.note)
   Shipment { unit: shipped.view(), effect }
+}
+
+type PlanSize = Int where 1 <= it <= 200
+
+data PlanRequest is http.Query { limit: PlanSize = 200 }
+data Planned { serial: Serial, model: Code, is_flagged: Bool, site: Code, effect: Effect }
+data Plan is Json { items: List<Planned> }
+
+// Shows the next shipments, as they'd go if they were made now and in this order. It saves nothing.
+fn show_plan(_: SignedIn<Text>, edit tx: Tx, family: Code, wanted: PlanRequest) -> Plan {
+  _ = catalog.find_family(edit tx, family)
+  var sites = outlooks(edit tx, family), items = List<Planned>(), unneeded = Set<Code>()
+  for unit in ready_units(edit tx, family) {
+    if items.size == wanted.limit { break }
+    if unneeded.has(unit.model) { continue }
+    (site, effect) = send(edit sites, unit.model) else {
+      unneeded.add(unit.model)
+      continue
+    }
+
+    is_flagged = unit.state.is_flagged()
+    items.push(Planned { serial: unit.serial, model: unit.model, is_flagged, site, effect })
+  }
+
+  Plan { items }
+}
+
+// Flagged units go last, so the neediest sites get the trusted ones. Otherwise, models that fit the
+// fewest sites go first, so that a part which could go anywhere isn't spent where another would do.
+fn ready_units(edit tx: Tx, family: Code) -> List<Unit> {
+  tx.all<Unit>("""
+    select unit.* from {access.units()}
+    join (
+      select model, count(*) as sites from {access.fits()} where family = {family} group by model
+    ) reach on reach.model = unit.model
+    where family = {family} and place = 'depot' and condition = 'working'
+    order by no_fault_returns >= {lifecycle.returns_to_flag}, reach.sites, serial
+    """)
 }
 
 fn outlooks(edit tx: Tx, family: Code) -> List<Outlook> {
