@@ -3,7 +3,9 @@ import json
 import keys { FakeKeys }
 import sql
 import tasks
+import server/access_test { Customer }
 import server/db { Schema }
+import server/request_search
 import server/scenarios { Reply, TestClient, anonymous, as_user, day, kill, start, wait }
 import server/test_db
 import ./legs
@@ -637,4 +639,60 @@ test "the plan has flagged units last, and leaves out those that no site needs" 
     for serial in ["B1", "B2"] { add_spare(serial, "hd-b") }
     expect plan() == [("S1", "akl"), ("F1", "akl")]
   })
+}
+
+// ## Every route
+
+// Takes one unit round the whole loop, so that each route has a request that works.
+fn set_up_site(name: Str) -> Customer {
+  add_site(name)
+  _ = put_drives(name, 2)
+  (clerk, technician) = (add_clerk(), add_technician(name))
+  (first, second, third) = ("{name}-1", "{name}-2", "{name}-3")
+  add_spare(second, site: name)
+  add_spare(third)
+  _ = record_swap(technician, name, first, second)
+  _ = record_swap(technician, name, second)
+  _ = report(technician, "/sites/{name}/returns", first)
+  _ = report(clerk, "/depot/arrivals", first)
+  _ = report(clerk, "/depot/repairs", first)
+  _ = record_test(first, true)
+  _ = ship(first, clerk)
+  _ = report(technician, "/sites/{name}/arrivals", first)
+  _ = report(technician, "/sites/{name}/installs", first)
+  _ = report(clerk, "/depot/losses", second)
+  _ = report(clerk, "/depot/arrivals", second)
+  _ = report(clerk, "/depot/scrap", second)
+
+  Customer {
+    people: [admin(), clerk, technician],
+    refused: [
+      (clerk, "POST PUT DELETE /* except /units /depot/*"),
+      (technician, "POST PUT DELETE /depot/*"),
+      (technician, "POST /units"),
+      (technician, "PUT /*"),
+      (technician, "/accounts/*"),
+      (clerk, "/accounts/*"),
+    ],
+  }
+}
+
+fn with_catalog(scene: fn()) {
+  with_server(() => {
+    add_catalog()
+    scene()
+  })
+}
+
+// This finds each route by itself, including any that's added later.
+test "each route refuses strangers, and the roles that may not use it" {
+  set_time_limit(5m)
+  access_test.run(with_catalog, set_up_site, [:shared("/*")])
+}
+
+test "no sequence of requests breaks a rule of the database's, or gets a 500" (
+  seed: request_search.Seed,
+) {
+  set_time_limit(5m)
+  request_search.run(with_catalog, seed, set_up_site)
 }
