@@ -696,3 +696,115 @@ test "no sequence of requests breaks a rule of the database's, or gets a 500" (
   set_time_limit(5m)
   request_search.run(with_catalog, seed, set_up_site)
 }
+
+// ## The server against a plain model
+// The model follows the README's words, and uses none of the server's code. Only "akl" takes its
+// units, so that it needs no estimates to know where they're shipped.
+
+type Move =
+  | fail_in_server
+  | install
+  | send_back
+  | reach_site
+  | reach_depot
+  | pass
+  | flunk
+  | mend
+  | ship
+  | lose
+  | scrap
+
+data Tracked { place: Text = "depot", condition: Text = "working", no_fault_returns: Int = 0 }
+
+// Returns the unit as the move leaves it, or none if the move should be refused.
+fn Tracked.after(self, move: Move, fits: Bool, empty: Int) -> Tracked? {
+  is_spare = @condition == "working" and fits
+  doubted = if @condition == "working" { "untested" } else { @condition }
+  (place, condition) = match (move, @place[..]) {
+    (:fail_in_server, "installed" | "lost") => ("shelf", "suspect")
+    (:install, "shelf") if is_spare and empty > 0 => ("installed", "working")
+    (:send_back, "shelf") => ("to_depot", @condition[..])
+    (:reach_site, "to_site" | "lost") => ("shelf", @condition[..])
+    (:reach_depot, "to_depot" | "lost") => ("depot", doubted[..])
+    (:pass, "depot") if @condition != "faulty" => ("depot", "working")
+    (:flunk, "depot") => ("depot", "faulty")
+    (:mend, "depot") => ("depot", "repaired")
+    (:ship, "depot") if is_spare => ("to_site", "working")
+    (:lose, "depot" | "to_site" | "shelf" | "installed" | "to_depot") => ("lost", doubted[..])
+    (:scrap, "depot") => ("scrapped", @condition[..])
+    else => return none
+  }
+
+  found_nothing = if move == :pass and @condition == "suspect" { 1 } else { 0 }
+  Tracked { place, condition, no_fault_returns: @no_fault_returns + found_nothing }
+}
+
+fn make(move: Move, serial: Str) -> Reply {
+  match move {
+    :fail_in_server => record_swap(admin(), "akl", serial)
+    :install => report(admin(), "/sites/akl/installs", serial)
+    :send_back => report(admin(), "/sites/akl/returns", serial)
+    :reach_site => report(admin(), "/sites/akl/arrivals", serial)
+    :reach_depot => report(admin(), "/depot/arrivals", serial)
+    :pass => record_test(serial, true)
+    :flunk => record_test(serial, false)
+    :mend => report(admin(), "/depot/repairs", serial)
+    :ship => ship(serial)
+    :lose => report(admin(), "/depot/losses", serial)
+    :scrap => report(admin(), "/depot/scrap", serial)
+  }
+}
+
+type Which = Int where 0 <= it <= 1
+
+// Most moves are refused in any one state, so `advance` makes the first that isn't, and gets
+// further.
+type Step = attempt(Which, Move) | advance(Which) | change_fit
+type Steps = List<Step> where it.size <= 30
+
+test "the server agrees with a plain model of two units" (steps: Steps) {
+  set_time_limit(5m)
+  with_network(() => {
+    _ = put_drives("nan", 100, [])
+    _ = record_swap(admin(), "akl", "U0")
+    add_spare("U1")
+    var model: List<Tracked> = [Tracked { place: "shelf", condition: "suspect" }, Tracked {}]
+    var fits = true, empty = 1
+
+    for step in steps {
+      (which, move) = match step {
+        :attempt(which, move) => (which, move)
+        :advance(which) => {
+          allowed = Move.all.filter(move => model[which].after(move, fits, empty) is not none)
+          (which, allowed.first_where(move => move == :ship) else allowed.first() else continue)
+        }
+        :change_fit => {
+          fits = not fits
+          _ = put_drives("akl", 100, if fits { ["hd-a"] } else { ["hd-b"] })
+          continue
+        }
+      }
+
+      expected = model[which].after(move, fits, empty)
+      expect make(move, "U{which}").status() == if expected is none { 409 } else { 200 }
+      if expected is some(unit) {
+        model[which] = unit
+        if move == :fail_in_server { empty += 1 }
+        if move == :install { empty -= 1 }
+      }
+
+      listed = admin().get("/units")
+      for at, unit in model {
+        expect listed.text_at("items.{at}.place") == unit.place
+        expect listed.text_at("items.{at}.condition") == unit.condition
+        expect listed.int_at("items.{at}.no_fault_returns") == unit.no_fault_returns
+      }
+
+      counted = admin().get("/sites/akl/risk")
+      spares = model.filter(unit => fits and unit.condition == "working")
+      expect counted.int_at("items.0.on_shelf") == spares.count(unit => unit.place == "shelf")
+      expect counted.int_at("items.0.on_the_way") == spares.count(unit => unit.place == "to_site")
+      expect counted.int_at("items.0.empty_bays") == empty
+    }
+  })
+}
