@@ -91,28 +91,44 @@ data Facts is Row {
   other_part_years: F64,
 }
 
-// Every swap counts as a failure, since it needs a spare even if no fault is found later.
 fn all_facts() -> sql.Rows<Facts> {
   """
-    select *,
-      (sum(failures) over (partition by family) - failures)::bigint as other_failures,
-      sum(part_years) over (partition by family) - part_years as other_part_years
+    select bases.*, site.transit_days, family.repair_days,
+      family.annual_failure_percent / 100 as rated_failure_rate,
+      failures, part_years, other_failures, other_part_years
+    from {bases.all()} bases
+    join {all_experience()} seen on seen.site = bases.site and seen.family = bases.family
+    join {access.sites()} on site.code = bases.site
+    join {access.families()} on family.code = bases.family
+    """
+}
+
+data Seen is Row {
+  site: Code,
+  family: Code,
+  own: Experience,
+  other_failures: Size,
+  other_part_years: F64,
+}
+
+// Every swap counts as a failure, since it needs a spare even if no fault is found later. A base
+// always has a period that's still open, so it always has a row here.
+fn all_experience() -> sql.Rows<Seen> {
+  """
+    select site, family, sum(failures)::bigint as failures, sum(part_years) as part_years,
+      (sum(sum(failures)) over (partition by family) - sum(failures))::bigint as other_failures,
+      sum(sum(part_years)) over (partition by family) - sum(part_years) as other_part_years
     from (
-      select bases.*, site.transit_days, family.repair_days,
-        family.annual_failure_percent / 100 as rated_failure_rate,
-        (select count(*) from {access.events()}
-          where event.action = 'pull' and event.family = bases.family and event.site = bases.site
-            and event.at > now() - {estimates.history}) as failures,
-        (select coalesce(sum(base_period.installed * extract(epoch from
-            coalesce(ended_at, greatest(began_at, now()))
-              - greatest(began_at, now() - {estimates.history}))), 0)
-          from {access.periods()}
-          where base_period.family = bases.family and base_period.site = bases.site
-            and (ended_at is null or ended_at > now() - {estimates.history})
-        ) / {year.seconds()} as part_years
-      from {bases.all()} bases
-      join {access.sites()} on site.code = bases.site
-      join {access.families()} on family.code = bases.family) own
+      select site, family, 1 as failures, 0 as part_years
+      from {access.events()}
+      where action = 'pull' and site is not null and at > now() - {estimates.history}
+      union all
+      select site, family, 0,
+        installed * extract(epoch from coalesce(ended_at, greatest(began_at, now()))
+          - greatest(began_at, now() - {estimates.history})) / {year.seconds()}
+      from {access.periods()}
+      where ended_at is null or ended_at > now() - {estimates.history}) history
+    group by family, site
     """
 }
 
