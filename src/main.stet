@@ -28,8 +28,13 @@ fn add_routes(edit router: http.Router<Text>) {
   units.add_routes(edit router)
   depot.add_routes(edit router)
   field.add_routes(edit router)
-  reports.add_routes(edit router)
-  shipments.add_routes(edit router)
+
+  // These work out a forecast for every site, which takes a while if there are thousands.
+  router.with(http.Options { cpu: 5s }, group => {
+    reports.add_routes(edit group)
+    shipments.add_routes(edit group)
+  })
+
   router.health("/healthz", () => true)
 }
 
