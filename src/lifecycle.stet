@@ -56,8 +56,11 @@ pub fn State.next(self, action: Action, fits: Bool) -> State {
   claim if @place == :scrapped { fails }
 
   // Only a working unit that fits is sent to a site or put in a server.
-  claim if succeeds and result.place is :to_site | :installed {
-    @condition == :working and fits and result.site == action.site()
+  claim if succeeds and result.place is :to_site | :installed { @condition == :working and fits }
+
+  // A unit is only shipped from the depot, so it's never on its way to two sites.
+  claim if succeeds and action is :ship(site) {
+    @place == :depot and result.place == :to_site and result.site == some(site)
   }
 
   // A unit only comes to be working by passing a test at the depot.
@@ -65,9 +68,10 @@ pub fn State.next(self, action: Action, fits: Bool) -> State {
     action == :pass_test and @place == :depot
   }
 
-  // A site can't touch a unit that's at the depot, or that belongs to another site.
-  claim if succeeds and action.site() is some(site) and action is not :ship(_) {
-    @site == some(site) or @place == :lost
+  // A site can only touch its own units and lost ones, and can't pass them to another site.
+  claim if succeeds
+      and action is :pull(site) | :install(site) | :send_back(site) | :arrive_at_site(site) {
+    result.site == some(site) and (@site == some(site) or @place == :lost)
   }
 
   // A unit that was pulled as failed and then passes, with no repair, had no fault found.
