@@ -20,3 +20,30 @@
 5. A unit that keeps coming back with no fault found is flagged, and stays flagged.
 6. A scrapped unit never comes back, and no unit's history is rewritten.
 7. A technician records only what happens at their own site.
+
+## Other rules
+- Everyone who's signed in may read everything but the accounts. An account's role and site are fixed.
+- Codes and serial numbers are 1 to 64 letters, digits or `. - _`, with a letter or digit first. Case
+  is ignored: codes are kept in lower case, and serial numbers in upper case.
+- A model belongs to one family for good, so a spare is never counted for two kinds of bay.
+- Whether a model fits is judged by today's list. Taking one off it stops its units counting at once,
+  even those on their way.
+- The depot's word is taken that a new unit `is_tested`. Without that, it's untested.
+- An untested unit on a site's shelf has to go to the depot to be tested.
+- A working unit that's sent back to the depot, or is lost, becomes untested.
+- A unit that has failed a test needs a repair before it can pass one.
+- No fault was found if a suspect unit passes its test with no failed test or repair before it.
+- A shipment only arrives at the site that it was sent to. To correct a unit's place, report it lost,
+  and then record its arrival, or the swap that pulled it. A loss doesn't change the empty bays.
+- A replacement has to be of the failed unit's family. A swap is saved whole or not at all.
+- The installed counts are what an admin says, up to 100,000 of a family at a site. The parts that
+  came in a server are only registered when they first fail.
+- Every swap counts as a failure, even if no fault is found, since it still needed a spare.
+- An event's time is when it's recorded. It can't be backdated or undone, and earlier history can't
+  be imported.
+- A return is timed from the swap. A trip or repair that ends in a loss or in scrapping isn't counted.
+- A part that's on its way counts in full, however far off it is.
+- Chances are rounded to a millionth. A tie goes to the site with the least cover, and then to the
+  first by code. A part stays at the depot only if the chance is 0 at every site that it fits.
+- A plan reserves nothing. It lists flagged units last, and otherwise begins with the models that fit
+  the fewest sites.
