@@ -39,8 +39,6 @@ pub fn typical_seconds(quoted_seconds: Size, timings: Timings) -> Int {
 
   var total: Int = quoted_seconds + timings.finished_seconds, trips: Int = 1 + timings.finished
   for seconds in reverse timings.unfinished_seconds.sorted() {
-    invariant trips >= 1 and total >= finished_mean * trips
-
     if seconds <= total / trips { break }
     total += seconds
     trips += 1

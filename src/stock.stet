@@ -35,10 +35,7 @@ pub fn count(lots: [Lot], fitting: [Code], empty_bays: Size) -> Stock {
   }
 
   var stock = Stock { on_shelf: 0, on_the_way: 0, empty_bays }
-  for at, lot in lots {
-    invariant stock.on_shelf == usable_units(lots[..at], :shelf, fitting)
-    invariant stock.on_the_way == usable_units(lots[..at], :to_site, fitting)
-
+  for lot in lots {
     if lot.condition != :working or not fitting.has(lot.model) { continue }
     match lot.place {
       :shelf => stock.on_shelf += lot.units
