@@ -48,15 +48,74 @@ pub type Refusal = wrong_place | not_working | incompatible | needs_repair
 
 pub const returns_to_flag = 2
 
-pub fn State.is_flagged(self) -> Bool { @no_fault_returns >= returns_to_flag }
+pub fn State.is_flagged(self) -> Bool {
+  claim result == (@no_fault_returns >= 2)
+
+  @no_fault_returns >= returns_to_flag
+}
+
+// The moves that the loop allows, from each place. This is what `next` is checked against, so it
+// shares none of its helpers.
+spec fn State.allows(self, action: Action, fits: Bool) -> Bool {
+  is_spare = @condition == :working and fits
+  match (@place, action) {
+    (:installed, :pull(site)) => @site == some(site)
+    (:shelf, :install(site)) => @site == some(site) and is_spare
+    (:shelf, :send_back(site)) => @site == some(site)
+    (:to_depot, :arrive_at_depot) => true
+    (:depot, :fail_test | :repair | :scrap) => true
+    (:depot, :pass_test) => @condition != :faulty
+    (:depot, :ship(_)) => is_spare
+    (:to_site, :arrive_at_site(site)) => @site == some(site)
+    (:installed | :shelf | :to_depot | :depot | :to_site, :lose) => true
+    (:lost, :pull(_) | :arrive_at_site(_) | :arrive_at_depot) => true
+    else => false
+  }
+}
 
 // `fits` says whether the unit's model fits the site that the action names.
 pub fn State.next(self, action: Action, fits: Bool) -> State {
+  // Every move that the loop allows is accepted, and no other.
+  claim succeeds == @allows(action, fits)
+
+  // The unit ends up where the move takes it.
+  claim if succeeds {
+    match action {
+      :pull(_) | :arrive_at_site(_) => result.place == :shelf
+      :install(_) => result.place == :installed
+      :send_back(_) => result.place == :to_depot
+      :arrive_at_depot | :pass_test | :fail_test | :repair => result.place == :depot
+      :ship(_) => result.place == :to_site
+      :scrap => result.place == :scrapped
+      :lose => result.place == :lost
+    }
+  }
+
+  // Its condition is what the move shows of it. Being carried or stored shows nothing.
+  claim if succeeds {
+    match action {
+      :pull(_) => result.condition == :suspect
+      :pass_test => result.condition == :working
+      :fail_test => result.condition == :faulty
+      :repair => result.condition == :repaired
+      :arrive_at_depot | :lose if @condition == :working => result.condition == :untested
+      else => result.condition == @condition
+    }
+  }
+
+  // A unit that there's any reason to doubt stops being working, and so can't count as a spare.
+  claim if succeeds and action is :pull(_) | :fail_test | :repair | :lose | :arrive_at_depot {
+    result.condition != :working
+  }
+
   // A scrapped unit never comes back.
   claim if @place == :scrapped { fails }
 
   // Only a working unit that fits is sent to a site or put in a server.
   claim if succeeds and result.place is :to_site | :installed { @condition == :working and fits }
+
+  // A unit is only put in a server from that site's own shelf, so never while it's on its way.
+  claim if succeeds and result.place == :installed { @place == :shelf and @site == result.site }
 
   // A unit is only shipped from the depot, so it's never on its way to two sites.
   claim if succeeds and action is :ship(site) {
