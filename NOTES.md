@@ -30,8 +30,9 @@
   even those on their way.
 - The depot's word is taken that a new unit `is_tested`. Without that, it's untested.
 - An untested unit on a site's shelf has to go to the depot to be tested.
-- A working unit that's sent back to the depot, or is lost, becomes untested.
-- A unit that has failed a test needs a repair before it can pass one.
+- A working unit becomes untested when it gets back to the depot, or is lost.
+- A unit that has failed a test needs a repair before it can pass one. It stays faulty until then,
+  even if it's lost and a swap finds it in a server.
 - No fault was found if a suspect unit passes its test with no failed test or repair before it.
 - A shipment only arrives at the site that it was sent to. To correct a unit's place, report it lost,
   and then record its arrival, or the swap that pulled it. A loss doesn't change the empty bays.
@@ -42,6 +43,7 @@
 - An event's time is when it's recorded. It can't be backdated or undone, and earlier history can't
   be imported.
 - A return is timed from the swap. A trip or repair that ends in a loss or in scrapping isn't counted.
+  If a suspect or faulty unit turns up again, its return or repair is timed from then.
 - A part that's on its way counts in full, however far off it is.
 - Chances are rounded to a millionth. A tie goes to the site with the least cover, and then to the
   first by code. A part stays at the depot only if the chance is 0 at every site that it fits.

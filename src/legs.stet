@@ -16,7 +16,7 @@ pub Leg is Row
 
 fn leg_of(state: State) -> Leg? {
   match (state.place, state.condition) {
-    (:shelf | :to_depot, :suspect) => :return_trip
+    (:shelf | :to_depot, :suspect | :faulty) => :return_trip
     (:depot, :suspect | :faulty | :repaired) => :repair
     (:to_site, _) => :delivery
     else => none

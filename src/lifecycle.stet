@@ -94,7 +94,7 @@ pub fn State.next(self, action: Action, fits: Bool) -> State {
   // Its condition is what the move shows of it. Being carried or stored shows nothing.
   claim if succeeds {
     match action {
-      :pull(_) => result.condition == :suspect
+      :pull(_) if @condition != :faulty => result.condition == :suspect
       :pass_test => result.condition == :working
       :fail_test => result.condition == :faulty
       :repair => result.condition == :repaired
@@ -107,6 +107,9 @@ pub fn State.next(self, action: Action, fits: Bool) -> State {
   claim if succeeds and action is :pull(_) | :fail_test | :repair | :lose | :arrive_at_depot {
     result.condition != :working
   }
+
+  // Only a repair makes up for a failed test, wherever the unit goes in between.
+  claim if succeeds and @condition == :faulty and action != :repair { result.condition == :faulty }
 
   // A scrapped unit never comes back.
   claim if @place == :scrapped { fails }
@@ -185,6 +188,7 @@ table place_after(action: Action) -> Place {
 }
 
 table condition_after(action: Action, before: Condition) -> Condition {
+  :pull(_)                  | :faulty  => :faulty  // It was lost, and still needs its repair.
   :pull(_)                  | _        => :suspect
   :pass_test                | _        => :working
   :fail_test                | _        => :faulty

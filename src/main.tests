@@ -416,6 +416,21 @@ test "a return is timed from the swap, and a repair until the unit passes its te
   })
 }
 
+test "a faulty unit that's lost and turns up in a server still needs its repair, and is timed" {
+  with_network(() => {
+    add_spare("F1")
+    _ = record_test("F1", false)
+    _ = report(admin(), "/depot/losses", "F1")
+    expect record_swap(admin(), "akl", "F1").text_at("failed.condition") == "faulty"
+    _ = report(admin(), "/sites/akl/returns", "F1")
+    pass_days(30)
+    _ = report(admin(), "/depot/arrivals", "F1")
+
+    expect record_test("F1", true).text_at("code") == "needs_repair"
+    expect typical_days(:return_trip, Code("akl")) == (10 + 30) / 2
+  })
+}
+
 test "a return that's overdue counts before it arrives, and is forgotten after a year" {
   with_network(() => {
     _ = record_swap(admin(), "akl", "F1")
@@ -721,6 +736,7 @@ fn Tracked.after(self, move: Move, fits: Bool, empty: Int) -> Tracked? {
   is_spare = @condition == "working" and fits
   doubted = if @condition == "working" { "untested" } else { @condition }
   (place, condition) = match (move, @place[..]) {
+    (:fail_in_server, "lost") if @condition == "faulty" => ("shelf", "faulty")
     (:fail_in_server, "installed" | "lost") => ("shelf", "suspect")
     (:install, "shelf") if is_spare and empty > 0 => ("installed", "working")
     (:send_back, "shelf") => ("to_depot", @condition[..])
