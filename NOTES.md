@@ -46,6 +46,7 @@
   If a suspect or faulty unit turns up again, its return or repair is timed from then.
 - A part that's on its way counts in full, however far off it is.
 - Chances are rounded to a millionth. A tie goes to the site with the least cover, and then to the
-  first by code. A part stays at the depot only if the chance is 0 at every site that it fits.
+  first by code, in ASCII order. A part stays at the depot only if the chance is 0 at every site that
+  it fits.
 - A plan reserves nothing. It lists flagged units last, and otherwise begins with the models that fit
   the fewest sites.

@@ -10,21 +10,27 @@ pub fn Outlook.chance_of_running_out(self) -> Chance {
   @demand.chance_of_running_out(@stock.cover())
 }
 
+spec fn Outlook.exact_cover(self) -> Int { @stock.on_shelf + @stock.on_the_way - @stock.empty_bays }
+
 // How far the site's risk would fall if it were sent one more part.
 spec fn Outlook.gain(self) -> Int {
-  cover = @stock.on_shelf + @stock.on_the_way - @stock.empty_bays
-  @demand.exact_shortfall(cover) - @demand.exact_shortfall(cover + 1)
+  @demand.exact_shortfall(@exact_cover()) - @demand.exact_shortfall(@exact_cover() + 1)
 }
 
 spec fn Outlook.has_unfilled_bay(self) -> Bool {
   @stock.empty_bays > @stock.on_shelf + @stock.on_the_way
 }
 
-// Several sites may be certain to run out, so a tie goes to the one with the least cover.
-pub fn Outlook.urgency(self) -> (Int, Int) { (@chance_of_running_out(), -@stock.cover()) }
+// Several sites may be certain to run out, so a tie goes to the one with the least cover, and then
+// to the first by code. Codes are compared here, since a database's order depends on its locale.
+pub fn Outlook.is_ahead_of(self, other: Outlook) -> Bool {
+  (mine, theirs) = (@urgency(), other.urgency())
+  mine > theirs or (mine == theirs and @site < other.site)
+}
 
-// Returns the position of the site that a part of this model should go to. Of equals, it's the
-// first.
+fn Outlook.urgency(self) -> (Int, Int) { (@chance_of_running_out(), -@stock.cover()) }
+
+// Returns the position of the site that a part of this model should go to.
 pub fn best_site(sites: [Outlook], model: Code) -> Size? {
   // The part fits the site that gets it, and does some good there.
   claim if result is some(best) {
@@ -38,6 +44,15 @@ pub fn best_site(sites: [Outlook], model: Code) -> Size? {
     }
   }
 
+  // Of the sites where it would do as much good, it goes to the one with the least cover, and then
+  // to the first by code.
+  claim every site in sites {
+    if result is some(best) and site.fitting.has(model) and site.gain() == sites[best].gain() {
+      sites[best].exact_cover() <= site.exact_cover()
+        and if sites[best].exact_cover() == site.exact_cover() { sites[best].site <= site.site }
+    }
+  }
+
   // A site that has already run out is never passed over for one that hasn't.
   claim every site in sites {
     if site.fitting.has(model) and site.has_unfilled_bay() {
@@ -48,7 +63,7 @@ pub fn best_site(sites: [Outlook], model: Code) -> Size? {
   var chosen: Size? = none
   for at, site in sites {
     if site.chance_of_running_out() == 0 or not site.fitting.has(model) { continue }
-    if chosen is some(best) and site.urgency() <= sites[best].urgency() { continue }
+    if chosen is some(best) and not site.is_ahead_of(sites[best]) { continue }
     chosen = at
   }
 

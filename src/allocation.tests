@@ -25,6 +25,15 @@ test "of sites that are sure to run out, one that already has comes first" {
   expect best_site([site(500.0), site(0.1, on_the_way: 1, empty_bays: 1)], good) == 0
 }
 
+test "a tie goes to the least cover, and then to the first code, in whatever order they're listed" {
+  expect best_site([site(500.0, on_shelf: 2), site(400.0, on_the_way: 1)], good) == 1
+
+  // Most locales would put "aa" before "a-z".
+  (first, second) =
+    (Outlook { ..site(1.0), site: Code("a-z") }, Outlook { ..site(1.0), site: Code("aa") })
+  expect best_site([first, second], good) == 0 and best_site([second, first], good) == 1
+}
+
 test "a part stays if it fits nowhere, or no site needs it" {
   expect best_site([], good) is none
   expect best_site([site(2.0)], other) is none

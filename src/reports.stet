@@ -45,7 +45,7 @@ fn family_risks(_: SignedIn<Text>, edit tx: Tx, family: Code) -> Risks {
 }
 
 fn most_urgent_first(take forecasts: List<Forecast>) -> Risks {
-  forecasts.sort_with((a, b) => a.outlook.urgency() > b.outlook.urgency())
+  forecasts.sort_with((a, b) => a.outlook.is_ahead_of(b.outlook))
   Risks { items: forecasts.map(risk_of) }
 }
 
