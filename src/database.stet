@@ -148,5 +148,23 @@ pub Migrations is db.Schema {
       "index_failures",
       "create index failure_by_base on event (family, site, at) where action = 'pull'",
     ),
+    db_rules.on_update(
+      "no_fault_returns_never_fall",
+      "unit",
+      "new.no_fault_returns >= old.no_fault_returns",
+    ),
+    // These three keep a history's entries numbered from 1 with no gaps, and its unit at the last.
+    db_rules.on_update("unit_moves_one_entry_on", "unit", "new.last_event = old.last_event + 1"),
+    db_rules.on_insert(
+      "event_is_next_in_its_history",
+      "event",
+      """
+        new.number <= (select last_event from unit where unit.serial = new.serial)
+          and (new.number = 1 or exists (
+            select 1 from event earlier
+            where earlier.serial = new.serial and earlier.number = new.number - 1))
+        """,
+    ),
+    db_rules.on_delete("unit_is_never_removed", "unit", "false"),
   ]
 }

@@ -286,15 +286,80 @@ test "the database itself refuses to move a unit unrecorded, or to rewrite its h
       ("delete from event where serial = 'D2' and number = 1", "event_is_never_removed"),
     ]
 
-    with db.Pool = db.new_pool(), Db = test_db.of_scene() {
-      for (statement, rule) in bad_writes { expect refusal(statement).contains(rule) }
-    }
+    for (statement, rule) in bad_writes { expect refusal(statement).contains(rule) }
+  })
+}
+
+test "the database itself refuses to set a unit back, or to add to its history out of turn" {
+  with_network(() => {
+    add_spare("S1")
+    _ = ship("S1")  // This is its second entry.
+
+    bad_writes: List<(Sql, Text)> = [
+      ("update unit set place = 'depot', site = null, last_event = 1", "unit_moves_one_entry_on"),
+      ("update unit set model = 'hd-b'", "unit_moves_one_entry_on"),
+      (
+        """
+          with added as (insert into unit values ('S2', 'hd-a', 'drive', 'lost', null, 'faulty', 0, 2))
+          insert into event (serial, number, family, account, action, place, condition)
+          values ('S2', 2, 'drive', 1, 'lose', 'lost', 'faulty')
+          """,
+        "event_is_next_in_its_history",
+      ),
+      (
+        """
+          insert into event (serial, number, family, account, action, place, condition)
+          values ('S1', 3, 'drive', 1, 'scrap', 'scrapped', 'working')
+          """,
+        "event_is_next_in_its_history",
+      ),
+      (
+        """
+          insert into event (serial, number, family, account, action, place, condition)
+          values ('S1', 0, 'drive', 1, 'fail_test', 'depot', 'faulty')
+          """,
+        "event_is_next_in_its_history",
+      ),
+      (
+        """
+          with gone as (delete from unit returning *)
+          insert into unit select serial, model, family, 'depot', null, condition, 0, 1 from gone
+          """,
+        "unit_is_never_removed",
+      ),
+    ]
+
+    for (statement, rule) in bad_writes { expect refusal(statement).contains(rule) }
+    expect refusal("truncate unit cascade") != ""  // db_rules refuses this without naming a rule.
+    expect whereabouts("S1") == "to_site working"
+  })
+}
+
+test "the database itself refuses to clear a flag, even with an entry in the history" {
+  with_network(() => {
+    return_with_no_fault("F1")
+    put_back("F1")
+    return_with_no_fault("F1")
+
+    expect refusal("update unit set no_fault_returns = 0").contains("no_fault_returns_never_fall")
+    clear_with_entry: Sql = """
+      with cleared as (update unit set no_fault_returns = 1, last_event = last_event + 1 returning *)
+      insert into event (serial, number, family, account, action, place, condition)
+      select serial, last_event, family, 1, 'pass_test', place, condition from cleared
+      """
+    expect refusal(clear_with_entry).contains("no_fault_returns_never_fall")
+    expect admin().get("/units/F1").json_at("is_flagged") == "true"
   })
 }
 
 // Returns why the database refused a statement, or "" if it didn't.
 fn refusal(statement: Sql) -> Text {
-  db.transaction(tx => tx.execute(db.unchecked(statement))) catch e { return e.operator_message() }
+  with db.Pool = db.new_pool(), Db = test_db.of_scene() {
+    db.transaction(tx => tx.execute(db.unchecked(statement))) catch e {
+      return e.operator_message()
+    }
+  }
+
   ""
 }
 
