@@ -1,6 +1,7 @@
 // These tests run the real server beside an empty database, on a simulated network and clock.
-import json
+import json { Json }
 import keys { FakeKeys }
+import random
 import sql
 import tasks
 import server/access_test { Customer }
@@ -10,7 +11,8 @@ import server/scenarios { Reply, TestClient, anonymous, as_user, day, kill, star
 import server/test_db
 import ./legs
 import ./names { Code }
-import ./plain { Move, Tracked }
+import ./plain { Change, Move, Network, Tracked }
+import ./walk
 
 with scenarios
 
@@ -781,12 +783,12 @@ test "no sequence of requests breaks a rule of the database's, or gets a 500" (
 // ## The server against a plain model
 // Only "akl" takes the units here, so it needs no estimates to know where they're shipped.
 
-fn make(move: Move, serial: Str) -> Reply {
+fn make(move: Move, serial: Str, site: Str = "akl") -> Reply {
   match move {
-    :fail_in_server => record_swap(admin(), "akl", serial)
-    :install => report(admin(), "/sites/akl/installs", serial)
-    :send_back => report(admin(), "/sites/akl/returns", serial)
-    :reach_site => report(admin(), "/sites/akl/arrivals", serial)
+    :fail_in_server => record_swap(admin(), site, serial)
+    :install => report(admin(), "/sites/{site}/installs", serial)
+    :send_back => report(admin(), "/sites/{site}/returns", serial)
+    :reach_site => report(admin(), "/sites/{site}/arrivals", serial)
     :reach_depot => report(admin(), "/depot/arrivals", serial)
     :pass => record_test(serial, true)
     :flunk => record_test(serial, false)
@@ -849,4 +851,121 @@ test "the server agrees with a plain model of two units" (steps: Steps) {
       expect counted.int_at("items.0.empty_bays") == empty
     }
   })
+}
+
+// ## The server against a plain model of a network
+
+fn request(change: Change) -> Reply {
+  match change {
+    :register(serial, model, site, is_tested) => {
+      unit = json.object().put("serial", serial).put("model", model).put("site", site)
+      admin().post("/units", unit.put("is_tested", is_tested).finish())
+    }
+    :move(serial, move, site) => make(move, serial, site)
+    :swap(site, failed, model, replacement) => {
+      swap = json.object().put("failed", failed).put("failed_model", model)
+      admin().post("/sites/{site}/swaps", swap.put("replacement", replacement).finish())
+    }
+    :recount(site, family, installed, models, empty_bays) => {
+      base = json.object().put("installed", installed).put("models", models)
+      admin().put("/sites/{site}/installed/{family}", base.put("empty_bays", empty_bays).finish())
+    }
+  }
+}
+
+// Makes a change on the server and in the model, and expects both to accept it or both to refuse.
+fn change_both(edit network: Network, change: Change) {
+  reply = request(change)
+  var made = copy change
+  if change is :move(serial, :ship, _) {
+    if reply.status() == 409 and reply.text_at("code") == "not_needed" { return }
+    if reply.status() == 200 { made = :move(serial, :ship, reply.text_at("unit.site")) }
+  }
+
+  expected = network.after(made)
+  expect reply.status()
+    == if expected is none { 409 } else if made is :register(..) { 201 } else { 200 }
+  network = expected else return
+}
+
+fn expect_same_units(network: Network) {
+  listed = admin().get("/units")
+  expect listed.int_at("items.size") == network.units.size
+  for at, serial in network.units.keys().sorted() {
+    unit = network.units.get(serial) else panic("it's one of the keys")
+    expect listed.text_at("items.{at}.serial") == serial
+    expect listed.json_at("items.{at}.site") == json.encode(unit.site)
+    expect listed.text_at("items.{at}.place") == unit.tracked.place
+    expect listed.text_at("items.{at}.condition") == unit.tracked.condition
+    expect listed.int_at("items.{at}.no_fault_returns") == unit.tracked.no_fault_returns
+    expect listed.json_at("items.{at}.is_flagged") == "{unit.tracked.no_fault_returns >= 2}"
+  }
+}
+
+data Reported is Json {
+  site: Text,
+  family: Text,
+  installed: Int,
+  on_shelf: Int,
+  on_the_way: Int,
+  empty_bays: Int,
+}
+
+data Report is Json { items: List<Reported> }
+
+// Expects the report at `path` to have just these bases, each as the model has it.
+fn expect_same_risks(network: Network, path: Str, bases: [plain.Base]) {
+  risks = json.decode<Report>(admin().get(path).body).items
+  expect risks.map(risk => (risk.site, risk.family)).sorted()
+    == bases.map(base => (base.site, base.family)).sorted()
+
+  for risk in risks {
+    base = network.base(risk.site, risk.family)
+    expect risk.installed == base.installed and risk.empty_bays == base.empty_bays
+    expect risk.on_shelf == network.spares(base, "shelf")
+    expect risk.on_the_way == network.spares(base, "to_site")
+  }
+}
+
+fn expect_same_family(network: Network, family: Str) {
+  bases = network.bases.filter(base => base.family == family)
+  expect_same_risks(network, "/families/{family}/risk", bases)
+}
+
+fn expect_same_site(network: Network, site: Str) {
+  expect_same_risks(network, "/sites/{site}/risk", network.bases.filter(base => base.site == site))
+}
+
+// Takes both through the same random changes, and compares them after each.
+fn walk_both(seed: u64, steps: Int) {
+  var rng = random.new(seed), network = Network {}
+  for site in walk.sites { add_site(site) }
+  for family in walk.families {
+    details = `{"name":"Parts","annual_failure_percent":10,"repair_days":10}`
+    expect admin().put("/families/{family}", details).status() == 200
+  }
+
+  for model in walk.models {
+    details = json.object().put("name", model).put("family", plain.family_of(model)).finish()
+    expect admin().put("/models/{model}", details).status() == 200
+  }
+
+  // One site is left to be counted later.
+  for site in walk.sites[1..] {
+    for family in walk.families {
+      change_both(edit network, walk.recount(edit rng, site, family))
+    }
+  }
+
+  for step in 0..steps {
+    change_both(edit network, walk.next_change(edit rng, network))
+    expect_same_units(network)
+    for family in walk.families { expect_same_family(network, family) }
+    expect_same_site(network, walk.sites[step % walk.sites.size])
+  }
+}
+
+test "the server agrees with a plain model of a network, on long walks" {
+  set_time_limit(5m)
+  with_server(() => walk_both(seed: each(1, 2, 3), steps: 300))
 }

@@ -1,0 +1,71 @@
+// Makes up what happens next in a network. Most of it is allowed, so that units get round the loop.
+import random { Rng }
+import ./plain { Change, Move, Network }
+
+// One site has a family's code, which mustn't mix up their figures.
+pub const sites: List<Text> = ["nan", "akl", "fan", "syd"]
+pub const families: List<Text> = ["drive", "fan"]
+pub const models: List<Text> = ["drive-a", "drive-b", "drive-c", "fan-a", "fan-b"]
+
+// With few units, each comes round several times.
+const most_units = 14
+
+pub fn next_change(edit rng: Rng, network: Network) -> Change {
+  match rng.below(100) {
+    0..=7 => recount(edit rng, pick(edit rng, sites), pick(edit rng, families))
+    8..=17 => any_change(edit rng, network)
+    else => {
+      for _ in 0..200 {
+        change = any_change(edit rng, network)
+        if network.after(change) is not none { return change }
+      }
+
+      any_change(edit rng, network)
+    }
+  }
+}
+
+pub fn recount(edit rng: Rng, site: Str, family: Str) -> Change {
+  :recount(
+    site,
+    family,
+    installed: pick(edit rng, [0, 1, 2, 30, 30, 120, 120, 400]),
+    models: models.filter(model => plain.family_of(model) == family and rng.chance(0.7)),
+    empty_bays: if rng.chance(0.3) { rng.below(2) } else { none },
+  )
+}
+
+fn any_change(edit rng: Rng, network: Network) -> Change {
+  in_use = network.units.count((_, unit) => unit.tracked.place != "scrapped")
+  is_new = in_use == 0 or (in_use < most_units and rng.chance(0.05))
+  serial = if is_new { "U{network.units.size}" } else { pick(edit rng, network.units.keys()) }
+  unit = network.units.get(serial)
+  model = unit?.model else pick(edit rng, models)
+  site = if rng.chance(0.9) and unit?.site is some(own) { own } else { pick(edit rng, sites) }
+
+  if is_new and rng.chance(0.6) {
+    on_shelf = if rng.chance(0.5) { some(site) } else { none }
+    return :register(serial, model, on_shelf, is_tested: rng.chance(0.8))
+  }
+
+  move = Move.all[rng.weighted(Move.all.map(weight)) else panic("some weights aren't 0")]
+  if not is_new and move != :fail_in_server { return :move(serial, move, site) }
+
+  nearby = network.units.filter_map((other, held) => {
+    if held.site == some(site) and held.tracked.place == "shelf" { other } else { none }
+  })
+
+  :swap(site, serial, model, replacement: if rng.chance(0.7) { rng.choice(nearby) } else { none })
+}
+
+table weight(move: Move) -> F64 {
+  :install or :ship => 12.0
+  :fail_in_server or :reach_site or :reach_depot or :pass => 6.0
+  :send_back        => 4.0
+  :flunk or :mend   => 1.5
+  :lose or :scrap   => 0.5
+}
+
+fn pick<T: Copy>(edit rng: Rng, choices: [T]) -> T {
+  rng.choice(choices) else panic("there's always something to choose")
+}
