@@ -42,8 +42,10 @@
 - Every swap counts as a failure, even if no fault is found, since it still needed a spare.
 - An event's time is when it's recorded. It can't be backdated or undone, and earlier history can't
   be imported.
-- A return is timed from the swap. A trip or repair that ends in a loss or in scrapping isn't counted.
-  If a suspect or faulty unit turns up again, its return or repair is timed from then.
+- A return is timed from the swap. A repair is timed from when a failed unit reaches the depot, or
+  from when another fails a test or is mended there, until it passes a test.
+- A trip or repair that ends in a loss or in scrapping isn't counted, and nor is one that began over
+  365 days ago. If a failed unit turns up after a loss, it's timed from then.
 - A part that's on its way counts in full, however far off it is.
 - Chances are rounded to a millionth. A tie goes to the site with the least cover, and then to the
   first by code, in ASCII order. A part stays at the depot only if the chance is 0 at every site that

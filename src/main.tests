@@ -870,11 +870,24 @@ fn request(change: Change) -> Reply {
       base = json.object().put("installed", installed).put("models", models)
       admin().put("/sites/{site}/installed/{family}", base.put("empty_bays", empty_bays).finish())
     }
+    :quote_site(site, days) => {
+      details = json.object().put("name", site).put("transit_days", days)
+      admin().put("/sites/{site}", details.finish())
+    }
+    :quote_family(family, quoted) => {
+      details = json.object().put("name", family).put("annual_failure_percent", quoted.percent)
+      admin().put("/families/{family}", details.put("repair_days", quoted.repair_days).finish())
+    }
   }
+}
+
+fn now_in_days() -> F64 {
+  (Clock.now() - Moment.epoch()).float_seconds() / day.float_seconds()
 }
 
 // Makes a change on the server and in the model, and expects both to accept it or both to refuse.
 fn change_both(edit network: Network, change: Change) {
+  network.now = now_in_days()
   reply = request(change)
   var made = copy change
   if change is :move(serial, :ship, _) {
@@ -909,6 +922,20 @@ data Reported is Json {
   on_shelf: Int,
   on_the_way: Int,
   empty_bays: Int,
+  annual_failure_percent: F64,
+  turnaround_days: F64,
+  expected_failures: F64,
+  chance_of_running_out: F64,
+  expected_shortfall: F64,
+}
+
+// The server reads the clock a moment after the test does, and times a leg in whole seconds. So an
+// estimate may differ from the model's by this share.
+const drift = 0.0001
+
+// `rounding` is what the report's own rounding may add to that.
+fn is_near(reported: F64, expected: F64, rounding: F64 = 0.000001) -> Bool {
+  (reported - expected).abs() <= expected * drift + rounding
 }
 
 data Report is Json { items: List<Reported> }
@@ -924,6 +951,14 @@ fn expect_same_risks(network: Network, path: Str, bases: [plain.Base]) {
     expect risk.installed == base.installed and risk.empty_bays == base.empty_bays
     expect risk.on_shelf == network.spares(base, "shelf")
     expect risk.on_the_way == network.spares(base, "to_site")
+    expect is_near(risk.annual_failure_percent, network.failure_rate(base) * 100.0)
+    expect is_near(risk.turnaround_days, network.turnaround_days(base), rounding: 0.05)
+    expect is_near(risk.expected_failures, network.expected_failures(base))
+
+    // A small chance magnifies the drift, so these start from the mean that was just checked.
+    (cover, mean) = (network.cover(base), risk.expected_failures)
+    expect (risk.chance_of_running_out - plain.chance_of_running_out(cover, mean)).abs() < 0.000002
+    expect (risk.expected_shortfall - plain.expected_shortfall(cover, mean)).abs() < 0.00002
   }
 }
 
@@ -939,10 +974,9 @@ fn expect_same_site(network: Network, site: Str) {
 // Takes both through the same random changes, and compares them after each.
 fn walk_both(seed: u64, steps: Int) {
   var rng = random.new(seed), network = Network {}
-  for site in walk.sites { add_site(site) }
+  for site in walk.sites { change_both(edit network, walk.quote_site(edit rng, site)) }
   for family in walk.families {
-    details = `{"name":"Parts","annual_failure_percent":10,"repair_days":10}`
-    expect admin().put("/families/{family}", details).status() == 200
+    change_both(edit network, walk.quote_family(edit rng, family))
   }
 
   for model in walk.models {
@@ -959,6 +993,8 @@ fn walk_both(seed: u64, steps: Int) {
 
   for step in 0..steps {
     change_both(edit network, walk.next_change(edit rng, network))
+    scenarios.move_clock(day * walk.days_to_pass(edit rng))
+    network.now = now_in_days()
     expect_same_units(network)
     for family in walk.families { expect_same_family(network, family) }
     expect_same_site(network, walk.sites[step % walk.sites.size])

@@ -44,12 +44,23 @@ pub fn Tracked.after(self, move: Move, fits: Bool, empty: Int) -> Tracked? {
 
 // ## The network
 
-pub data Unit { model: Text, site: Text?, tracked: Tracked }
+// Times are in days.
+pub data Entry { at: F64, move: Move, site: Text?, before: Tracked }
+pub data Unit { model: Text, site: Text?, tracked: Tracked, history: List<Entry> = [] }
+pub data Family { percent: Int, repair_days: Int }
+pub data Count { at: F64, site: Text, family: Text, installed: Int }
 
 // One site's parts of one family.
 pub data Base { site: Text, family: Text, installed: Int, empty_bays: Int, models: List<Text> }
 
-pub data Network { units: Map<Text, Unit> = Map(), bases: List<Base> = [] }
+pub data Network {
+  now: F64 = 0.0,
+  transit_days: Map<Text, Int> = Map(),
+  families: Map<Text, Family> = Map(),
+  units: Map<Text, Unit> = Map(),
+  bases: List<Base> = [],
+  counts: List<Count> = [],  // Every count that an admin has given, oldest first.
+}
 
 // A model's code begins with its family's, as in "drive-a".
 pub fn family_of(model: Str) -> Text { model.cut('-').0 }
@@ -61,6 +72,8 @@ pub type Change =
   | move(serial: Text, move: Move, site: Text)
   | swap(site: Text, failed: Text, model: Text, replacement: Text?)
   | recount(site: Text, family: Text, installed: Int, models: List<Text>, empty_bays: Int?)
+  | quote_site(site: Text, transit_days: Int)
+  | quote_family(family: Text, quoted: Family)
 
 // Returns the network as the change leaves it, or none if the change should be refused.
 pub fn Network.after(self, change: Change) -> Network? {
@@ -85,7 +98,19 @@ pub fn Network.after(self, change: Change) -> Network? {
     :recount(site, family, installed, models, corrected) => {
       empty_bays = corrected else @base(site, family).empty_bays
       if empty_bays > installed { return none }
-      @with_base(Base { site, family, installed, empty_bays, models })
+      var next = @with_base(Base { site, family, installed, empty_bays, models })
+      next.counts.push(Count { at: @now, site, family, installed })
+      next
+    }
+    :quote_site(site, days) => {
+      var next = copy self
+      next.transit_days[site] = days
+      next
+    }
+    :quote_family(family, quoted) => {
+      var next = copy self
+      next.families[family] = quoted
+      next
     }
   }
 }
@@ -114,6 +139,7 @@ fn Network.after_move(self, serial: Str, move: Move, site: Str) -> Network? {
   edit moved = next.units.get(serial) else panic("it was there before")
   moved.tracked = tracked
   moved.site = if is_by_site or move == :ship { site } else { none }
+  moved.history.push(Entry { at: @now, move, site: moved.site, before: unit.tracked })
   next
 }
 
@@ -136,4 +162,134 @@ pub fn Network.spares(self, base: Base, place: Str) -> Int {
       and unit.tracked.condition == "working"
       and base.models.has(unit.model)
   })
+}
+
+// ## Estimates
+// These are worked out afresh from the whole history.
+
+const year = 365.0
+
+fn Network.is_recent(self, at: F64) -> Bool { @now - at < year }
+
+fn Network.failures(self, base: Base) -> F64 {
+  units = @units.values().filter(unit => family_of(unit.model) == base.family)
+  swaps = units.flat_map(unit => unit.history.filter(entry => entry.move == :fail_in_server))
+  F64(swaps.count(swap => swap.site == some(base.site) and @is_recent(swap.at)))
+}
+
+fn Network.part_years(self, base: Base) -> F64 {
+  counts = @counts.filter(count => count.site == base.site and count.family == base.family)
+  var part_days = 0.0
+  for at, count in counts {
+    (from, until) = (max(count.at, @now - year), counts.get(at + 1)?.at else @now)
+    if from < until { part_days += F64(count.installed) * (until - from) }
+  }
+
+  part_days / year
+}
+
+fn Network.quoted(self, family: Str) -> Family {
+  @families.get(family) else panic("a family is quoted before it's used")
+}
+
+// Failures per part per year. Each earlier figure counts for as much as three failures.
+pub fn Network.failure_rate(self, base: Base) -> F64 {
+  others = @bases.filter(other => other.family == base.family and other.site != base.site)
+  rated = F64(@quoted(base.family).percent) / 100.0
+  elsewhere = (3.0 + others.sum(other => @failures(other)))
+    / (3.0 / rated + others.sum(other => @part_years(other)))
+  (3.0 + @failures(base)) / (3.0 / elsewhere + @part_years(base))
+}
+
+pub table Leg | ends_with: Move {
+  return_trip | :reach_depot
+  repair      | :pass
+  delivery    | :reach_site
+}
+
+fn Entry.begins(self, leg: Leg) -> Bool {
+  was = @before.condition[..]
+  match (leg, @move) {
+    (:return_trip, :fail_in_server) | (:delivery, :ship) => true
+    (:return_trip, :reach_site) => was is "suspect" | "faulty"  // It was lost.
+    (:repair, :reach_depot) => was is "suspect" | "faulty" | "repaired"
+    (:repair, :flunk | :mend) => was is "working" | "untested"
+    else => false
+  }
+}
+
+// `subject` is the site of a trip, or the family of a repair. `days` is how long it took, or has
+// taken so far.
+pub data Timed { subject: Text, began: F64, days: F64, end: Move? }
+
+pub fn Network.timed(self, leg: Leg) -> List<Timed> {
+  var found = List<Timed>()
+  for _, unit in @units {
+    for at, first in unit.history {
+      if not first.begins(leg) { continue }
+      last = unit.history[at + 1..].first_where(
+        entry => entry.move == leg.ends_with or entry.move is :lose | :scrap
+      )
+      found.push(Timed {
+        subject: first.site else family_of(unit.model),
+        began: first.at,
+        days: (last?.at else @now) - first.at,
+        end: last?.move,
+      })
+    }
+  }
+
+  found
+}
+
+// The mean, with the quote as one sample, and with as many of the longest unfinished ones as make
+// it greatest.
+fn Network.typical_days(self, leg: Leg, subject: Str, quoted: Int) -> F64 {
+  recent = @timed(leg).filter(one => one.subject == subject and @is_recent(one.began))
+  var samples = recent.filter(one => one.end == some(leg.ends_with)).map(one => one.days)
+  samples.push(F64(quoted))
+  var greatest = samples.sum() / F64(samples.size)
+  for unfinished in recent.filter(one => one.end is none).sorted_by(one => -one.days) {
+    samples.push(unfinished.days)
+    greatest = max(greatest, samples.sum() / F64(samples.size))
+  }
+
+  greatest
+}
+
+pub fn Network.turnaround_days(self, base: Base) -> F64 {
+  transit_days = @transit_days.get(base.site) else panic("a site is quoted before it's used")
+  @typical_days(:return_trip, base.site, transit_days)
+    + @typical_days(:repair, base.family, @quoted(base.family).repair_days)
+    + @typical_days(:delivery, base.site, transit_days)
+}
+
+pub fn Network.expected_failures(self, base: Base) -> F64 {
+  F64(base.installed) * @failure_rate(base) * @turnaround_days(base) / year
+}
+
+pub fn Network.cover(self, base: Base) -> Int {
+  @spares(base, "shelf") + @spares(base, "to_site") - base.empty_bays
+}
+
+// The chance of each number of failures from 0 to `most`, by Poisson's formula.
+fn chances_up_to(most: Int, mean: F64) -> List<F64> {
+  var chances = List<F64>(), chance = (-mean).exp()
+  for failures in 0..=most {
+    chances.push(chance)
+    chance *= mean / F64(failures + 1)
+  }
+
+  chances
+}
+
+pub fn chance_of_running_out(cover: Int, mean: F64) -> F64 {
+  1.0 - chances_up_to(cover, mean).sum()
+}
+
+// It's the failures less the cover, plus the spares that can be expected to be left over.
+pub fn expected_shortfall(cover: Int, mean: F64) -> F64 {
+  var left_over = 0.0
+  for failures, chance in chances_up_to(cover, mean) { left_over += F64(cover - failures) * chance }
+  mean - F64(cover) + left_over
 }

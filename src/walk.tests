@@ -1,6 +1,6 @@
 // Makes up what happens next in a network. Most of it is allowed, so that units get round the loop.
 import random { Rng }
-import ./plain { Change, Move, Network }
+import ./plain { Change, Family, Move, Network }
 
 // One site has a family's code, which mustn't mix up their figures.
 pub const sites: List<Text> = ["nan", "akl", "fan", "syd"]
@@ -13,7 +13,9 @@ const most_units = 14
 pub fn next_change(edit rng: Rng, network: Network) -> Change {
   match rng.below(100) {
     0..=7 => recount(edit rng, pick(edit rng, sites), pick(edit rng, families))
-    8..=17 => any_change(edit rng, network)
+    8 => quote_site(edit rng, pick(edit rng, sites))
+    9 => quote_family(edit rng, pick(edit rng, families))
+    10..=19 => any_change(edit rng, network)
     else => {
       for _ in 0..200 {
         change = any_change(edit rng, network)
@@ -23,6 +25,17 @@ pub fn next_change(edit rng: Rng, network: Network) -> Change {
       any_change(edit rng, network)
     }
   }
+}
+
+// Some of these add up to exactly a year.
+pub fn days_to_pass(edit rng: Rng) -> Int {
+  if rng.chance(0.2) { pick(edit rng, [1, 4, 5, 10, 20, 25, 73]) } else { 0 }
+}
+
+pub fn quote_site(edit rng: Rng, site: Str) -> Change { :quote_site(site, rng.between(5, 40)) }
+
+pub fn quote_family(edit rng: Rng, family: Str) -> Change {
+  :quote_family(family, Family { percent: rng.between(1, 20), repair_days: rng.between(5, 30) })
 }
 
 pub fn recount(edit rng: Rng, site: Str, family: Str) -> Change {
