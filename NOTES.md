@@ -51,4 +51,4 @@
   first by code, in ASCII order. A part stays at the depot only if the chance is 0 at every site that
   it fits.
 - A plan reserves nothing. It lists flagged units last, and otherwise begins with the models that fit
-  the fewest sites.
+  the fewest sites, and then goes by serial number.

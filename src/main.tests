@@ -691,8 +691,8 @@ test "a unit that keeps coming back with no fault found is flagged" {
 }
 
 // Returns each planned shipment's serial number and site.
-fn plan(query: Str = "") -> List<(Text, Text)> {
-  reply = admin().get("/families/drive/plan{query}")
+fn plan(query: Str = "", family: Str = "drive") -> List<(Text, Text)> {
+  reply = admin().get("/families/{family}/plan{query}")
   List.filled_by(reply.int_at("items.size"), i => {
     (reply.text_at("items.{i}.serial"), reply.text_at("items.{i}.site"))
   })
@@ -890,9 +890,16 @@ fn change_both(edit network: Network, change: Change) {
   network.now = now_in_days()
   reply = request(change)
   var made = copy change
-  if change is :move(serial, :ship, _) {
-    if reply.status() == 409 and reply.text_at("code") == "not_needed" { return }
-    if reply.status() == 200 { made = :move(serial, :ship, reply.text_at("unit.site")) }
+  if change is :move(serial, :ship, _)
+      and network.units.get(serial) is some(unit)
+      and unit.is_ready() {
+    if reply.status() == 409 {
+      expect reply.text_at("code") == "not_needed" and network.is_right_choice(unit.model, none)
+      return
+    }
+
+    expect network.is_right_choice(unit.model, reply.text_at("unit.site"))
+    made = :move(serial, :ship, reply.text_at("unit.site"))
   }
 
   expected = network.after(made)
@@ -911,7 +918,7 @@ fn expect_same_units(network: Network) {
     expect listed.text_at("items.{at}.place") == unit.tracked.place
     expect listed.text_at("items.{at}.condition") == unit.tracked.condition
     expect listed.int_at("items.{at}.no_fault_returns") == unit.tracked.no_fault_returns
-    expect listed.json_at("items.{at}.is_flagged") == "{unit.tracked.no_fault_returns >= 2}"
+    expect listed.json_at("items.{at}.is_flagged") == "{unit.is_flagged()}"
   }
 }
 
@@ -929,13 +936,9 @@ data Reported is Json {
   expected_shortfall: F64,
 }
 
-// The server reads the clock a moment after the test does, and times a leg in whole seconds. So an
-// estimate may differ from the model's by this share.
-const drift = 0.0001
-
 // `rounding` is what the report's own rounding may add to that.
 fn is_near(reported: F64, expected: F64, rounding: F64 = 0.000001) -> Bool {
-  (reported - expected).abs() <= expected * drift + rounding
+  (reported - expected).abs() <= expected * plain.drift + rounding
 }
 
 data Report is Json { items: List<Reported> }
@@ -945,6 +948,12 @@ fn expect_same_risks(network: Network, path: Str, bases: [plain.Base]) {
   risks = json.decode<Report>(admin().get(path).body).items
   expect risks.map(risk => (risk.site, risk.family)).sorted()
     == bases.map(base => (base.site, base.family)).sorted()
+
+  expect risks
+    .map(risk => {
+      (-risk.chance_of_running_out, risk.on_shelf + risk.on_the_way - risk.empty_bays, risk.site)
+    })
+    .is_sorted()
 
   for risk in risks {
     base = network.base(risk.site, risk.family)
@@ -971,8 +980,21 @@ fn expect_same_site(network: Network, site: Str) {
   expect_same_risks(network, "/sites/{site}/risk", network.bases.filter(base => base.site == site))
 }
 
+fn expect_same_plan(network: Network, family: Str) {
+  planned = Map.of_pairs(plan(family: family))
+  var supposed = copy network, placed = List<Text>()
+  for (serial, model) in network.in_order_of_plan(family) {
+    expect supposed.is_right_choice(model, planned.get(serial))
+    site = planned.get(serial) else continue
+    supposed = supposed.after(:move(serial, :ship, site)) else panic("it's ready, and it fits")
+    placed.push(serial)
+  }
+
+  expect planned.keys() == placed
+}
+
 // Takes both through the same random changes, and compares them after each.
-fn walk_both(seed: u64, steps: Int) {
+fn walk_both(seed: u64, steps: Int) -> Network {
   var rng = random.new(seed), network = Network {}
   for site in walk.sites { change_both(edit network, walk.quote_site(edit rng, site)) }
   for family in walk.families {
@@ -998,10 +1020,31 @@ fn walk_both(seed: u64, steps: Int) {
     expect_same_units(network)
     for family in walk.families { expect_same_family(network, family) }
     expect_same_site(network, walk.sites[step % walk.sites.size])
+    expect_same_plan(network, walk.families[step % walk.families.size])
   }
+
+  network
 }
 
-test "the server agrees with a plain model of a network, on long walks" {
+test "the server agrees with a plain model of a network, over several years" {
   set_time_limit(5m)
-  with_server(() => walk_both(seed: each(1, 2, 3), steps: 300))
+  with_server(() => {
+    began = Clock.now()
+    network = walk_both(seed: each(1, 2, 3), steps: 600)
+
+    // A walk only shows something if it gets this far.
+    expect Clock.now() - began > day * 365 * 3
+    expect network.units.any((_, unit) => unit.is_flagged())
+    expect Set.of(network.timed(:delivery).map(trip => trip.subject)) == Set.of(walk.sites)
+    expect network.timed(:repair).any(repair => repair.end == some(:scrap))
+    for leg in plain.Leg.all {
+      expect network.timed(leg).any(one => one.end == some(leg.ends_with))
+      expect network.timed(leg).any(one => one.end == some(:lose))
+    }
+  })
+}
+
+test "the server agrees with a plain model of a network, on any walk" (seed: u64) {
+  set_time_limit(5m)
+  with_server(() => { _ = walk_both(seed, steps: 120) })
 }

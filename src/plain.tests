@@ -169,6 +169,10 @@ pub fn Network.spares(self, base: Base, place: Str) -> Int {
 
 const year = 365.0
 
+// The server reads the clock a moment after the test does, and times a leg in whole seconds. So an
+// estimate may differ from the model's by this share.
+pub const drift = 0.0001
+
 fn Network.is_recent(self, at: F64) -> Bool { @now - at < year }
 
 fn Network.failures(self, base: Base) -> F64 {
@@ -292,4 +296,43 @@ pub fn expected_shortfall(cover: Int, mean: F64) -> F64 {
   var left_over = 0.0
   for failures, chance in chances_up_to(cover, mean) { left_over += F64(cover - failures) * chance }
   mean - F64(cover) + left_over
+}
+
+// ## Shipments
+
+// In millionths, if the expected failures are `scale` times the model's.
+fn Network.chance(self, base: Base, scale: F64) -> F64 {
+  (chance_of_running_out(@cover(base), @expected_failures(base) * scale) * 1e6).round()
+}
+
+// Says whether a part of this model may go to `site`, or may stay at the depot if that's none. Only
+// where two chances are within the drift of each other may it go to either.
+pub fn Network.is_right_choice(self, model: Str, site: Text?) -> Bool {
+  fitting = @bases.filter(base => base.models.has(model))
+  code = site else return fitting.all(base => @chance(base, 1.0 - drift) == 0.0)
+  chosen = fitting.first_where(base => base.site == code) else return false
+  at_most = @chance(chosen, 1.0 + drift)
+
+  at_most > 0.0 and fitting.all(other => {
+    at_least = @chance(other, 1.0 - drift)
+    at_least < at_most
+      or (at_least == at_most and (@cover(chosen), chosen.site) <= (@cover(other), other.site))
+  })
+}
+
+pub fn Unit.is_ready(self) -> Bool {
+  @tracked.place == "depot" and @tracked.condition == "working"
+}
+
+pub fn Unit.is_flagged(self) -> Bool { @tracked.no_fault_returns >= 2 }
+
+// Returns the serial number and model of each unit that a plan should try to place, in order.
+pub fn Network.in_order_of_plan(self, family: Str) -> List<(Text, Text)> {
+  @units.entry_list()
+    .filter(entry => entry.value.is_ready() and family_of(entry.value.model) == family)
+    .sorted_by(entry => {
+      sites = @bases.count(base => base.models.has(entry.value.model))
+      (entry.value.is_flagged(), sites, entry.key[..])
+    })
+    .map(entry => (entry.key, entry.value.model))
 }

@@ -8,7 +8,7 @@ pub const families: List<Text> = ["drive", "fan"]
 pub const models: List<Text> = ["drive-a", "drive-b", "drive-c", "fan-a", "fan-b"]
 
 // With few units, each comes round several times.
-const most_units = 14
+const most_units = 18
 
 pub fn next_change(edit rng: Rng, network: Network) -> Change {
   match rng.below(100) {
@@ -61,7 +61,8 @@ fn any_change(edit rng: Rng, network: Network) -> Change {
     return :register(serial, model, on_shelf, is_tested: rng.chance(0.8))
   }
 
-  move = Move.all[rng.weighted(Move.all.map(weight)) else panic("some weights aren't 0")]
+  weights = Move.all.map(move => weight(move, unit?.tracked.condition == "working"))
+  move = Move.all[rng.weighted(weights) else panic("some weights aren't 0")]
   if not is_new and move != :fail_in_server { return :move(serial, move, site) }
 
   nearby = network.units.filter_map((other, held) => {
@@ -71,12 +72,14 @@ fn any_change(edit rng: Rng, network: Network) -> Change {
   :swap(site, serial, model, replacement: if rng.chance(0.7) { rng.choice(nearby) } else { none })
 }
 
-table weight(move: Move) -> F64 {
-  :install or :ship => 12.0
-  :fail_in_server or :reach_site or :reach_depot or :pass => 6.0
-  :send_back        => 4.0
-  :flunk or :mend   => 1.5
-  :lose or :scrap   => 0.5
+// Working units mostly go on toward a server, and the others toward the depot.
+table weight(move: Move, is_working: Bool) -> F64 {
+  :install            | _                                     => 20.0
+  :ship or :fail_in_server or :reach_site or :reach_depot | _ => 6.0
+  :send_back or :pass | false                                 => 6.0
+  :flunk or :mend     | false                                 => 1.5
+  :lose               | _                                     => 0.8
+  _                   | _                                     => 0.4
 }
 
 fn pick<T: Copy>(edit rng: Rng, choices: [T]) -> T {
