@@ -454,6 +454,109 @@ test "when two swaps take the same spare at once, only one gets it" {
   })
 }
 
+// All that a swap or an install writes.
+data Written { units: List<Text>, empty_bays: Int, entries: Int, failures: Int, open_returns: Int }
+
+fn written() -> Written {
+  units = admin().get("/units")
+  Written {
+    units: List.filled_by(units.int_at("items.size"), i => {
+      ["serial", "place", "condition"].map(field => units.text_at("items.{i}.{field}")).join(" ")
+    }),
+    empty_bays: empty_bays("akl"),
+    entries: test_db.rows("select 1 from event").size,
+    failures: test_db.rows("select 1 from event where action = 'pull'").size,
+    open_returns: test_db.rows("select 1 from leg where ended_at is null").size,
+  }
+}
+
+// Has a technician send a request while anything may fail, and then send it again.
+fn expect_saved_once(after: Written, send: fn(TestClient) -> Reply) {
+  technician = add_technician("akl").with_header("idempotency-key", "k")
+  before = written()
+  first = simulate(() => send(technician))
+  was_told = first.end is :status(200)
+  expect written() == after or (written() == before and not was_told)
+
+  again = send(technician)
+  expect again.status() == 200 and written() == after
+  if was_told { expect again.body == first.body }
+}
+
+test "whatever fails, a swap with a spare is saved once, whole or not at all" {
+  set_time_limit(5m)
+  with_network(() => {
+    add_spare("S1", site: "akl")
+    after = Written {
+      units: ["F1 shelf suspect", "S1 installed working"],
+      empty_bays: 0,
+      entries: 4,
+      failures: 1,
+      open_returns: 1,
+    }
+
+    expect_saved_once(after, technician => record_swap(technician, "akl", "F1", "S1"))
+  })
+}
+
+test "whatever fails, a swap with no spare empties one bay, and counts as one failure" {
+  set_time_limit(5m)
+  with_network(() => {
+    after = Written {
+      units: ["F1 shelf suspect"],
+      empty_bays: 1,
+      entries: 2,
+      failures: 1,
+      open_returns: 1,
+    }
+
+    expect_saved_once(after, technician => record_swap(technician, "akl", "F1"))
+  })
+}
+
+test "whatever fails, an install fills one bay with one spare, or does neither" {
+  set_time_limit(5m)
+  with_network(() => {
+    add_spare("S1", site: "akl")
+    for serial in ["F1", "F2"] { _ = record_swap(admin(), "akl", serial) }
+    after = Written {
+      units: ["F1 shelf suspect", "F2 shelf suspect", "S1 installed working"],
+      empty_bays: 1,
+      entries: 6,
+      failures: 2,
+      open_returns: 2,
+    }
+
+    expect_saved_once(after, technician => report(technician, "/sites/akl/installs", "S1"))
+  })
+}
+
+test "a swap that's sent three times at once is saved once, with a key or without" {
+  with_network(() => {
+    has_key = each(true, false)
+    client = if has_key { admin().with_header("idempotency-key", "k") } else { admin() }
+    statuses = tasks.map_index(3, _ => record_swap(client, "akl", "F1").status())
+    expect statuses.sorted() == if has_key { [200, 200, 200] } else { [200, 409, 409] }
+    expect written() == Written {
+      units: ["F1 shelf suspect"],
+      empty_bays: 1,
+      entries: 2,
+      failures: 1,
+      open_returns: 1,
+    }
+  })
+}
+
+test "when two spares are put in the last empty bay at once, one stays on the shelf" {
+  with_network(() => {
+    _ = record_swap(admin(), "akl", "F1")
+    for i in 0..2 { add_spare("S{i}", site: "akl") }
+    statuses = tasks.map_index(2, i => report(admin(), "/sites/akl/installs", "S{i}").status())
+    expect statuses.sorted() == [200, 409] and empty_bays("akl") == 0
+    expect [whereabouts("S0"), whereabouts("S1")].sorted() == ["installed working", "shelf working"]
+  })
+}
+
 // ## Turnaround times
 
 fn typical_days(leg: legs.Leg, subject: Code) -> Int {
