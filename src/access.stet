@@ -71,6 +71,12 @@ data Posting is Row { id: Int, role: Role, site: Code? }
 pub AtSite is verbs.Caller<Text> {
   checks = ["own site"]
   fn admit(take by: SignedIn<Text>, given: SiteInPath, edit tx: Tx) -> AtSite {
+    claim if succeeds {
+      any db.Tx.find<Posting> returned some(account) {
+        account.role == :admin or account.site == some(result.site)
+      }
+    }
+
     recorder = Recorder(by)
     posting = row.required(tx.find<Posting>(Accounts.rows(), recorder.account))
     if posting.role != :admin and posting.site != some(given.site) { fail error.forbidden() }

@@ -8,17 +8,59 @@ import system
 import server/config
 import server/db { Db }
 import server/http
-import ./access { Role }
+import ./access { Recorder, Role }
 import ./accounts
+import ./allocation
 import ./bases
 import ./catalog
 import ./database
 import ./depot
 import ./field
+import ./names { Code }
 import ./reports
 import ./shipments
 import ./sites
 import ./units
+
+// These hold for every route, including any that's added later.
+
+// A unit and its history are only written by registering it, or by applying a move to it.
+claim never uses access.units_for except [units.register, units.apply]
+claim never uses access.events_for except [units.register, units.apply]
+
+// A unit is only shipped to the site that was chosen for its model in the same transaction.
+claim before units.apply(_, _, unit, action, _) inside db.change {
+  if action is :ship(site) {
+    any allocation.send(outlooks, model) returned some(at) {
+      model == unit.model and at < outlooks.size and outlooks[at].site == site
+    }
+  }
+}
+
+// A site's moves are only recorded by a caller who was let in for that site, and the other moves by
+// one who was let in for the depot.
+claim before units.apply(_, by, _, action, _) inside db.change {
+  if action is :pull(site) | :install(site) | :send_back(site) | :arrive_at_site(site) {
+    is_from_site(by, some(site))
+  } else {
+    is_from_depot(by)
+  }
+}
+
+// A site only registers a unit that's in one of its own servers.
+claim before units.register(_, by, _, _, state) inside db.change {
+  is_from_depot(by) or (state.place == :installed and is_from_site(by, state.site))
+}
+
+spec fn is_from_site(by: Recorder, site: Code?) -> Bool {
+  any access.AtSite.admit returned caller {
+    caller.recorder.account == by.account and some(caller.site) == site
+  }
+}
+
+spec fn is_from_depot(by: Recorder) -> Bool {
+  any access.AtDepot.admit returned caller { caller.recorder.account == by.account }
+}
 
 fn add_routes(edit router: http.Router<Text>) {
   sites.add_routes(edit router)

@@ -47,6 +47,22 @@ pub fn register(edit tx: Tx, by: Recorder, serial: Serial, model: Code, state: S
 
 // Returns the unit as the action leaves it, or fails with 409 if that can't happen to it now.
 pub fn apply(edit tx: Tx, by: Recorder, unit: Unit, action: Action, note: Note?) -> Unit {
+  // The row that's saved is what `next` made of the unit.
+  claim before db.Tx.save<Units, sql.Everyone, Unit>(_, _, _, saved) {
+    any State.next(state, asked, _) returned next {
+      state == unit.state
+        and asked == action
+        and saved == Unit { ..unit, state: next, last_event: saved.last_event }
+    }
+  }
+
+  // `next` is only told that the unit fits if that was found for its own model, at that site.
+  claim before State.next(_, _, fits) {
+    if fits and action is :install(site) | :ship(site) {
+      bases.fits(site: site, model: unit.model) returned true
+    }
+  }
+
   fits = action.site() is some(site) and bases.fits(edit tx, site, unit.family, unit.model)
   state = unit.state.next(action, fits) catch refusal { fail refused(refusal, unit.state) }
 
