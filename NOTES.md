@@ -18,7 +18,8 @@
 4. A part goes where it lowers the risk most, and a site with an empty bay that nothing will fill is
    never passed over for one that can wait.
 5. A unit that keeps coming back with no fault found is flagged, and stays flagged.
-6. A scrapped unit never comes back, and no unit's history is rewritten.
+6. A scrapped unit never comes back. No unit's history is rewritten, and no unit is set back to an
+   earlier entry of it.
 7. A technician records only what happens at their own site.
 
 ## Other rules

@@ -84,22 +84,53 @@ All history is from the last 365 days.
 ## What's proved, and what isn't
 
 **Proved,** of the functions that make these decisions:
-- A scrapped unit never moves. A unit is only shipped from the depot, and only a working unit that
-  fits is shipped or installed. A registered unit only becomes working by passing a test at the depot.
-  A site can only move its own units and lost ones.
-- Each return with no fault found is counted once, and no move clears a flag.
+- Every move that the loop allows is accepted, and no other, and it leaves the unit in the right place
+  and condition. A scrapped unit never moves. A site can only move its own units and lost ones.
+- Only a working unit that fits is shipped or installed. It's only shipped from the depot, and only
+  installed from that site's shelf.
+- A registered unit only becomes working by passing a test at the depot. It stops being so when it's
+  pulled, fails a test, is repaired, is lost or gets back to the depot. One that has failed a test
+  stays faulty until it's repaired.
+- Each return with no fault found is counted once. The second flags the unit, and no move clears that.
 - A site's spares are exactly its working units that fit, on the shelf or on their way.
 - Given the forecasts, a part goes to a site that it fits, and no other that it fits would gain more.
-  It only stays at the depot if none would gain. A site that it fits, with an empty bay that nothing
-  will fill, is never passed over for a site without one. The part then counts as on its way.
+  A tie goes to the least cover, and then to the first by code. It only stays at the depot if no site
+  would gain. A site that it fits, with an empty bay that nothing will fill, is never passed over for a
+  site without one. The part then counts as on its way.
 - An unfinished trip or repair never shortens the estimate of its time.
 
-**Checked by the database at each commit:** a serial number has one row, with one place and one
-condition, which agree with its history. A unit that's on its way to a site, or installed, is working.
-A scrapped unit and a history's entries never change.
+**Proved of every route,** including any that's added later:
+- Only two functions write a unit or its history. One registers it, and the other saves the state that
+  the rules above give for a move.
+- A unit is only shipped to a site that was chosen for its model in the same transaction.
+- A site's moves are only recorded by a caller who was let in for that site, which takes an admin's
+  account or one of that site's. Other moves need a caller who was let in for the depot. So does
+  registering a unit, unless it's in one of the caller's own site's servers.
 
-**Only tested:** all of the SQL that feeds those functions, including looking up whether a model fits;
-that the allowed moves are accepted (against a plain model); when a flag is raised; the failure rates,
-timings and Poisson figures; the order of a plan; who may call each route; retries after a crash; and
-that shipments made at once count each other, even on two copies. With 1,000 sites and 50,000
-failures a year, choosing a site takes about 0.3 s.
+These proofs stop at the SQL. They don't show that a statement reads or writes the right rows, such as
+the caller's own account, the unit as it is now, the models that fit, or every site's forecast. Nor do
+they cover signing in, or the library's check of the depot's role.
+
+**Checked by the database at each commit,** whoever writes to it:
+- A serial number has one row, with one place and one condition, which agree with the last entry of
+  its history. Each change to a unit adds the next entry, so it can't be set back to an earlier one.
+- A unit that's on its way to a site, or installed, is working.
+- A unit's count of returns with no fault found never falls.
+- A scrapped unit and a history's entries never change, and no unit or entry is removed.
+
+The database doesn't know which moves are allowed. Another program could make a wrong one, but only by
+adding it to the history.
+
+**Only tested:**
+- The SQL, the empty bays, the failure rates, timings and Poisson figures, and the order of a report or
+  a plan. Besides examples, they're compared with a plain model (src/plain.tests) after each step of
+  random walks, over four sites, two families, five models and more than three years. Rates and
+  expected failures have to agree to one part in 10,000, and a shipment has to go to the model's site
+  unless another is that close.
+- Who may call each route.
+- That a swap, an install or a shipment is saved once, whole or not at all, when it's retried with its
+  key after a crash or a lost reply. The gate tries a sample of the possible faults.
+- That requests made at once don't share a spare or a bay, and that shipments made at once count each
+  other, even on two copies.
+
+With 1,000 sites and 50,000 failures a year, choosing a site takes about 0.3 s.
