@@ -142,6 +142,16 @@ test "only an admin hands out tokens, and a token ends when it's replaced or rev
   })
 }
 
+test "the first admin's token is a setting, so a request to end it is refused" {
+  with_server(() => {
+    for reply in [admin().delete("/accounts/1/token"), admin().post("/accounts/1/token", "")] {
+      expect reply.status() == 409 and reply.text_at("code") == "token_is_a_setting"
+    }
+
+    expect admin().get("/accounts").status() == 200
+  })
+}
+
 test "a technician belongs to a site that exists" {
   with_server(() => {
     expect admin().post("/accounts", `{"name":"Ann","role":"technician"}`).status() == 400
