@@ -40,6 +40,7 @@ fn add_account(name: Str, details: Str) -> TestClient {
   with_token(name, admin().post("/accounts/{id}/token", "").text_at("token"))
 }
 
+fn add_admin() -> TestClient { add_account("second admin", `{"name":"Ann","role":"admin"}`) }
 fn add_clerk() -> TestClient { add_account("clerk", `{"name":"Clerk","role":"depot"}`) }
 
 fn add_technician(site: Str) -> TestClient {
@@ -149,6 +150,39 @@ test "the first admin's token is a setting, so a request to end it is refused" {
     }
 
     expect admin().get("/accounts").status() == 200
+  })
+}
+
+type AccountId = Int where 1 <= it <= 4
+type TokenChange = replace(AccountId) | revoke(AccountId)
+type TokenChanges = List<TokenChange> where it.size <= 8
+
+test "a token works until the service says that it has ended, and no longer" (
+  changes: TokenChanges,
+) {
+  set_time_limit(5m)
+  with_server(() => {
+    add_site("akl")
+    var live = Map.of_pairs([(1, admin()), (2, add_admin()), (3, add_clerk())])
+    live[4] = add_technician("akl")
+    var ended = List<TestClient>()
+
+    for change in changes {
+      (id, reply) = match change {
+        :replace(id) => (id, admin().post("/accounts/{id}/token", ""))
+        :revoke(id) => (id, admin().delete("/accounts/{id}/token"))
+      }
+
+      is_done = reply.status() < 300
+      expect is_done or id == 1
+      if is_done {
+        if live.swap_remove(id) is some(client) { ended.push(client) }
+        if change is :replace(_) { live[id] = with_token("new", reply.text_at("token")) }
+      }
+
+      for _, client in live { expect client.get("/sites").status() == 200 }
+      for client in ended { expect client.get("/sites").status() == 401 }
+    }
   })
 }
 
