@@ -42,7 +42,7 @@ failed), `faulty` (failed a test), `repaired` (not tested since) or `working`.
 | Who | Route | Body, or what it does |
 |-|-|-|
 | admin | `POST /accounts`, `GET /accounts` | `name`, `role` (`technician`, `depot` or `admin`), and a technician's `site` |
-| admin | `POST /accounts/:id/token`, `DELETE` the same | Replaces or revokes the account's bearer token |
+| admin | `POST /accounts/:id/token`, `DELETE` the same | Replaces or revokes the account's bearer token. Account 1's is `ADMIN_TOKEN`, so change that and restart |
 | admin | `PUT /families/:family` | `name`, `annual_failure_percent`, `repair_days` |
 | admin | `PUT /models/:model` | `name`, `family` |
 | admin | `PUT /sites/:site` | `name`, `transit_days` |

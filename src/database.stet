@@ -166,5 +166,13 @@ pub Migrations is db.Schema {
         """,
     ),
     db_rules.on_delete("unit_is_never_removed", "unit", "false"),
+    db.step(
+      "first_admin_has_no_stored_token",
+      """
+        update account set token_hash = null where id = 1;
+        alter table account
+          add constraint first_admin_has_no_stored_token check (id <> 1 or token_hash is null)
+        """,
+    ),
   ]
 }

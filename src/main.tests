@@ -153,6 +153,15 @@ test "the first admin's token is a setting, so a request to end it is refused" {
   })
 }
 
+test "the first admin has no second token, even if an older build stored one" {
+  store_token: Sql = "update account set token_hash = sha256('a second token') where id = 1"
+  through_accounts = database.Migrations.steps[..4]
+  test_db.run(main, through_accounts, inserts: [store_token], () => {
+    expect with_token("old", "a second token").get("/sites").status() == 401
+    expect refusal(store_token).contains("first_admin_has_no_stored_token")
+  })
+}
+
 type AccountId = Int where 1 <= it <= 4
 type TokenChange = replace(AccountId) | revoke(AccountId)
 type TokenChanges = List<TokenChange> where it.size <= 8
