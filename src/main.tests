@@ -195,6 +195,31 @@ test "a token works until the service says that it has ended, and no longer" (
   })
 }
 
+// The request's headers arrive while the client's token works, and its body after `end_token`.
+fn send_across(client: TestClient, request: (Str, Str, Str), end_token: concurrent fn()) -> Reply {
+  (method, path, body) = request
+  (reply, _) = tasks.all(
+    () => client.with_slow_body(2s).call(method, path, body),
+    () => {
+      wait(1s)
+      end_token()
+    },
+  )
+
+  reply
+}
+
+test "a dismissed admin can't get a new token by a request that they began earlier" {
+  with_server(() => {
+    reply = send_across(add_admin(), ("POST", "/accounts/2/token", "\{}"), () => {
+      expect admin().delete("/accounts/2/token").status() == 204
+    })
+
+    expect reply.status() == 401
+    expect test_db.rows("select id from account where token_hash is not null").is_empty()
+  })
+}
+
 test "a technician belongs to a site that exists" {
   with_server(() => {
     expect admin().post("/accounts", `{"name":"Ann","role":"technician"}`).status() == 400
