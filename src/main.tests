@@ -948,6 +948,53 @@ fn with_catalog(scene: fn()) {
   })
 }
 
+// One request for each route that writes, with the account that sends it. In this order, each
+// works.
+fn every_write() -> List<(Int, (Str, Str, Str))> {
+  (ann, clerk, technician) = (2, 3, 4)
+  unit = `{"serial":"F1"}`
+  [
+    (ann, ("POST", "/accounts", `{"name":"Bob","role":"admin"}`)),
+    (ann, ("POST", "/accounts/5/token", "\{}")),
+    (ann, ("DELETE", "/accounts/5/token", "\{}")),
+    (ann, ("PUT", "/families/fan", `{"name":"Fans","annual_failure_percent":5,"repair_days":5}`)),
+    (ann, ("PUT", "/models/fan-a", `{"name":"A fan","family":"fan"}`)),
+    (ann, ("PUT", "/sites/syd", `{"name":"Sydney","transit_days":9}`)),
+    (ann, ("PUT", "/sites/akl/installed/fan", `{"installed":9,"models":["fan-a"]}`)),
+    (technician, ("POST", "/sites/akl/swaps", `{"failed":"F1","failed_model":"fan-a"}`)),
+    (technician, ("POST", "/sites/akl/returns", unit)),
+    (clerk, ("POST", "/depot/arrivals", unit)),
+    (clerk, ("POST", "/depot/repairs", unit)),
+    (clerk, ("POST", "/depot/tests", `{"serial":"F1","passed":true}`)),
+    (clerk, ("POST", "/depot/shipments", unit)),
+    (technician, ("POST", "/sites/akl/arrivals", unit)),
+    (technician, ("POST", "/sites/akl/installs", unit)),
+    (clerk, ("POST", "/depot/losses", unit)),
+    (clerk, ("POST", "/units", `{"serial":"F2","model":"fan-a"}`)),
+    (clerk, ("POST", "/depot/scrap", `{"serial":"F2"}`)),
+  ]
+}
+
+test "no route takes a write whose token ended while it was on its way" {
+  with_network(() => {
+    _ = [add_admin(), add_clerk(), add_technician("akl")]
+    revoke_or_replace = each("DELETE", "POST")
+    for (account, request) in every_write() {
+      path = "/accounts/{account}/token"
+      client = with_token("leaver", admin().post(path, "").text_at("token"))
+      refused = send_across(client, request, () => {
+        expect admin().call(revoke_or_replace, path, "").status() < 300
+      })
+
+      expect refused.status() == 401
+
+      // It's only refused for its token, and not for being slow.
+      renewed = with_token("stayer", admin().post(path, "").text_at("token"))
+      expect send_across(renewed, request, () => {}).status() < 300
+    }
+  })
+}
+
 // This finds each route by itself, including any that's added later.
 test "each route refuses strangers, and the roles that may not use it" {
   set_time_limit(5m)
