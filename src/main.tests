@@ -554,7 +554,11 @@ fn expect_saved_once(after: Written, send: fn(TestClient) -> Reply) {
   before = written()
   first = simulate(() => send(technician))
   was_told = first.end is :status(200)
-  expect written() == after or (written() == before and not was_told)
+
+  // A write goes on after its client is cut off, for up to 30 s, and `written` takes several reads.
+  if not was_told { wait(31s) }
+  saved = written()
+  expect saved == after or (saved == before and not was_told)
 
   again = send(technician)
   expect again.status() == 200 and written() == after
