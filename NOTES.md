@@ -21,11 +21,13 @@
 6. A scrapped unit never comes back. No unit's history is rewritten, and no unit is set back to an
    earlier entry of it.
 7. A technician records only what happens at their own site.
-8. A token stops working once the service says that it's been replaced or revoked.
+8. A token stops working once the service says that it's been replaced or revoked, even for a
+   write whose headers have already arrived.
 
 ## Other rules
 - Everyone who's signed in may read everything but the accounts. An account's role and site are fixed.
 - Account 1 has no token but `ADMIN_TOKEN`. A request to replace or revoke it gets 409.
+- A read that has begun when its token ends may finish, and so may a write whose transaction has.
 - Codes and serial numbers are 1 to 64 letters, digits or `. - _`, with a letter or digit first. Case
   is ignored: codes are kept in lower case, and serial numbers in upper case.
 - A model belongs to one family for good, so a spare is never counted for two kinds of bay.

@@ -21,44 +21,66 @@ pub type Role = technician | depot | admin
 pub Role is Json
 pub Role is Row
 
-pub type Admin = Staff<Text>
-
 // A migration adds this account.
 pub const first_admin = 1
+
+// An account, and the stored token that it signed in with.
+pub type Login { account: Int, token_hash: List<u8>? }
+
+fn account_id(login: Login) -> Text { "{login.account}" }
 
 data TokenOwner is Row { id: Int, role: Role }
 
 // The first admin's token is a setting. Every other is stored, as its hash.
-pub fn sign_in(request: http.SignInRequest, admin_token: keys.Key) -> auth.SignIn<Text> {
+pub fn sign_in(request: http.SignInRequest, admin_token: keys.Key) -> auth.SignIn<Login> {
   proof = auth.verify_key("ADMIN_TOKEN", request.bearer(), admin_token) catch e {
     return auth.key_unavailable(e)
   }
 
   if proof is not none {
-    return auth.by_proof_lookup(proof, _ => :found("{first_admin}", Int(Role.admin)))
+    login = Login { account: first_admin, token_hash: none }
+    return auth.by_proof_lookup_with_id(proof, _ => :found(login, Int(Role.admin)), account_id)
   }
 
-  auth.by_hash(request.bearer(), hash => {
+  auth.by_hash_with_id(request.bearer(), hash => {
     owner = Accounts.whole().find_by_token<TokenOwner>("token_hash", hash) else return :unknown
-    :found("{owner.id}", Int(owner.role))
-  })
+    :found(Login { account: owner.id, token_hash: copy hash[..] }, Int(owner.role))
+  }, account_id)
 }
 
-// Whoever may record what happens to a unit. Its history names their account.
+// A caller whose token still works in this transaction. Every write takes one, or a caller who has
+// one, since a token can end between a request's headers and its body.
 pub check Recorder { pub account: Int }
 
-fn Recorder.new(by: SignedIn<Text>) -> Recorder {
-  Recorder { account: by.id.to_int() else panic("sign_in gives an account's number") }
+data StoredToken is Row { id: Int, token_hash: List<u8>? }
+
+fn Recorder.new(login: Login, edit tx: Tx) -> Recorder {
+  claim if succeeds {
+    any db.Tx.find<StoredToken> returned some(stored) { stored.token_hash == login.token_hash }
+  }
+
+  stored = row.required(tx.find<StoredToken>(Accounts.rows(), login.account))
+  if stored.token_hash != login.token_hash { fail error.new(401, "that token has ended") }
+  Recorder { account: login.account }
+}
+
+pub check Admin { recorder: Recorder }
+
+pub Admin is verbs.Caller<Login> {
+  checks = ["admin"]
+  fn admit(take by: Staff<Login>, _given: (), edit tx: Tx) -> Admin {
+    Admin { recorder: Recorder(by.id, edit tx) }
+  }
 }
 
 // Someone from the depot, or an admin.
 pub check AtDepot { pub recorder: Recorder }
 
-pub AtDepot is verbs.Caller<Text> {
+pub AtDepot is verbs.Caller<Login> {
   checks = ["depot"]
   role = Int(Role.depot)
-  fn admit(take by: SignedIn<Text>, _given: (), edit _tx: verbs.NoDatabase) -> AtDepot {
-    AtDepot { recorder: Recorder(by) }
+  fn admit(take by: SignedIn<Login>, _given: (), edit tx: Tx) -> AtDepot {
+    AtDepot { recorder: Recorder(by.id, edit tx) }
   }
 }
 
@@ -68,16 +90,16 @@ pub check AtSite { pub recorder: Recorder, pub site: Code }
 data SiteInPath { site: Code }
 data Posting is Row { id: Int, role: Role, site: Code? }
 
-pub AtSite is verbs.Caller<Text> {
+pub AtSite is verbs.Caller<Login> {
   checks = ["own site"]
-  fn admit(take by: SignedIn<Text>, given: SiteInPath, edit tx: Tx) -> AtSite {
+  fn admit(take by: SignedIn<Login>, given: SiteInPath, edit tx: Tx) -> AtSite {
     claim if succeeds {
       any db.Tx.find<Posting> returned some(account) {
         account.role == :admin or account.site == some(result.site)
       }
     }
 
-    recorder = Recorder(by)
+    recorder = Recorder(by.id, edit tx)
     posting = row.required(tx.find<Posting>(Accounts.rows(), recorder.account))
     if posting.role != :admin and posting.site != some(given.site) { fail error.forbidden() }
     _ = error.found(tx.one<Code>("select code from {sites()} where code = {given.site}"))

@@ -8,12 +8,12 @@ import server/http { Created }
 import server/row
 import server/row_ids { Id }
 import server/verbs { Verbs }
-import ./access { Accounts, Admin, Role }
+import ./access { Accounts, Admin, Login, Role }
 import ./names { Code, Title }
 import ./paging { Paging }
 import ./sites
 
-pub fn add_routes(edit router: http.Router<Text>) {
+pub fn add_routes(edit router: http.Router<Login>) {
   router.read("GET /accounts", list_accounts)
   router.change("POST /accounts", add_account)
 

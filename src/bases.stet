@@ -7,13 +7,13 @@ import server/http { SignedIn }
 import server/row
 import server/row_ids { Id }
 import server/verbs { Verbs }
-import ./access { Admin, AtSite, Sites }
+import ./access { Admin, AtSite, Login, Sites }
 import ./catalog
 import ./names { Code }
 import ./paging { Paging }
 import ./sites
 
-pub fn add_routes(edit router: http.Router<Text>) {
+pub fn add_routes(edit router: http.Router<Login>) {
   router.query("GET /sites/:site/installed", list_bases)
   router.change("PUT /sites/:site/installed/:family", put_base)
 }
@@ -72,7 +72,7 @@ pub fn fill_a_bay(caller: AtSite, edit tx: Tx, family: Code) {
 
 // ## Routes
 
-fn list_bases(_: SignedIn<Text>, edit tx: Tx, site: Code, paging: Paging) -> Page<Base> {
+fn list_bases(_: SignedIn<Login>, edit tx: Tx, site: Code, paging: Paging) -> Page<Base> {
   sites.check_exists(edit tx, site)
   tx.page<Base>(all().where("site = {site}"), "family", paging.page())
 }

@@ -7,12 +7,12 @@ import server/http { SignedIn }
 import server/row
 import server/row_ids { Id }
 import server/verbs { Verbs }
-import ./access { Admin, Families, Models }
+import ./access { Admin, Families, Login, Models }
 import ./names { Code, Title }
 import ./paging { Paging }
 import ./sites { QuotedDays }
 
-pub fn add_routes(edit router: http.Router<Text>) {
+pub fn add_routes(edit router: http.Router<Login>) {
   router.read("GET /families", list_families)
   router.change("PUT /families/:family", put_family)
   router.read("GET /models", list_models)
@@ -38,7 +38,7 @@ pub fn find_family(edit tx: Tx, family: Code) -> Family {
     else fail error.new(404, "there's no such family", code: "unknown_family")
 }
 
-fn list_families(_: SignedIn<Text>, paging: Paging) -> Page<Family> {
+fn list_families(_: SignedIn<Login>, paging: Paging) -> Page<Family> {
   db.page<Family>(access.families(), "code", paging.page())
 }
 
@@ -68,7 +68,7 @@ pub fn family_of(edit tx: Tx, model: Code) -> Code {
     else fail error.new(404, "there's no such model", code: "unknown_model")
 }
 
-fn list_models(_: SignedIn<Text>, paging: Paging) -> Page<Model> {
+fn list_models(_: SignedIn<Login>, paging: Paging) -> Page<Model> {
   db.page<Model>(access.models(), "code", paging.page())
 }
 

@@ -3,13 +3,13 @@ import json { Json }
 import server/db { Tx }
 import server/http { Created }
 import server/verbs { Verbs }
-import ./access { AtDepot }
+import ./access { AtDepot, Login }
 import ./lifecycle { State }
 import ./names { Code, Serial }
 import ./sites
 import ./units { Note, Report, UnitView }
 
-pub fn add_routes(edit router: http.Router<Text>) {
+pub fn add_routes(edit router: http.Router<Login>) {
   router.change("POST /units", register)
   router.change("POST /depot/arrivals", receive)
   router.change("POST /depot/tests", record_test)

@@ -4,13 +4,13 @@ import json { Json }
 import server/db { Tx }
 import server/http
 import server/verbs { Verbs }
-import ./access { AtSite }
+import ./access { AtSite, Login }
 import ./bases
 import ./lifecycle { State }
 import ./names { Code, Serial }
 import ./units { Note, Report, Unit, UnitView }
 
-pub fn add_routes(edit router: http.Router<Text>) {
+pub fn add_routes(edit router: http.Router<Login>) {
   router.change("POST /sites/:site/swaps", swap_unit)
   router.change("POST /sites/:site/installs", install)
   router.change("POST /sites/:site/returns", send_back)

@@ -8,7 +8,7 @@ import system
 import server/config
 import server/db { Db }
 import server/http
-import ./access { Recorder, Role }
+import ./access { Login, Recorder, Role }
 import ./accounts
 import ./allocation
 import ./bases
@@ -62,7 +62,7 @@ spec fn is_from_depot(by: Recorder) -> Bool {
   any access.AtDepot.admit returned caller { caller.recorder.account == by.account }
 }
 
-fn add_routes(edit router: http.Router<Text>) {
+fn add_routes(edit router: http.Router<Login>) {
   sites.add_routes(edit router)
   accounts.add_routes(edit router)
   catalog.add_routes(edit router)

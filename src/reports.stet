@@ -3,12 +3,13 @@ import json { Json }
 import server/db { Tx }
 import server/http { SignedIn }
 import server/verbs { Verbs }
+import ./access { Login }
 import ./catalog
 import ./forecast { Forecast }
 import ./names { Code }
 import ./sites
 
-pub fn add_routes(edit router: http.Router<Text>) {
+pub fn add_routes(edit router: http.Router<Login>) {
   router.query("GET /sites/:site/risk", site_risks)
   router.query("GET /families/:family/risk", family_risks)
 }
@@ -34,12 +35,12 @@ data Risk {
 
 data Risks is Json { items: List<Risk> }
 
-fn site_risks(_: SignedIn<Text>, edit tx: Tx, site: Code) -> Risks {
+fn site_risks(_: SignedIn<Login>, edit tx: Tx, site: Code) -> Risks {
   sites.check_exists(edit tx, site)
   most_urgent_first(forecast.load(edit tx, :site(site)))
 }
 
-fn family_risks(_: SignedIn<Text>, edit tx: Tx, family: Code) -> Risks {
+fn family_risks(_: SignedIn<Login>, edit tx: Tx, family: Code) -> Risks {
   _ = catalog.find_family(edit tx, family)
   most_urgent_first(forecast.load(edit tx, :family(family)))
 }

@@ -4,7 +4,7 @@ import json { Json }
 import server/db { Tx }
 import server/http { SignedIn }
 import server/verbs { Verbs }
-import ./access { AtDepot }
+import ./access { AtDepot, Login }
 import ./allocation { Outlook }
 import ./catalog
 import ./forecast
@@ -13,7 +13,7 @@ import ./names { Code, Serial }
 import ./reports { Figure }
 import ./units { Report, Unit, UnitView }
 
-pub fn add_routes(edit router: http.Router<Text>) {
+pub fn add_routes(edit router: http.Router<Login>) {
   router.change("POST /depot/shipments", ship)
   router.query("GET /families/:family/plan", show_plan)
 }
@@ -45,7 +45,7 @@ data Planned { serial: Serial, model: Code, is_flagged: Bool, site: Code, effect
 data Plan is Json { items: List<Planned> }
 
 // Shows the next shipments, as they'd go if they were made now and in this order. It saves nothing.
-fn show_plan(_: SignedIn<Text>, edit tx: Tx, family: Code, wanted: PlanRequest) -> Plan {
+fn show_plan(_: SignedIn<Login>, edit tx: Tx, family: Code, wanted: PlanRequest) -> Plan {
   _ = catalog.find_family(edit tx, family)
   var sites = outlooks(edit tx, family), items = List<Planned>(), unneeded = Set<Code>()
   for unit in ready_units(edit tx, family) {

@@ -7,11 +7,11 @@ import server/http { SignedIn }
 import server/row
 import server/row_ids { Id }
 import server/verbs { Verbs }
-import ./access { Admin, Sites }
+import ./access { Admin, Login, Sites }
 import ./names { Code, Title }
 import ./paging { Paging }
 
-pub fn add_routes(edit router: http.Router<Text>) {
+pub fn add_routes(edit router: http.Router<Login>) {
   router.read("GET /sites", list_sites)
   router.change("PUT /sites/:site", put_site)
 }
@@ -27,7 +27,7 @@ pub fn check_exists(edit tx: Tx, site: Code) {
   }
 }
 
-fn list_sites(_: SignedIn<Text>, paging: Paging) -> Page<Site> {
+fn list_sites(_: SignedIn<Login>, paging: Paging) -> Page<Site> {
   db.page<Site>(access.sites(), "code", paging.page())
 }
 

@@ -6,7 +6,7 @@ import server/db { Page, Tx }
 import server/http { SignedIn }
 import server/row_ids { Id }
 import server/verbs { Verbs }
-import ./access { Recorder, Units }
+import ./access { Login, Recorder, Units }
 import ./bases
 import ./catalog
 import ./legs
@@ -14,7 +14,7 @@ import ./lifecycle { Action, Condition, Place, Refusal, State }
 import ./names { Code, Serial }
 import ./paging { Paging }
 
-pub fn add_routes(edit router: http.Router<Text>) {
+pub fn add_routes(edit router: http.Router<Login>) {
   router.read("GET /units", list_units)
   router.query("GET /units/:serial", show_unit)
   router.query("GET /units/:serial/history", list_history)
@@ -143,7 +143,7 @@ pub fn Unit.view(self) -> UnitView {
   }
 }
 
-fn show_unit(_: SignedIn<Text>, edit tx: Tx, serial: Serial) -> UnitView {
+fn show_unit(_: SignedIn<Login>, edit tx: Tx, serial: Serial) -> UnitView {
   get(edit tx, serial).view()
 }
 
@@ -156,7 +156,7 @@ data Filter is http.Query {
   is_flagged: Bool?,
 }
 
-fn list_units(_: SignedIn<Text>, filter: Filter, paging: Paging) -> Page<UnitView> {
+fn list_units(_: SignedIn<Login>, filter: Filter, paging: Paging) -> Page<UnitView> {
   var rows = access.units()
   if filter.family is some(family) { rows = rows.where("family = {family}") }
   if filter.model is some(model) { rows = rows.where("model = {model}") }
@@ -183,7 +183,7 @@ data Event is Json, Row {
   note: Text?,
 }
 
-fn list_history(_: SignedIn<Text>, edit tx: Tx, serial: Serial, paging: Paging) -> Page<Event> {
+fn list_history(_: SignedIn<Login>, edit tx: Tx, serial: Serial, paging: Paging) -> Page<Event> {
   _ = get(edit tx, serial)
   tx.page<Event>(access.events().where("serial = {serial}"), "number", paging.page())
 }
