@@ -47,9 +47,11 @@ claim before units.apply(_, by, _, action, _) inside db.change {
   }
 }
 
-// A site only registers a unit that's in one of its own servers.
+// The depot only registers a unit that's with it or on a shelf, so that's no way to ship or install
+// one. A site only registers a unit that's in one of its own servers.
 claim before units.register(_, by, _, _, state) inside db.change {
-  is_from_depot(by) or (state.place == :installed and is_from_site(by, state.site))
+  (state.place is :depot | :shelf and is_from_depot(by))
+    or (state.place == :installed and is_from_site(by, state.site))
 }
 
 spec fn is_from_site(by: Recorder, site: Code?) -> Bool {
