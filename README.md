@@ -64,8 +64,8 @@ failed), `faulty` (failed a test), `repaired` (not tested since) or `working`.
 
 An admin may call every route, and `GET /healthz` needs no token. A POST with no body listed takes a
 `serial`, and any swap or move of a unit may have a `note`. Send an `Idempotency-Key` header to make
-a retry safe. Lists other than risks and plans take `limit`, and `after` with the last page's `next`.
-A move that isn't allowed gets 409, with a `code` such as `wrong_place`, `not_working`,
+a retry safe for a day. Lists other than risks and plans take `limit`, and `after` with the last
+page's `next`. A move that isn't allowed gets 409, with a `code` such as `wrong_place`, `not_working`,
 `incompatible` or `not_needed`.
 
 ## How the risk is estimated
@@ -88,9 +88,9 @@ All history is from the last 365 days.
   and condition. A scrapped unit never moves. A site can only move its own units and lost ones.
 - Only a working unit that fits is shipped or installed. It's only shipped from the depot, and only
   installed from that site's shelf.
-- A registered unit only becomes working by passing a test at the depot. It stops being so when it's
-  pulled, fails a test, is repaired, is lost or gets back to the depot. One that has failed a test
-  stays faulty until it's repaired.
+- Unless it's registered as tested, a unit only becomes working by passing a test at the depot. It
+  stops being so when it's pulled, fails a test, is repaired, is lost or gets back to the depot. One
+  that has failed a test stays faulty until it's repaired.
 - Each return with no fault found is counted once. The second flags the unit, and no move clears that.
 - A site's spares are exactly its working units that fit, on the shelf or on their way.
 - Given the forecasts, a part goes to a site that it fits, and no other that it fits would gain more.
@@ -102,14 +102,15 @@ All history is from the last 365 days.
 **Proved of every route,** including any that's added later:
 - Only two functions write a unit or its history. One registers it, and the other saves the state that
   the rules above give for a move.
-- A unit is only shipped to a site that was chosen for its model in the same transaction.
+- A unit is only shipped to a site that was chosen for its model in the same transaction. None is
+  registered as already on its way.
 - A site's moves are only recorded by a caller who was let in for that site, which takes an admin's
   account or one of that site's. Other moves need a caller who was let in for the depot. So does
   registering a unit, unless it's in one of the caller's own site's servers.
 
-These proofs stop at the SQL. They don't show that a statement reads or writes the right rows, such as
-the caller's own account, the unit as it is now, the models that fit, or every site's forecast. Nor do
-they cover signing in, or the library's check of the depot's role.
+These proofs take the facts that they're given as true. Gathering those is only tested, both the SQL
+and the code around it. That includes the caller's account and role, the unit as it is now, whether
+its model fits, each site's stock and forecast, and that no site is left out of the choice.
 
 **Checked by the database at each commit,** whoever writes to it:
 - A serial number has one row, with one place and one condition, which agree with the last entry of
@@ -118,8 +119,8 @@ they cover signing in, or the library's check of the depot's role.
 - A unit's count of returns with no fault found never falls.
 - A scrapped unit and a history's entries never change, and no unit or entry is removed.
 
-The database doesn't know which moves are allowed. Another program could make a wrong one, but only by
-adding it to the history.
+The database doesn't know which moves are allowed. Another program could make a wrong one, or change a
+unit's model, but only by adding an entry to the history.
 
 **Only tested:**
 - The SQL, the empty bays, the failure rates, timings and Poisson figures, and the order of a report or
@@ -127,10 +128,11 @@ adding it to the history.
   random walks, over four sites, two families, five models and more than three years. Rates and
   expected failures have to agree to one part in 10,000, and a shipment has to go to the model's site
   unless another is that close.
-- Who may call each route.
+- Who may call each route, and that a token stops working once it's replaced or revoked.
 - That a swap, an install or a shipment is saved once, whole or not at all, when it's retried with its
   key after a crash or a lost reply. The gate tries a sample of the possible faults.
 - That requests made at once don't share a spare or a bay, and that shipments made at once count each
   other, even on two copies.
 
-With 1,000 sites and 50,000 failures a year, choosing a site takes about 0.3 s.
+With 1,000 sites and 50,000 failures a year, choosing a site takes about 0.3 s. Shipments take turns,
+so send them a few at a time. At that size, with 50 at once, about a third got 503 after 30 s.
