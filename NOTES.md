@@ -9,6 +9,27 @@
   once it has passed its test. The depot decides whether to scrap it.
 - **How often is "keeps coming back"?** It's taken to be twice in a unit's life.
 - **May the depot overrule the choice of site?** The spec has the service decide, so it may not.
+- **Should a shipment that's long overdue still count as a spare?** It does, until it's reported lost.
+  So a site with an empty bay, whose part has been stuck for 400 days, can be passed over. It could
+  stop counting after some multiple of the site's usual delivery.
+- **Should a trip that's still under way be forgotten after 365 days?** It is, like all history, so a
+  site's risk can fall overnight (from 80% to 17% in one trial) with nothing delivered. Keeping it
+  would have one mislaid part raise that site's risk until someone reports it lost.
+- **Should a failed part that's never sent back slow the whole site's turnaround?** It does, for every
+  family. One left on a shelf for 300 days took a site with no other trips from 56 days to 196. Trips
+  could be timed for each family, or a site could be allowed to scrap a part.
+- **Should mistakes and old records be correctable?** They aren't. A count of 24,000 for 240, put right
+  after a week, cut a small network's failure rate from 2% to 0.5%, and stays in the history for a
+  year. Twenty old swaps entered on the first day raised one to 38%. A unit that's registered as the
+  wrong model keeps it for good. An admin could be allowed to void or backdate an entry.
+- **Should losing an installed unit empty its bay?** It doesn't, since a loss is also how a wrong record
+  is corrected. If the part really is gone, the site's risk is too low and a spare can't be installed,
+  until an admin sets `empty_bays`.
+- **Should a plan share out the parts as a whole?** The spec places each part by itself, and so does a
+  plan. Where models fit overlapping sets of sites, it can give one site two parts and leave another's
+  bay empty, though another order would fill both.
+- **Should the depot keep a reserve?** It keeps none, and ships a part for any chance of a millionth or
+  more. One site of 240 drives would be sent eight, leaving none for the next site to run out.
 
 ## Rules that must always hold
 1. Each serial number is in exactly one place and one condition at a time.
