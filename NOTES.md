@@ -1,17 +1,6 @@
 # Notes
 
 ## Open questions about the spec
-- **What is the "risk" that a part should lower most?** It's taken to be the number of failures that
-  a site can expect to have no spare for. One more spare lowers that by the site's chance of running
-  out, so a part goes to the site that's likeliest to run out. Going by the fall in that chance
-  instead would starve the worst-off sites, since one part barely moves a chance that's near 100%.
-- **Should a flagged unit be held back?** The spec only says to flag it, so it may still be shipped
-  once it has passed its test. The depot decides whether to scrap it.
-- **How often is "keeps coming back"?** It's taken to be twice in a unit's life.
-- **May the depot overrule the choice of site?** The spec has the service decide, so it may not.
-- **Should a shipment that's long overdue still count as a spare?** It does, until it's reported lost.
-  So a site with an empty bay, whose part has been stuck for 400 days, can be passed over. It could
-  stop counting after some multiple of the site's usual delivery.
 - **Should a trip that's still under way be forgotten after 365 days?** It is, like all history, so a
   site's risk can fall overnight (from 80% to 17% in one trial) with nothing delivered. Keeping it
   would have one mislaid part raise that site's risk until someone reports it lost.
@@ -22,14 +11,6 @@
   after a week, cut a small network's failure rate from 2% to 0.5%, and stays in the history for a
   year. Twenty old swaps entered on the first day raised one to 38%. A unit that's registered as the
   wrong model keeps it for good. An admin could be allowed to void or backdate an entry.
-- **Should losing an installed unit empty its bay?** It doesn't, since a loss is also how a wrong record
-  is corrected. If the part really is gone, the site's risk is too low and a spare can't be installed,
-  until an admin sets `empty_bays`.
-- **Should a plan share out the parts as a whole?** The spec places each part by itself, and so does a
-  plan. Where models fit overlapping sets of sites, it can give one site two parts and leave another's
-  bay empty, though another order would fill both.
-- **Should the depot keep a reserve?** It keeps none, and ships a part for any chance of a millionth or
-  more. One site of 240 drives would be sent eight, leaving none for the next site to run out.
 
 ## Rules that must always hold
 1. Each serial number is in exactly one place and one condition at a time.
@@ -60,21 +41,30 @@
 - A unit that has failed a test needs a repair before it can pass one. It stays faulty until then,
   even if it's lost and a swap finds it in a server.
 - No fault was found if a suspect unit passes its test with no failed test or repair before it.
+- The second return with no fault found in a unit's life flags it. It may still be shipped once it has
+  passed its test.
 - A shipment only arrives at the site that it was sent to. To correct a unit's place, report it lost,
-  and then record its arrival, or the swap that pulled it. A loss doesn't change the empty bays.
+  and then record its arrival, or the swap that pulled it.
+- Losing an installed unit doesn't empty its bay. If the part really is gone, an admin sets
+  `empty_bays`.
 - A replacement has to be of the failed unit's family. A swap is saved whole or not at all.
 - The installed counts are what an admin says, up to 100,000 of a family at a site. The parts that
   came in a server are only registered when they first fail.
 - Every swap counts as a failure, even if no fault is found, since it still needed a spare.
-- An event's time is when it's recorded. It can't be backdated or undone, and earlier history can't
-  be imported.
+- An entry in a unit's history has the time when it was recorded. It can't be backdated or undone,
+  and earlier history can't be imported. A unit keeps the model that it was registered as.
 - A return is timed from the swap. A repair is timed from when a failed unit reaches the depot, or
   from when another fails a test or is mended there, until it passes a test.
 - A trip or repair that ends in a loss or in scrapping isn't counted, and nor is one that began over
   365 days ago. If a failed unit turns up after a loss, it's timed from then.
-- A part that's on its way counts in full, however far off it is.
+- A shipment counts in full as a spare until it arrives or is reported lost, however late it is.
+- Whether a unit is overdue is judged by today's `transit_days` or `repair_days`. Being overdue changes
+  nothing but which list it's in.
+- The risk to lower is the expected shortfall. The depot can't overrule the choice of site, and keeps
+  no reserve, since it may simply not ship.
 - Chances are rounded to a millionth. A tie goes to the site with the least cover, and then to the
   first by code, in ASCII order. A part stays at the depot only if the chance is 0 at every site that
   it fits.
+- A plan places each part by itself, so it can leave a bay empty that another order would fill.
 - A plan reserves nothing. It lists flagged units last, and otherwise begins with the models that fit
   the fewest sites, and then goes by serial number.
