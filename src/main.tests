@@ -4,6 +4,7 @@ import keys { FakeKeys }
 import random
 import sql
 import tasks
+import time
 import server/access_test { Customer }
 import server/db { Schema }
 import server/request_search
@@ -906,6 +907,86 @@ test "the plan has flagged units last, and leaves out those that no site needs" 
     add_spare("S1")
     for serial in ["B1", "B2"] { add_spare(serial, "hd-b") }
     expect plan() == [("S1", "akl"), ("F1", "akl")]
+  })
+}
+
+// ## Stray parts and typos
+
+// Moves the clock on to a moment after 00:00 UTC on that day.
+fn go_to_day(number: Int) {
+  scenarios.move_clock(date_of_day(number).start_of_day() + 1ms - Clock.now())
+}
+
+// Day 0 is the day after a scene begins.
+fn date_of_day(number: Int) -> time.Date {
+  time.Date.of(2027, 3, 2)?.plus_days(number) else panic("it's before the year 10000")
+}
+
+// "akl" and "bog" each have 240 drives and 240 power supplies from day 0. Every turnaround is
+// 21 + 14 + 21 days.
+fn with_twin_sites(scene: fn()) {
+  with_catalog(() => {
+    for family in ["drive", "psu"] {
+      _ = request(:quote_family(family, plain.Family { percent: 2, repair_days: 14 }))
+    }
+
+    go_to_day(0)
+    for site in ["akl", "bog"] {
+      add_site(site, transit_days: 21)
+      _ = put_drives(site, 240)
+      _ = admin().put("/sites/{site}/installed/psu", `{"installed":240,"models":["ps-a"]}`)
+    }
+
+    scene()
+  })
+}
+
+// Returns the risk to a site's drives, and then to its power supplies.
+fn risks_at(site: Str) -> List<Reported> {
+  risks = json.decode<Report>(admin().get("/sites/{site}/risk").body).items
+  risks.sorted_by(risk => risk.family[..])
+}
+
+fn turnarounds(site: Str) -> List<F64> { risks_at(site).map(risk => risk.turnaround_days) }
+
+fn ship_a_drive_to_akl(serial: Str) {
+  add_spare(serial)
+  expect ship(serial).text_at("unit.site") == "akl"
+}
+
+test "a shipment that never arrives counts until it's reported lost" {
+  with_twin_sites(() => {
+    ship_a_drive_to_akl("S1")
+    for (number, days) in [(364, 227.5), (366, 228.5), (400, 245.5)] {
+      go_to_day(number)
+      expect turnarounds("akl") == [days, days]
+    }
+
+    expect risks_at("akl")[0].on_the_way == 1
+    _ = report(admin(), "/depot/losses", "S1")
+    expect turnarounds("akl") == [56.0, 56.0] and risks_at("akl")[0].on_the_way == 0
+  })
+}
+
+test "a shipment that arrives late counts for a year from then" {
+  with_twin_sites(() => {
+    ship_a_drive_to_akl("S1")
+    go_to_day(400)
+    _ = report(admin(), "/sites/akl/arrivals", "S1")
+    for (number, days) in [(400, 245.5), (764, 245.5), (766, 56.0)] {
+      go_to_day(number)
+      expect turnarounds("akl") == [days, days]
+    }
+  })
+}
+
+test "a repair that's left alone counts until the unit is scrapped" {
+  with_twin_sites(() => {
+    for move in [Move.fail_in_server, :send_back, :reach_depot] { _ = make(move, "F1", "bog") }
+    go_to_day(500)
+    expect turnarounds("akl") == [299.0, 56.0]
+    _ = make(:scrap, "F1")
+    expect turnarounds("akl") == [56.0, 56.0]
   })
 }
 
