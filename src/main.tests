@@ -990,6 +990,41 @@ test "a repair that's left alone counts until the unit is scrapped" {
   })
 }
 
+// Sets a drive off on that leg of akl's loop, and returns the days that are quoted for it.
+fn begin_leg(leg: plain.Leg, serial: Str) -> Int {
+  match leg {
+    :delivery => ship_a_drive_to_akl(serial)
+    :return_trip => for move in [Move.fail_in_server, :send_back] { _ = make(move, serial) }
+    :repair => {
+      add_spare(serial)
+      _ = make(:flunk, serial)
+      _ = make(:mend, serial)
+    }
+  }
+
+  if leg == :repair { 14 } else { 21 }
+}
+
+type LongWait = Int where 22 <= it <= 5000
+
+test "any trip or repair counts for as long as it takes, and for 365 days more" (days: LongWait) {
+  set_time_limit(5m)
+  leg = each(plain.Leg.all)
+  with_twin_sites(() => {
+    quoted = begin_leg(leg, "D1")
+    slowed = 56.0 + F64(days - quoted) / 2.0
+    go_to_day(days)
+    expect turnarounds("akl")[0] == slowed
+
+    expect make(leg.ends_with, "D1").status() == 200
+    _ = make(:lose, "D1")  // so that it's on no further leg
+    go_to_day(days + 364)
+    expect turnarounds("akl")[0] == slowed
+    go_to_day(days + 366)
+    expect turnarounds("akl")[0] == 56.0
+  })
+}
+
 // ## Every route
 
 // Takes one unit round the whole loop, so that each route has a request that works.

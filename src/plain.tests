@@ -247,9 +247,9 @@ pub fn Network.timed(self, leg: Leg) -> List<Timed> {
 }
 
 // The mean, with the quote as one sample, and with as many of the longest unfinished ones as make
-// it greatest.
+// it greatest. An unfinished one lasts until now, so it's always recent.
 fn Network.typical_days(self, leg: Leg, subject: Str, quoted: Int) -> F64 {
-  recent = @timed(leg).filter(one => one.subject == subject and @is_recent(one.began))
+  recent = @timed(leg).filter(one => one.subject == subject and @is_recent(one.began + one.days))
   var samples = recent.filter(one => one.end == some(leg.ends_with)).map(one => one.days)
   samples.push(F64(quoted))
   var greatest = samples.sum() / F64(samples.size)
