@@ -1,9 +1,6 @@
 # Notes
 
 ## Open questions about the spec
-- **Should a trip that's still under way be forgotten after 365 days?** It is, like all history, so a
-  site's risk can fall overnight (from 80% to 17% in one trial) with nothing delivered. Keeping it
-  would have one mislaid part raise that site's risk until someone reports it lost.
 - **Should a failed part that's never sent back slow the whole site's turnaround?** It does, for every
   family. One left on a shelf for 300 days took a site with no other trips from 56 days to 196. Trips
   could be timed for each family, or a site could be allowed to scrap a part.
@@ -25,6 +22,7 @@
 7. A technician records only what happens at their own site.
 8. A token stops working once the service says that it's been replaced or revoked, even for a
    write whose headers have already arrived.
+9. A trip or repair that's still under way never drops out of the estimates through age.
 
 ## Other rules
 - Everyone who's signed in may read everything but the accounts. An account's role and site are fixed.
@@ -55,8 +53,8 @@
   and earlier history can't be imported. A unit keeps the model that it was registered as.
 - A return is timed from the swap. A repair is timed from when a failed unit reaches the depot, or
   from when another fails a test or is mended there, until it passes a test.
-- A trip or repair that ends in a loss or in scrapping isn't counted, and nor is one that began over
-  365 days ago. If a failed unit turns up after a loss, it's timed from then.
+- A trip or repair that ends in a loss or in scrapping isn't counted. If a failed unit turns up after
+  a loss, it's timed from then.
 - A shipment counts in full as a spare until it arrives or is reported lost, however late it is.
 - Whether a unit is overdue is judged by today's `transit_days` or `repair_days`. Being overdue changes
   nothing but which list it's in.

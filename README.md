@@ -70,12 +70,14 @@ page's `next`. A move that isn't allowed gets 409, with a `code` such as `wrong_
 
 ## How the risk is estimated
 
-All history is from the last 365 days.
+Swaps and installed counts are from the last 365 days. A trip or a repair counts for as long as it's
+under way, and for 365 days after it ends.
 
 - **Failure rate.** It starts from the maker's, is revised by the other sites' swaps, and then by the
   site's own. Each time, the earlier figure counts for as much as three failures.
 - **Turnaround.** It's the site's mean return trip, plus the family's mean repair, plus the site's
-  mean delivery. The quoted days count as one sample, and an unfinished one counts once it's overdue.
+  mean delivery. The quoted days count as one sample, and an unfinished one counts once it's above
+  the mean.
 - **Cover.** It's the working units that fit, on the shelf or on their way, less the empty bays.
 - **Risk.** The failures in one turnaround have a Poisson distribution. `chance_of_running_out` is the
   chance that they exceed the cover, and `expected_shortfall` is how many will have no spare. A part

@@ -174,5 +174,14 @@ pub Migrations is db.Schema {
           add constraint first_admin_has_no_stored_token check (id <> 1 or token_hash is null)
         """,
     ),
+    db.step(
+      "index_legs_by_end",
+      """
+        create index trip_by_end on leg (site, coalesce(ended_at, 'infinity'));
+        create index repair_by_end on leg (family, coalesce(ended_at, 'infinity'))
+          where kind = 'repair';
+        drop index trip_by_site, repair_by_family
+        """,
+    ),
   ]
 }

@@ -1,6 +1,6 @@
 // Failure rates and turnaround times, from a history that may be short or empty.
 
-// Anything older is forgotten, so that the estimates follow aging parts and new carriers.
+// What ended longer ago is forgotten, so that the estimates follow aging parts and new carriers.
 pub const history: Duration = 24h * 365
 
 // ## Failure rates

@@ -56,7 +56,8 @@ pub type Measured = Map<(Leg, Code), Timings>
 
 data Summary is Row { kind: Leg, subject: Code, timings: Timings }
 
-// Reads the timings of these sites' trips and these families' repairs.
+// Reads the timings of these sites' trips and these families' repairs. A leg only begins to age
+// once it has ended.
 pub fn measure(edit tx: Tx, sites: [Code], families: [Code]) -> Measured {
   summaries = tx.all<Summary>("""
     select kind, subject,
@@ -67,7 +68,7 @@ pub fn measure(edit tx: Tx, sites: [Code], families: [Code]) -> Measured {
       select kind, coalesce(site, family) as subject, ended_at,
         date_part('epoch', coalesce(ended_at, greatest(began_at, now())) - began_at)::bigint as seconds
       from {access.legs()}
-      where began_at > now() - {estimates.history}
+      where coalesce(ended_at, 'infinity') > now() - {estimates.history}
         and (site = any({sites}) or kind = 'repair' and family = any({families}))) timed
     group by kind, subject
     """)

@@ -685,13 +685,13 @@ test "a faulty unit that's lost and turns up in a server still needs its repair,
   })
 }
 
-test "a return that's overdue counts before it arrives, and is forgotten after a year" {
+test "a slow return counts before it arrives, even after a year" {
   with_network(() => {
     _ = record_swap(admin(), "akl", "F1")
     pass_days(90)
     expect typical_days(:return_trip, Code("akl")) == (10 + 90) / 2
     pass_days(280)
-    expect typical_days(:return_trip, Code("akl")) == 10
+    expect typical_days(:return_trip, Code("akl")) == (10 + 370) / 2
   })
 }
 
