@@ -1025,6 +1025,65 @@ test "any trip or repair counts for as long as it takes, and for 365 days more" 
   })
 }
 
+test "a failed part that's left on a shelf earns its site no more spares" {
+  with_twin_sites(() => {
+    _ = request(:swap("bog", "P1", "ps-a", none))
+    go_to_day(300)
+    expect turnarounds("bog") == [56.0, 56.0]
+    for i in 0..6 { add_spare("S{i}") }
+    expect plan().map(((_, site)) => site).sorted() == ["akl", "akl", "akl", "bog", "bog", "bog"]
+
+    _ = make(:send_back, "P1", "bog")
+    go_to_day(311)
+    _ = make(:reach_depot, "P1")
+    expect turnarounds("bog") == [51.0, 51.0]
+  })
+}
+
+test "a working part's return is timed too" {
+  with_twin_sites(() => {
+    add_spare("S1", site: "akl")
+    _ = make(:send_back, "S1")
+    go_to_day(41)
+    expect turnarounds("akl") == [66.0, 66.0]
+    go_to_day(43)
+    _ = make(:reach_depot, "S1")
+    expect turnarounds("akl") == [67.0, 67.0]
+  })
+}
+
+// This is what a build that timed returns from the swap had saved by day 311. A drive from bog was
+// sent back on day 300, and has just reached the depot. A power supply is still on akl's shelf.
+const timed_from_the_swap: Sql = """
+  insert into site values ('akl', 'Auckland', 21), ('bog', 'Bogota', 21);
+  insert into family values ('drive', 'Drives', 2, 14), ('psu', 'Power supplies', 2, 14);
+  insert into model values ('hd-a', 'A drive', 'drive'), ('ps-a', 'A power supply', 'psu');
+  insert into base select site.code, family.code, 240, 0 from site, family;
+  insert into base_period (site, family, installed, began_at)
+    select site, family, installed, now() - interval '311 days' from base;
+  with added as (
+    insert into unit values
+      ('D1', 'hd-a', 'drive', 'depot', null, 'suspect', 0, 4),
+      ('P1', 'ps-a', 'psu', 'shelf', 'akl', 'suspect', 0, 2))
+  insert into event (serial, number, family, at, account, action, place, site, condition) values
+    ('D1', 1, 'drive', now() - interval '311 days', 1, 'register', 'installed', 'bog', 'working'),
+    ('D1', 2, 'drive', now() - interval '311 days', 1, 'pull', 'shelf', 'bog', 'suspect'),
+    ('D1', 3, 'drive', now() - interval '11 days', 1, 'send_back', 'to_depot', 'bog', 'suspect'),
+    ('D1', 4, 'drive', now(), 1, 'arrive', 'depot', null, 'suspect'),
+    ('P1', 1, 'psu', now() - interval '311 days', 1, 'register', 'installed', 'akl', 'working'),
+    ('P1', 2, 'psu', now() - interval '311 days', 1, 'pull', 'shelf', 'akl', 'suspect');
+  insert into leg (serial, kind, site, family, began_at, ended_at) values
+    ('D1', 'return_trip', 'bog', 'drive', now() - interval '311 days', now()),
+    ('D1', 'repair', null, 'drive', now(), null),
+    ('P1', 'return_trip', 'akl', 'psu', now() - interval '311 days', null)
+  """
+
+test "time on a shelf doesn't count in what an older build recorded" {
+  test_db.run(main, database.Migrations.steps[..18], inserts: [timed_from_the_swap], () => {
+    expect turnarounds("bog") == [51.0, 51.0] and turnarounds("akl") == [56.0, 56.0]
+  })
+}
+
 // ## Every route
 
 // Takes one unit round the whole loop, so that each route has a request that works.
