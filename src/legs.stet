@@ -15,6 +15,12 @@ pub type Leg =
 pub Leg is Row
 
 fn leg_of(state: State) -> Leg? {
+  // No clock runs for a unit that's at a site, so a site gains nothing by holding on to it.
+  claim if state.place is :shelf | :installed { result is none }
+
+  // One always runs for a unit that's on its way, whatever its condition.
+  claim if state.place is :to_site | :to_depot { result is not none }
+
   match (state.place, state.condition) {
     (:shelf | :to_depot, :suspect | :faulty) => :return_trip
     (:depot, :suspect | :faulty | :repaired) => :repair

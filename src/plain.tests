@@ -214,8 +214,7 @@ pub table Leg | ends_with: Move {
 fn Entry.begins(self, leg: Leg) -> Bool {
   was = @before.condition[..]
   match (leg, @move) {
-    (:return_trip, :fail_in_server) | (:delivery, :ship) => true
-    (:return_trip, :reach_site) => was is "suspect" | "faulty"  // It was lost.
+    (:return_trip, :send_back) | (:delivery, :ship) => true
     (:repair, :reach_depot) => was is "suspect" | "faulty" | "repaired"
     (:repair, :flunk | :mend) => was is "working" | "untested"
     else => false
