@@ -1,9 +1,6 @@
 # Notes
 
 ## Open questions about the spec
-- **Should a failed part that's never sent back slow the whole site's turnaround?** It does, for every
-  family. One left on a shelf for 300 days took a site with no other trips from 56 days to 196. Trips
-  could be timed for each family, or a site could be allowed to scrap a part.
 - **Should mistakes and old records be correctable?** They aren't. A count of 24,000 for 240, put right
   after a week, cut a small network's failure rate from 2% to 0.5%, and stays in the history for a
   year. Twenty old swaps entered on the first day raised one to 38%. A unit that's registered as the
@@ -23,6 +20,7 @@
 8. A token stops working once the service says that it's been replaced or revoked, even for a
    write whose headers have already arrived.
 9. A trip or repair that's still under way never drops out of the estimates through age.
+10. How long a failed part lies on a shelf makes no difference to any turnaround.
 
 ## Other rules
 - Everyone who's signed in may read everything but the accounts. An account's role and site are fixed.
@@ -51,10 +49,10 @@
 - Every swap counts as a failure, even if no fault is found, since it still needed a spare.
 - An entry in a unit's history has the time when it was recorded. It can't be backdated or undone,
   and earlier history can't be imported. A unit keeps the model that it was registered as.
-- A return is timed from the swap. A repair is timed from when a failed unit reaches the depot, or
-  from when another fails a test or is mended there, until it passes a test.
-- A trip or repair that ends in a loss or in scrapping isn't counted. If a failed unit turns up after
-  a loss, it's timed from then.
+- A repair is timed from when a failed unit reaches the depot, or from when another fails a test or is
+  mended there, until it passes a test.
+- A trip or repair that ends in a loss or in scrapping isn't counted, even if the unit turns up. If a
+  failed one turns up at the depot, its repair is timed from then.
 - A shipment counts in full as a spare until it arrives or is reported lost, however late it is.
 - Whether a unit is overdue is judged by today's `transit_days` or `repair_days`. Being overdue changes
   nothing but which list it's in.

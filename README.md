@@ -14,6 +14,10 @@ That serves http://127.0.0.1:8080 on a development database. For a real one, set
 (Postgres 14 or later), and `HOST`, `PORT` and `HOSTS` (the names that it answers to) as needed. It
 creates its own tables, and any number of copies can share them.
 
+To upgrade from a build that timed returns from the swap, stop its copies first. This one retimes the
+recorded returns as it starts. After that, the database refuses an old copy's swaps, and an old build
+won't start.
+
 Once it prints `ready`, this takes a drive round the loop:
 
     api() { curl -s -X "$1" "127.0.0.1:8080$2" -H "Authorization: Bearer $ADMIN_TOKEN" ${3:+--json "$3"}; echo; }
@@ -77,7 +81,8 @@ under way, and for 365 days after it ends.
   site's own. Each time, the earlier figure counts for as much as three failures.
 - **Turnaround.** It's the site's mean return trip, plus the family's mean repair, plus the site's
   mean delivery. The quoted days count as one sample, and an unfinished one counts once it's above
-  the mean.
+  the mean. A return trip is from when a unit is sent back until it reaches the depot, whatever its
+  condition.
 - **Cover.** It's the working units that fit, on the shelf or on their way, less the empty bays.
 - **Risk.** The failures in one turnaround have a Poisson distribution. `chance_of_running_out` is the
   chance that they exceed the cover, and `expected_shortfall` is how many will have no spare. A part
@@ -100,6 +105,8 @@ under way, and for 365 days after it ends.
   would gain. A site that it fits, with an empty bay that nothing will fill, is never passed over for a
   site without one. The part then counts as on its way.
 - An unfinished trip or repair never shortens the estimate of its time.
+- A unit that's on a site's shelf or installed is on no trip or repair, and one that's on its way
+  always is. Saving those times and adding them up is only tested.
 
 **Proved of every route,** including any that's added later:
 - Only two functions write a unit or its history. One registers it, and the other saves the state that
@@ -119,6 +126,7 @@ its model fits, each site's stock and forecast, and that no site is left out of 
   its history. Each change to a unit adds the next entry, so it can't be set back to an earlier one.
 - A unit that's on its way to a site, or installed, is working.
 - A unit's count of returns with no fault found never falls.
+- A move leaves a unit with a return trip under way if it's on its way to the depot, and not otherwise.
 - A scrapped unit and a history's entries never change, and no unit or entry is removed.
 
 The database doesn't know which moves are allowed. Another program could make a wrong one, or change a
@@ -131,8 +139,9 @@ unit's model, but only by adding an entry to the history.
   expected failures have to agree to one part in 10,000, and a shipment has to go to the model's site
   unless another is that close.
 - Who may call each route, and that a token stops working once it's replaced or revoked.
-- That a swap, an install or a shipment is saved once, whole or not at all, when it's retried with its
-  key after a crash or a lost reply. The gate tries a sample of the possible faults.
+- That a swap, an install, a return or a shipment is saved once, whole or not at all, when it's
+  retried with its key after a crash or a lost reply. The gate tries a sample of the possible faults.
+- That retiming the recorded returns gives the same trips as if this build had recorded them.
 - That requests made at once don't share a spare or a bay, and that shipments made at once count each
   other, even on two copies.
 

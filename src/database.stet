@@ -183,5 +183,27 @@ pub Migrations is db.Schema {
         drop index trip_by_site, repair_by_family
         """,
     ),
+    // This comes first, so that a copy of an older build can't spoil what the next step mends.
+    db_rules.on_update(
+      "return_is_only_timed_on_the_way",
+      "unit",
+      """
+        (new.place = 'to_depot') = exists (
+          select 1 from leg
+          where leg.serial = new.serial and leg.kind = 'return_trip' and leg.ended_at is null)
+        """,
+    ),
+    db.step(
+      "time_returns_from_sending",
+      """
+        delete from leg where kind = 'return_trip';
+        insert into leg (serial, kind, site, family, began_at, ended_at)
+          select sent.serial, 'return_trip', sent.site, sent.family, sent.at,
+            case when ended.place = 'depot' then greatest(sent.at, ended.at) end
+          from event sent
+          left join event ended on ended.serial = sent.serial and ended.number = sent.number + 1
+          where sent.place = 'to_depot' and (ended.place is null or ended.place = 'depot')
+        """,
+    ).block_rollback(),
   ]
 }

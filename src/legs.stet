@@ -8,8 +8,8 @@ import ./lifecycle { State }
 import ./names { Code, Serial }
 
 pub type Leg =
-  | return_trip  // From being pulled to reaching the depot, including any wait on the site's shelf.
-  | repair       // From then until it passes a test.
+  | return_trip  // From being sent back to reaching the depot.
+  | repair       // From reaching the depot as failed, or being found so there, to passing a test.
   | delivery     // From being shipped to reaching the site.
 
 pub Leg is Row
@@ -22,7 +22,7 @@ fn leg_of(state: State) -> Leg? {
   claim if state.place is :to_site | :to_depot { result is not none }
 
   match (state.place, state.condition) {
-    (:shelf | :to_depot, :suspect | :faulty) => :return_trip
+    (:to_depot, _) => :return_trip
     (:depot, :suspect | :faulty | :repaired) => :repair
     (:to_site, _) => :delivery
     else => none

@@ -434,6 +434,24 @@ test "the database itself refuses to clear a flag, even with an entry in the his
   })
 }
 
+test "the database itself refuses a move that times a shelf, or doesn't time a return" {
+  with_network(() => {
+    for serial in ["S1", "S2"] { add_spare(serial, site: "akl") }
+    _ = report(admin(), "/sites/akl/returns", "S2")
+
+    // The one on the shelf is sent back, and the other is put back on it.
+    move_untimed: Sql = """
+      with moved as (
+        update unit set last_event = last_event + 1,
+          place = case place when 'shelf' then 'to_depot' else 'shelf' end
+        where serial = {each("S1", "S2")} returning *)
+      insert into event (serial, number, family, account, action, place, site, condition)
+      select serial, last_event, family, 1, 'move', place, site, condition from moved
+      """
+    expect refusal(move_untimed).contains("return_is_only_timed_on_the_way")
+  })
+}
+
 // Returns why the database refused a statement, or "" if it didn't.
 fn refusal(statement: Sql) -> Text {
   with db.Pool = db.new_pool(), Db = test_db.of_scene() {
@@ -533,7 +551,7 @@ test "when two swaps take the same spare at once, only one gets it" {
   })
 }
 
-// All that a swap or an install writes.
+// All that a swap, an install or a return writes.
 data Written { units: List<Text>, empty_bays: Int, entries: Int, failures: Int, open_returns: Int }
 
 fn written() -> Written {
@@ -575,7 +593,7 @@ test "whatever fails, a swap with a spare is saved once, whole or not at all" {
       empty_bays: 0,
       entries: 4,
       failures: 1,
-      open_returns: 1,
+      open_returns: 0,
     }
 
     expect_saved_once(after, technician => record_swap(technician, "akl", "F1", "S1"))
@@ -590,7 +608,7 @@ test "whatever fails, a swap with no spare empties one bay, and counts as one fa
       empty_bays: 1,
       entries: 2,
       failures: 1,
-      open_returns: 1,
+      open_returns: 0,
     }
 
     expect_saved_once(after, technician => record_swap(technician, "akl", "F1"))
@@ -607,10 +625,26 @@ test "whatever fails, an install fills one bay with one spare, or does neither" 
       empty_bays: 1,
       entries: 6,
       failures: 2,
-      open_returns: 2,
+      open_returns: 0,
     }
 
     expect_saved_once(after, technician => report(technician, "/sites/akl/installs", "S1"))
+  })
+}
+
+test "whatever fails, a return is saved once, along with the start of its trip" {
+  set_time_limit(5m)
+  with_network(() => {
+    _ = record_swap(admin(), "akl", "F1")
+    after = Written {
+      units: ["F1 to_depot suspect"],
+      empty_bays: 1,
+      entries: 3,
+      failures: 1,
+      open_returns: 1,
+    }
+
+    expect_saved_once(after, technician => report(technician, "/sites/akl/returns", "F1"))
   })
 }
 
@@ -625,7 +659,7 @@ test "a swap that's sent three times at once is saved once, with a key or withou
       empty_bays: 1,
       entries: 2,
       failures: 1,
-      open_returns: 1,
+      open_returns: 0,
     }
   })
 }
@@ -650,7 +684,7 @@ fn typical_days(leg: legs.Leg, subject: Code) -> Int {
   legs.typical_time(measured, leg, subject, quoted: day * 10) / day
 }
 
-test "a return is timed from the swap, and a repair until the unit passes its test" {
+test "a return is timed from when it's sent, and a repair until the unit passes its test" {
   with_network(() => {
     for serial in ["F1", "F2"] { _ = record_swap(admin(), "akl", serial) }
     pass_days(10)
@@ -664,7 +698,7 @@ test "a return is timed from the swap, and a repair until the unit passes its te
     _ = record_test("F1", true)
     pass_days(50)
 
-    expect typical_days(:return_trip, Code("akl")) == (10 + 40) / 2
+    expect typical_days(:return_trip, Code("akl")) == (10 + 30) / 2
     expect typical_days(:repair, Code("drive")) == (10 + 20) / 2
     expect typical_days(:return_trip, Code("nan")) == 10
   })
@@ -688,6 +722,7 @@ test "a faulty unit that's lost and turns up in a server still needs its repair,
 test "a slow return counts before it arrives, even after a year" {
   with_network(() => {
     _ = record_swap(admin(), "akl", "F1")
+    _ = report(admin(), "/sites/akl/returns", "F1")
     pass_days(90)
     expect typical_days(:return_trip, Code("akl")) == (10 + 90) / 2
     pass_days(280)
@@ -1433,6 +1468,20 @@ fn walk_both(seed: u64, steps: Int) -> Network {
   network
 }
 
+// Has the migration work the return trips out again from the units' histories.
+fn expect_same_returns_from_history() {
+  returns: Sql = """
+    select serial, site, family, began_at, ended_at from leg where kind = 'return_trip'
+    order by serial, began_at
+    """
+  recorded = test_db.rows(returns)
+  expect refusal("update leg set began_at = '2000-01-01' where kind = 'return_trip'") == ""
+  expect refusal("delete from st_step where name = 'time_returns_from_sending'") == ""
+  kill()
+  start([])
+  expect test_db.rows(returns) == recorded
+}
+
 test "the server agrees with a plain model of a network, over several years" {
   set_time_limit(5m)
   with_server(() => {
@@ -1448,10 +1497,15 @@ test "the server agrees with a plain model of a network, over several years" {
       expect network.timed(leg).any(one => one.end == some(leg.ends_with))
       expect network.timed(leg).any(one => one.end == some(:lose))
     }
+
+    expect_same_returns_from_history()
   })
 }
 
 test "the server agrees with a plain model of a network, on any walk" (seed: u64) {
   set_time_limit(5m)
-  with_server(() => { _ = walk_both(seed, steps: 120) })
+  with_server(() => {
+    _ = walk_both(seed, steps: 120)
+    expect_same_returns_from_history()
+  })
 }
