@@ -1119,6 +1119,61 @@ test "time on a shelf doesn't count in what an older build recorded" {
   })
 }
 
+fn put_drives_since(site: Str, installed: Int, since: Str) -> Reply {
+  details = json.object().put("installed", installed).put("models", ["hd-a"]).put("since", since)
+  admin().put("/sites/{site}/installed/drive", details.finish())
+}
+
+// Returns the drives' failure rate at akl, and at bog.
+fn drive_rates() -> List<Text> {
+  ["akl", "bog"].map(site => risks_at(site)[0].annual_failure_percent.to_fixed(3))
+}
+
+test "a mistyped count can be put right, as far back as the site's first" {
+  with_twin_sites(() => {
+    _ = put_drives("akl", 24_000)
+    go_to_day(7)
+    _ = put_drives("akl", 240)
+    expect drive_rates() == ["0.488", "0.488"]
+
+    for since in ["{date_of_day(0)}", "2000-01-01", "0000-01-01"] {
+      expect put_drives_since("akl", 240, since).status() == 200
+      expect drive_rates() == ["1.884", "1.884"]
+    }
+  })
+}
+
+test "a count can be backdated, but only to a real day that has begun" {
+  with_twin_sites(() => {
+    go_to_day(100)
+    expect put_drives_since("akl", 480, "{date_of_day(50)}").int_at("installed") == 480
+    expect drive_rates() == ["0.954", "0.954"]
+
+    scenarios.move_clock(day - 1m)  // It's nearly tomorrow.
+    before = drive_rates()
+    tomorrow = json.quote("{date_of_day(101)}")
+    for since in [
+      tomorrow[..],
+      `"9999-12-31"`,
+      `"2027-02-30"`,
+      `"last week"`,
+      `"2027-03-02T00:00:00Z"`,
+      `""`,
+      "20000",
+      "true",
+    ] {
+      body = `{"installed":9000,"models":[],"empty_bays":1,"since":` + since + "}"
+      refused = admin().put("/sites/akl/installed/drive", body)
+      expect refused.status() == 400 and refused.text_at("field") == "since"
+    }
+
+    expect drive_rates() == before
+    expect admin().get("/sites/akl/installed").json_at("items.0")
+      == `{"site":"akl","family":"drive","installed":480,"empty_bays":0,"models":["hd-a"]}`
+    expect put_drives_since("akl", 9000, "{date_of_day(100)}").status() == 200
+  })
+}
+
 // ## Every route
 
 // Takes one unit round the whole loop, so that each route has a request that works.
