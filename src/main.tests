@@ -947,9 +947,9 @@ test "the plan has flagged units last, and leaves out those that no site needs" 
 
 // ## Stray parts and typos
 
-// Moves the clock on to a moment after 00:00 UTC on that day.
+// Moves the clock on to 00:00 UTC on that day, unless the day has begun.
 fn go_to_day(number: Int) {
-  scenarios.move_clock(date_of_day(number).start_of_day() + 1ms - Clock.now())
+  scenarios.move_clock(max(date_of_day(number).start_of_day() - Clock.now(), 0s))
 }
 
 // Day 0 is the day after a scene begins.
@@ -1174,6 +1174,38 @@ test "a count can be backdated, but only to a real day that has begun" {
   })
 }
 
+type ShortWait = Int where 0 <= it <= 150
+data Typo { installed: bases.Bays, is_backdated: Bool, left_for_days: ShortWait }
+type Typos = List<Typo> where it.size <= 5
+
+// The power supplies are never mistyped, and are otherwise just like the drives.
+test "counts that have been replaced leave no trace in any failure rate" (
+  first_day: ShortWait,
+  typos: Typos,
+) {
+  set_time_limit(5m)
+  with_twin_sites(() => {
+    go_to_day(first_day)
+    since = "{date_of_day(first_day)}"
+    for typo in typos {
+      reply = if typo.is_backdated {
+        put_drives_since("akl", typo.installed, since)
+      } else {
+        put_drives("akl", typo.installed)
+      }
+
+      expect reply.status() == 200
+      scenarios.move_clock(day * typo.left_for_days)
+    }
+
+    expect put_drives_since("akl", 240, since).status() == 200
+    for site in ["akl", "bog"] {
+      risks = risks_at(site)
+      expect is_near(risks[0].annual_failure_percent, risks[1].annual_failure_percent)
+    }
+  })
+}
+
 // ## Every route
 
 // Takes one unit round the whole loop, so that each route has a request that works.
@@ -1363,8 +1395,9 @@ fn request(change: Change) -> Reply {
       swap = json.object().put("failed", failed).put("failed_model", model)
       admin().post("/sites/{site}/swaps", swap.put("replacement", replacement).finish())
     }
-    :recount(site, family, installed, models, empty_bays) => {
-      base = json.object().put("installed", installed).put("models", models)
+    :recount(site, family, installed, models, empty_bays, since) => {
+      date = since.map(number => "{time.date(Moment.epoch() + day * number)}")
+      base = json.object().put("installed", installed).put("models", models).put("since", date)
       admin().put("/sites/{site}/installed/{family}", base.put("empty_bays", empty_bays).finish())
     }
     :quote_site(site, days) => {
@@ -1506,7 +1539,7 @@ fn walk_both(seed: u64, steps: Int) -> Network {
   // One site is left to be counted later.
   for site in walk.sites[1..] {
     for family in walk.families {
-      change_both(edit network, walk.recount(edit rng, site, family))
+      change_both(edit network, walk.recount(edit rng, network, site, family))
     }
   }
 

@@ -44,11 +44,11 @@ pub fn Tracked.after(self, move: Move, fits: Bool, empty: Int) -> Tracked? {
 
 // ## The network
 
-// Times are in days.
+// Times are in days since 1970 began.
 pub data Entry { at: F64, move: Move, site: Text?, before: Tracked }
 pub data Unit { model: Text, site: Text?, tracked: Tracked, history: List<Entry> = [] }
 pub data Family { percent: Int, repair_days: Int }
-pub data Count { at: F64, site: Text, family: Text, installed: Int }
+pub data Count { from: F64, site: Text, family: Text, installed: Int }
 
 // One site's parts of one family.
 pub data Base { site: Text, family: Text, installed: Int, empty_bays: Int, models: List<Text> }
@@ -59,7 +59,7 @@ pub data Network {
   families: Map<Text, Family> = Map(),
   units: Map<Text, Unit> = Map(),
   bases: List<Base> = [],
-  counts: List<Count> = [],  // Every count that an admin has given, oldest first.
+  counts: List<Count> = [],  // Every count that an admin has given, in the order given.
 }
 
 // A model's code begins with its family's, as in "drive-a".
@@ -71,7 +71,14 @@ pub type Change =
   | register(serial: Text, model: Text, site: Text?, is_tested: Bool)
   | move(serial: Text, move: Move, site: Text)
   | swap(site: Text, failed: Text, model: Text, replacement: Text?)
-  | recount(site: Text, family: Text, installed: Int, models: List<Text>, empty_bays: Int?)
+  | recount(
+    site: Text,
+    family: Text,
+    installed: Int,
+    models: List<Text>,
+    empty_bays: Int?,
+    since: Int?,
+  )
   | quote_site(site: Text, transit_days: Int)
   | quote_family(family: Text, quoted: Family)
 
@@ -95,11 +102,13 @@ pub fn Network.after(self, change: Change) -> Network? {
       if family_of((try pulled.units.get(spare)).model) != family_of(model) { return none }
       pulled.after_move(spare, :install, site)
     }
-    :recount(site, family, installed, models, corrected) => {
+    :recount(site, family, installed, models, corrected, since) => {
       empty_bays = corrected else @base(site, family).empty_bays
       if empty_bays > installed { return none }
       var next = @with_base(Base { site, family, installed, empty_bays, models })
-      next.counts.push(Count { at: @now, site, family, installed })
+      first = @counts_of(site, family).first()?.from else @now
+      from = if since is some(day) { max(F64(day), first) } else { @now }
+      next.counts.push(Count { from, site, family, installed })
       next
     }
     :quote_site(site, days) => {
@@ -154,6 +163,10 @@ fn Network.with_base(self, base: Base) -> Network {
   Network { ..self, bases: others + [base] }
 }
 
+fn Network.counts_of(self, site: Str, family: Str) -> List<Count> {
+  @counts.filter(count => count.site == site and count.family == family)
+}
+
 // Counts a base's spares on the "shelf", or on their way "to_site".
 pub fn Network.spares(self, base: Base, place: Str) -> Int {
   @units.count((_, unit) => {
@@ -181,11 +194,13 @@ fn Network.failures(self, base: Base) -> F64 {
   F64(swaps.count(swap => swap.site == some(base.site) and @is_recent(swap.at)))
 }
 
+// A count only stands for the time that no later one covers.
 fn Network.part_years(self, base: Base) -> F64 {
-  counts = @counts.filter(count => count.site == base.site and count.family == base.family)
+  counts = @counts_of(base.site, base.family)
   var part_days = 0.0
   for at, count in counts {
-    (from, until) = (max(count.at, @now - year), counts.get(at + 1)?.at else @now)
+    from = max(count.from, @now - year)
+    until = counts[at + 1..].map(later => later.from).min() else @now
     if from < until { part_days += F64(count.installed) * (until - from) }
   }
 

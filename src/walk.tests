@@ -12,7 +12,7 @@ const most_units = 18
 
 pub fn next_change(edit rng: Rng, network: Network) -> Change {
   match rng.below(100) {
-    0..=7 => recount(edit rng, pick(edit rng, sites), pick(edit rng, families))
+    0..=7 => recount(edit rng, network, pick(edit rng, sites), pick(edit rng, families))
     8 => quote_site(edit rng, pick(edit rng, sites))
     9 => quote_family(edit rng, pick(edit rng, families))
     10..=19 => any_change(edit rng, network)
@@ -38,13 +38,15 @@ pub fn quote_family(edit rng: Rng, family: Str) -> Change {
   :quote_family(family, Family { percent: rng.between(1, 20), repair_days: rng.between(5, 30) })
 }
 
-pub fn recount(edit rng: Rng, site: Str, family: Str) -> Change {
+pub fn recount(edit rng: Rng, network: Network, site: Str, family: Str) -> Change {
+  today = network.now.floor().to_int() else panic("it's a date")
   :recount(
     site,
     family,
     installed: pick(edit rng, [0, 1, 2, 30, 30, 120, 120, 400]),
     models: models.filter(model => plain.family_of(model) == family and rng.chance(0.7)),
     empty_bays: if rng.chance(0.3) { rng.below(2) } else { none },
+    since: if rng.chance(0.4) { today - pick(edit rng, [0, 1, 30, 200, 400, 5000]) } else { none },
   )
 }
 
