@@ -1,10 +1,7 @@
 # Notes
 
 ## Open questions about the spec
-- **Should mistakes and old records be correctable?** They aren't. A count of 24,000 for 240, put right
-  after a week, cut a small network's failure rate from 2% to 0.5%, and stays in the history for a
-  year. Twenty old swaps entered on the first day raised one to 38%. A unit that's registered as the
-  wrong model keeps it for good. An admin could be allowed to void or backdate an entry.
+None.
 
 ## Rules that must always hold
 1. Each serial number is in exactly one place and one condition at a time.
@@ -21,6 +18,7 @@
    write whose headers have already arrived.
 9. A trip or repair that's still under way never drops out of the estimates through age.
 10. How long a failed part lies on a shelf makes no difference to any turnaround.
+11. After a count with `since`, the counts that it replaced have no effect on any failure rate.
 
 ## Other rules
 - Everyone who's signed in may read everything but the accounts. An account's role and site are fixed.
@@ -46,6 +44,8 @@
 - A replacement has to be of the failed unit's family. A swap is saved whole or not at all.
 - The installed counts are what an admin says, up to 100,000 of a family at a site. The parts that
   came in a server are only registered when they first fail.
+- The counts that a `since` replaces aren't kept. A site's first count of a family stands from now,
+  whatever its `since`. A `since` of null is the same as none, as for the other optional fields.
 - Every swap counts as a failure, even if no fault is found, since it still needed a spare.
 - An entry in a unit's history has the time when it was recorded. It can't be backdated or undone,
   and earlier history can't be imported. A unit keeps the model that it was registered as.

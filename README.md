@@ -50,7 +50,7 @@ failed), `faulty` (failed a test), `repaired` (not tested since) or `working`.
 | admin | `PUT /families/:family` | `name`, `annual_failure_percent`, `repair_days` |
 | admin | `PUT /models/:model` | `name`, `family` |
 | admin | `PUT /sites/:site` | `name`, `transit_days` |
-| admin | `PUT /sites/:site/installed/:family` | `installed`, `models`, and `empty_bays` to correct those |
+| admin | `PUT /sites/:site/installed/:family` | `installed`, `models`, `empty_bays` to correct those, and `since` to correct earlier counts |
 | technician | `POST /sites/:site/swaps` | `failed`, `failed_model` if it's a new serial number, and `replacement` if there's a spare |
 | technician | `POST /sites/:site/installs` | Puts a spare in a bay that a swap left empty |
 | technician | `POST /sites/:site/returns` | Sends a unit from the shelf to the depot |
@@ -71,6 +71,11 @@ An admin may call every route, and `GET /healthz` needs no token. A POST with no
 a retry safe for a day. Lists other than risks and plans take `limit`, and `after` with the last
 page's `next`. A move that isn't allowed gets 409, with a `code` such as `wrong_place`, `not_working`,
 `incompatible` or `not_needed`.
+
+To put a mistyped count right, send the true one with a `since`, such as `"2027-01-07"`. For the
+failure rates, it then stands from 00:00 UTC on that day until now, in place of every count for that
+stretch. It never reaches back before the site's first count of that family, and `models` and
+`empty_bays` still take effect from now. A date after today in UTC gets 400.
 
 ## How the risk is estimated
 
@@ -133,7 +138,7 @@ The database doesn't know which moves are allowed. Another program could make a 
 unit's model, but only by adding an entry to the history.
 
 **Only tested:**
-- The SQL, the empty bays, the failure rates, timings and Poisson figures, and the order of a report or
+- The SQL, the empty bays, corrected counts, the failure rates, timings and Poisson figures, and the order of a report or
   a plan. Besides examples, they're compared with a plain model (src/plain.tests) after each step of
   random walks, over four sites, two families, five models and more than three years. Rates and
   expected failures have to agree to one part in 10,000, and a shipment has to go to the model's site

@@ -2,6 +2,7 @@
 import error
 import json { Json }
 import sql { Row }
+import time
 import server/db { Page, Tx }
 import server/http { SignedIn }
 import server/row
@@ -78,9 +79,15 @@ fn list_bases(_: SignedIn<Login>, edit tx: Tx, site: Code, paging: Paging) -> Pa
 }
 
 // If `empty_bays` is left out, it stays as the technicians' swaps have left it.
-data BaseDetails is Json { installed: Bays, models: List<Code>, empty_bays: Bays? }
+data BaseDetails is Json {
+  installed: Bays,
+  models: List<Code>,
+  empty_bays: Bays?,
+  since: time.Date?,  // The day from which `installed` stands, for the failure rates.
+}
 
 fn put_base(admin: Admin, edit tx: Tx, site: Code, family: Code, details: BaseDetails) -> Base {
+  if details.since is some(date) { check_has_begun(edit tx, date) }
   sites.check_exists(edit tx, site)
   _ = catalog.find_family(edit tx, family)
   before = find(edit tx, site, family)
@@ -96,11 +103,20 @@ fn put_base(admin: Admin, edit tx: Tx, site: Code, family: Code, details: BaseDe
     set installed = excluded.installed, empty_bays = excluded.empty_bays
     """)
   replace_fits(admin, edit tx, site, family, details.models)
-  if before?.installed != details.installed {
+  if details.since is some(date) {
+    replace_periods(admin, edit tx, site, family, details.installed, date.start_of_day())
+  } else if before?.installed != details.installed {
     begin_period(admin, edit tx, site, family, details.installed)
   }
 
   row.required(find(edit tx, site, family))
+}
+
+// This goes by the database's clock, as every recorded time does.
+fn check_has_begun(edit tx: Tx, since: time.Date) {
+  if since.start_of_day() > row.required(tx.one<Moment>("select now()")) {
+    fail error.with_field(error.bad_request("can't be after today in UTC"), "since")
+  }
 }
 
 fn replace_fits(admin: Admin, edit tx: Tx, site: Code, family: Code, models: [Code]) {
@@ -126,4 +142,24 @@ fn begin_period(admin: Admin, edit tx: Tx, site: Code, family: Code, installed: 
   tx.execute(
     "insert into {periods} (site, family, installed) values ({site}, {family}, {installed})"
   )
+}
+
+// Puts this count in place of all those from `since` on, but doesn't reach back before the first.
+fn replace_periods(
+  admin: Admin,
+  edit tx: Tx,
+  site: Code,
+  family: Code,
+  installed: Bays,
+  since: Moment,
+) {
+  periods = access.periods_for(admin).where("site = {site} and family = {family}")
+  first = row.required(tx.one<Moment>("select coalesce(min(began_at), now()) from {periods}"))
+  began = max(since, first)
+  tx.execute("delete from {periods} where began_at >= {began}")
+  tx.execute("update {periods} set ended_at = {began} where ended_at is null or ended_at > {began}")
+  tx.execute("""
+    insert into {access.periods_for(admin)} (site, family, installed, began_at)
+    values ({site}, {family}, {installed}, {began})
+    """)
 }

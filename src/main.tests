@@ -1174,6 +1174,19 @@ test "a count can be backdated, but only to a real day that has begun" {
   })
 }
 
+test "of two corrections that are made at once, one stands for the whole stretch" {
+  with_twin_sites(() => {
+    go_to_day(100)
+    statuses = tasks.map_index(2, i => {
+      put_drives_since("akl", [480, 120][i], "{date_of_day(50)}").status()
+    })
+
+    expect statuses == [200, 200]
+    rate = if risks_at("akl")[0].installed == 480 { "0.954" } else { "1.132" }
+    expect drive_rates() == [rate, rate]
+  })
+}
+
 type ShortWait = Int where 0 <= it <= 150
 data Typo { installed: bases.Bays, is_backdated: Bool, left_for_days: ShortWait }
 type Typos = List<Typo> where it.size <= 5
