@@ -62,7 +62,7 @@ failed), `faulty` (failed a test), `repaired` (not tested since) or `working`.
 | depot | `POST /depot/losses` | Writes off a unit that isn't where it should be, until it turns up |
 | any | `GET /sites/:site/risk`, `/families/:family/risk` | The risks and their figures, most urgent first |
 | any | `GET /families/:family/plan` | Where the depot's next units would go, up to `limit` or 200 |
-| any | `GET /units` | Filters: `family`, `model`, `site`, `place`, `condition`, `is_flagged` |
+| any | `GET /units` | Filters: `family`, `model`, `site`, `place`, `condition`, `is_flagged`, `is_overdue` |
 | any | `GET /units/:serial`, `/units/:serial/history` | |
 | any | `GET /families`, `/models`, `/sites`, `/sites/:site/installed` | |
 
@@ -71,6 +71,11 @@ An admin may call every route, and `GET /healthz` needs no token. A POST with no
 a retry safe for a day. Lists other than risks and plans take `limit`, and `after` with the last
 page's `next`. A move that isn't allowed gets 409, with a `code` such as `wrong_place`, `not_working`,
 `incompatible` or `not_needed`.
+
+A unit is *overdue* if its present trip, to or from a site, has lasted more than twice that site's
+`transit_days`, or its present repair more than twice its family's `repair_days`. It weighs on the
+estimates until it arrives, passes its test, or is lost or scrapped, so check
+`GET /units?is_overdue=true` now and then.
 
 To put a mistyped count right, send the true one with a `since`, such as `"2027-01-07"`. For the
 failure rates, it then stands from 00:00 UTC on that day until now, in place of every count for that
@@ -138,11 +143,11 @@ The database doesn't know which moves are allowed. Another program could make a 
 unit's model, but only by adding an entry to the history.
 
 **Only tested:**
-- The SQL, the empty bays, corrected counts, the failure rates, timings and Poisson figures, and the order of a report or
-  a plan. Besides examples, they're compared with a plain model (src/plain.tests) after each step of
-  random walks, over four sites, two families, five models and more than three years. Rates and
-  expected failures have to agree to one part in 10,000, and a shipment has to go to the model's site
-  unless another is that close.
+- The SQL, the empty bays, corrected counts, the failure rates, timings and Poisson figures, which units
+  are overdue, and the order of a report or a plan. Besides examples, they're compared with a plain
+  model (src/plain.tests) after each step of random walks, over four sites, two families, five models
+  and more than three years. Rates and expected failures have to agree to one part in 10,000, and a
+  shipment has to go to the model's site unless another is that close.
 - Who may call each route, and that a token stops working once it's replaced or revoked.
 - That a swap, an install, a return or a shipment is saved once, whole or not at all, when it's
   retried with its key after a crash or a lost reply. The gate tries a sample of the possible faults.

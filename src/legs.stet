@@ -86,3 +86,17 @@ pub fn typical_time(measured: Measured, leg: Leg, subject: Code, quoted: Duratio
   timings = measured.get((leg, subject)) else return quoted
   Duration.from_seconds(estimates.typical_seconds(quoted.seconds(), timings))
 }
+
+pub data Overdue is Row { serial: Serial }
+
+// The units whose present trip or repair has lasted more than twice the days that are quoted for
+// it.
+pub fn overdue() -> sql.Rows<Overdue> {
+  """
+    select leg.serial from {access.legs()}
+    left join {access.sites()} on site.code = leg.site
+    join {access.families()} on family.code = leg.family
+    where leg.ended_at is null and now() - leg.began_at > 2 * interval '24 hours'
+      * case leg.kind when 'repair' then family.repair_days else site.transit_days end
+    """
+}

@@ -1018,10 +1018,14 @@ test "a shipment that arrives late counts for a year from then" {
 test "a repair that's left alone counts until the unit is scrapped" {
   with_twin_sites(() => {
     for move in [Move.fail_in_server, :send_back, :reach_depot] { _ = make(move, "F1", "bog") }
+    go_to_day(27)
+    expect serials("is_overdue=true") == []
+    go_to_day(29)
+    expect serials("is_overdue=true") == ["F1"]
     go_to_day(500)
     expect turnarounds("akl") == [299.0, 56.0]
     _ = make(:scrap, "F1")
-    expect turnarounds("akl") == [56.0, 56.0]
+    expect turnarounds("akl") == [56.0, 56.0] and serials("is_overdue=true") == []
   })
 }
 
@@ -1064,7 +1068,7 @@ test "a failed part that's left on a shelf earns its site no more spares" {
   with_twin_sites(() => {
     _ = request(:swap("bog", "P1", "ps-a", none))
     go_to_day(300)
-    expect turnarounds("bog") == [56.0, 56.0]
+    expect turnarounds("bog") == [56.0, 56.0] and serials("is_overdue=true") == []
     for i in 0..6 { add_spare("S{i}") }
     expect plan().map(((_, site)) => site).sorted() == ["akl", "akl", "akl", "bog", "bog", "bog"]
 
@@ -1080,10 +1084,12 @@ test "a working part's return is timed too" {
     add_spare("S1", site: "akl")
     _ = make(:send_back, "S1")
     go_to_day(41)
-    expect turnarounds("akl") == [66.0, 66.0]
+    expect turnarounds("akl") == [66.0, 66.0] and serials("is_overdue=true") == []
     go_to_day(43)
+    for query in ["is_overdue=true", "is_overdue=true&site=akl"] { expect serials(query) == ["S1"] }
+    for query in ["is_overdue=true&site=bog", "is_overdue=false"] { expect serials(query) == [] }
     _ = make(:reach_depot, "S1")
-    expect turnarounds("akl") == [67.0, 67.0]
+    expect turnarounds("akl") == [67.0, 67.0] and serials("is_overdue=true") == []
   })
 }
 
@@ -1216,6 +1222,48 @@ test "counts that have been replaced leave no trace in any failure rate" (
       risks = risks_at(site)
       expect is_near(risks[0].annual_failure_percent, risks[1].annual_failure_percent)
     }
+  })
+}
+
+// ## Overdue units
+
+// Returns the serial numbers on one page of units.
+fn serials(query: Str) -> List<Text> {
+  listed = admin().get("/units?{query}")
+  List.filled_by(listed.int_at("items.size"), i => listed.text_at("items.{i}.serial"))
+}
+
+test "a trip or repair is overdue from twice its quoted days, until it ends" {
+  leg = each(plain.Leg.all)
+  end = each(leg.ends_with, :lose)
+  with_twin_sites(() => {
+    quoted = begin_leg(leg, "D1")
+    scenarios.move_clock(day * 2 * quoted - 1m)
+    expect serials("is_overdue=true") == [] and serials("is_overdue=false") == ["D1"]
+    scenarios.move_clock(2m)
+    expect serials("is_overdue=true") == ["D1"] and serials("is_overdue=false") == []
+    expect make(end, "D1").status() == 200
+    expect serials("is_overdue=true") == [] and serials("is_overdue=false") == ["D1"]
+  })
+}
+
+test "overdue units are filtered and paged like any others" {
+  with_twin_sites(() => {
+    for i in 0..6 {
+      add_spare("S{i}", site: if i == 5 { "bog" } else { "akl" })
+    }
+
+    for i in [0, 2, 4] { _ = make(:send_back, "S{i}") }
+    _ = make(:send_back, "S5", "bog")
+    add_site("bog", transit_days: 30)
+    go_to_day(43)
+
+    first = admin().get("/units?is_overdue=true&limit=2")
+    expect serials("is_overdue=true&limit=2") == ["S0", "S2"]
+    expect serials("is_overdue=true&limit=2&after={first.text_at("next")}") == ["S4"]
+    expect serials("is_overdue=false&place=to_depot") == ["S5"]
+    expect serials("is_overdue=true&family=psu") == []
+    expect admin().get("/units?is_overdue=soon").status() == 400
   })
 }
 
@@ -1561,6 +1609,7 @@ fn walk_both(seed: u64, steps: Int) -> Network {
     scenarios.move_clock(day * walk.days_to_pass(edit rng))
     network.now = now_in_days()
     expect_same_units(network)
+    expect serials("is_overdue=true") == network.overdue()
     for family in walk.families { expect_same_family(network, family) }
     expect_same_site(network, walk.sites[step % walk.sites.size])
     expect_same_plan(network, walk.families[step % walk.families.size])

@@ -211,6 +211,10 @@ fn Network.quoted(self, family: Str) -> Family {
   @families.get(family) else panic("a family is quoted before it's used")
 }
 
+fn Network.transit(self, site: Str) -> Int {
+  @transit_days.get(site) else panic("a site is quoted before it's used")
+}
+
 // Failures per part per year. Each earlier figure counts for as much as three failures.
 pub fn Network.failure_rate(self, base: Base) -> F64 {
   others = @bases.filter(other => other.family == base.family and other.site != base.site)
@@ -238,17 +242,18 @@ fn Entry.begins(self, leg: Leg) -> Bool {
 
 // `subject` is the site of a trip, or the family of a repair. `days` is how long it took, or has
 // taken so far.
-pub data Timed { subject: Text, began: F64, days: F64, end: Move? }
+pub data Timed { serial: Text, subject: Text, began: F64, days: F64, end: Move? }
 
 pub fn Network.timed(self, leg: Leg) -> List<Timed> {
   var found = List<Timed>()
-  for _, unit in @units {
+  for serial, unit in @units {
     for at, first in unit.history {
       if not first.begins(leg) { continue }
       last = unit.history[at + 1..].first_where(
         entry => entry.move == leg.ends_with or entry.move is :lose | :scrap
       )
       found.push(Timed {
+        serial,
         subject: first.site else family_of(unit.model),
         began: first.at,
         days: (last?.at else @now) - first.at,
@@ -276,10 +281,23 @@ fn Network.typical_days(self, leg: Leg, subject: Str, quoted: Int) -> F64 {
 }
 
 pub fn Network.turnaround_days(self, base: Base) -> F64 {
-  transit_days = @transit_days.get(base.site) else panic("a site is quoted before it's used")
+  transit_days = @transit(base.site)
   @typical_days(:return_trip, base.site, transit_days)
     + @typical_days(:repair, base.family, @quoted(base.family).repair_days)
     + @typical_days(:delivery, base.site, transit_days)
+}
+
+// Returns the serial numbers of the units that are overdue, in order.
+pub fn Network.overdue(self) -> List<Text> {
+  var serials = List<Text>()
+  for leg in Leg.all {
+    for one in @timed(leg) {
+      quoted = if leg == :repair { @quoted(one.subject).repair_days } else { @transit(one.subject) }
+      if one.end is none and one.days > 2.0 * F64(quoted) { serials.push(one.serial) }
+    }
+  }
+
+  serials.sorted()
 }
 
 pub fn Network.expected_failures(self, base: Base) -> F64 {

@@ -154,6 +154,7 @@ data Filter is http.Query {
   place: Place?,
   condition: Condition?,
   is_flagged: Bool?,
+  is_overdue: Bool?,
 }
 
 fn list_units(_: SignedIn<Login>, filter: Filter, paging: Paging) -> Page<UnitView> {
@@ -165,6 +166,17 @@ fn list_units(_: SignedIn<Login>, filter: Filter, paging: Paging) -> Page<UnitVi
   if filter.condition is some(condition) { rows = rows.where("condition = {condition}") }
   if filter.is_flagged is some(is_flagged) {
     rows = rows.where("(no_fault_returns >= {lifecycle.returns_to_flag}) = {is_flagged}")
+  }
+
+  if filter.is_overdue is some(is_overdue) {
+    overdue = legs.overdue()
+    rows = rows.where(
+      if is_overdue {
+        "exists (select 1 from {overdue} late where late.serial = unit.serial)"
+      } else {
+        "not exists (select 1 from {overdue} late where late.serial = unit.serial)"
+      }
+    )
   }
 
   page = db.page<Unit>(rows, "serial", paging.page())
