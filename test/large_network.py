@@ -32,6 +32,16 @@ insert into leg (serial, kind, site, family, began_at, ended_at)
   select serial, kind, nullif(site, case kind when 'repair' then site end), family,
     at, at + interval '20 days'
   from failure, unnest(array['return_trip', 'repair', 'delivery']) kind;
+
+-- Another 10,000 were sent back up to ten years ago, and never arrived.
+create temporary table stuck as
+  select 'X' || n as serial, 's' || n % 1000 as site, now() - interval '1 year' * (1 + n / 1000) as at
+  from generate_series(0, 9999) n;
+insert into unit select serial, 'f4-0', 'f4', 'to_depot', site, 'suspect', 0, 1 from stuck;
+insert into event (serial, number, family, at, account, action, place, site, condition)
+  select serial, 1, 'f4', at, 1, 'send_back', 'to_depot', site, 'suspect' from stuck;
+insert into leg (serial, kind, site, family, began_at)
+  select serial, 'return_trip', site, 'f4', at from stuck;
 analyze site, model, base, fit, base_period, unit, event, leg;
 """
 
@@ -57,6 +67,12 @@ with running() as server:
     assert len(timed("GET", "/sites/s7/risk")["items"]) == 5
     assert len(timed("GET", "/units?place=depot")["items"]) == 200
     assert timed("GET", "/units?is_flagged=true")["items"] == []
+    assert len(timed("GET", "/units?is_overdue=true")["items"]) == 200
+    assert len(timed("GET", "/units?is_overdue=true&site=s7")["items"]) == 10
+    assert len(timed("GET", "/units?is_overdue=false")["items"]) == 200
+    assert timed("GET", "/units?is_overdue=false&place=to_depot")["items"] == []
+    recount = {"installed": 100_000, "models": ["f4-0"], "since": "0000-01-01"}
+    timed("PUT", "/sites/s7/installed/f4", recount)
     timed("POST", "/sites/s7/swaps", {"failed": "N" * 64, "failed_model": "f0-0", "note": "é" * 1000})
 
     # Clerks ship three families at once, while technicians record swaps. Nobody is turned away.
