@@ -115,8 +115,8 @@ under way, and for 365 days after it ends.
   would gain. A site that it fits, with an empty bay that nothing will fill, is never passed over for a
   site without one. The part then counts as on its way.
 - An unfinished trip or repair never shortens the estimate of its time.
-- A unit that's on a site's shelf or installed is on no trip or repair, and one that's on its way
-  always is. Saving those times and adding them up is only tested.
+- A unit that's on a site's shelf or installed is on no trip or repair. It's on a return trip or a
+  delivery just while it's on its way. Saving their times and adding them up is only tested.
 
 **Proved of every route,** including any that's added later:
 - Only two functions write a unit or its history. One registers it, and the other saves the state that

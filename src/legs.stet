@@ -18,8 +18,9 @@ fn leg_of(state: State) -> Leg? {
   // No clock runs for a unit that's at a site, so a site gains nothing by holding on to it.
   claim if state.place is :shelf | :installed { result is none }
 
-  // One always runs for a unit that's on its way, whatever its condition.
-  claim if state.place is :to_site | :to_depot { result is not none }
+  // A unit is on a trip just while it's on its way, whatever its condition.
+  claim (result == some(:return_trip)) == (state.place == :to_depot)
+  claim (result == some(:delivery)) == (state.place == :to_site)
 
   match (state.place, state.condition) {
     (:to_depot, _) => :return_trip
