@@ -1,7 +1,8 @@
 # Notes
 
 ## Open questions about the spec
-None.
+- Should a site with an empty bay be stopped from sending a working spare back to the depot? Rule 13
+  is taken to be about transfers, since nothing is to change without lanes, so a return is allowed.
 
 ## Rules that must always hold
 1. Each serial number is in exactly one place and one condition at a time.
@@ -9,7 +10,8 @@ None.
    there or installed there.
 3. Parts that are on their way to a site are counted before it's given another.
 4. A part goes where it lowers the risk most, and a site with an empty bay that nothing will fill is
-   never passed over for one that can wait.
+   never passed over for one that can wait. A transfer chooses among the sites that its sender has a
+   lane to.
 5. A unit that keeps coming back with no fault found is flagged, and stays flagged.
 6. A scrapped unit never comes back. No unit's history is rewritten, and no unit is set back to an
    earlier entry of it.
@@ -19,6 +21,12 @@ None.
 9. A trip or repair that's still under way never drops out of the estimates through age.
 10. How long a failed part lies on a shelf makes no difference to any turnaround.
 11. After a count with `since`, the counts that it replaced have no effect on any failure rate.
+12. Every transfer lowers its family's expected shortfall, summed over the sites, by at least 0.1.
+13. A site never transfers a spare that one of its own empty bays is waiting for, whatever is on its
+    way.
+14. If nothing else changes, sending the listed transfers' units in order makes exactly those
+    transfers.
+15. A transfer's time counts in no turnaround.
 
 ## Other rules
 - Everyone who's signed in may read everything but the accounts. An account's role and site are fixed.
@@ -37,8 +45,8 @@ None.
 - No fault was found if a suspect unit passes its test with no failed test or repair before it.
 - The second return with no fault found in a unit's life flags it. It may still be shipped once it has
   passed its test.
-- A shipment only arrives at the site that it was sent to. To correct a unit's place, report it lost,
-  and then record its arrival, or the swap that pulled it.
+- A shipment or a transfer only arrives at the site that it was sent to. To correct a unit's place,
+  report it lost, and then record its arrival, or the swap that pulled it.
 - Losing an installed unit doesn't empty its bay. If the part really is gone, an admin sets
   `empty_bays`.
 - A replacement has to be of the failed unit's family. A swap is saved whole or not at all.
@@ -53,9 +61,10 @@ None.
   mended there, until it passes a test.
 - A trip or repair that ends in a loss or in scrapping isn't counted, even if the unit turns up. If a
   failed one turns up at the depot, its repair is timed from then.
-- A shipment counts in full as a spare until it arrives or is reported lost, however late it is.
-- Whether a unit is overdue is judged by today's `transit_days` or `repair_days`. Being overdue changes
-  nothing but which list it's in.
+- A shipment or a transfer counts in full as a spare until it arrives or is reported lost, however
+  late it is. That also lowers the cost of a transfer from the site that's waiting for it.
+- Whether a unit is overdue is judged by today's `transit_days` or `repair_days`, unless it's on a
+  transfer. Being overdue changes nothing but which list it's in.
 - The risk to lower is the expected shortfall. The depot can't overrule the choice of site, and keeps
   no reserve, since it may simply not ship.
 - Chances are rounded to a millionth. A tie goes to the site with the least cover, and then to the
@@ -64,3 +73,9 @@ None.
 - A plan places each part by itself, so it can leave a bay empty that another order would fill.
 - A plan reserves nothing. It lists flagged units last, and otherwise begins with the models that fit
   the fewest sites, and then goes by serial number.
+- Closing a lane that isn't open gets 404 `unknown_lane`. A lane from a site to itself gets 400, even
+  if the site is unknown or the request is to close it.
+- A lane's `transit_days` only decide when a transfer is overdue, and play no part in choosing one.
+- A transfer's gain and cost are rounded to a millionth before they're compared.
+- A flagged unit may be transferred, and a site may send any unit that would be accepted, whether or
+  not it's the next on the list.
