@@ -50,6 +50,7 @@ failed), `faulty` (failed a test), `repaired` (not tested since) or `working`.
 | admin | `PUT /families/:family` | `name`, `annual_failure_percent`, `repair_days` |
 | admin | `PUT /models/:model` | `name`, `family` |
 | admin | `PUT /sites/:site` | `name`, `transit_days` |
+| admin | `PUT /sites/:site/lanes/:to`, `DELETE` the same | `transit_days`. Opens, changes or closes a one-way lane |
 | admin | `PUT /sites/:site/installed/:family` | `installed`, `models`, `empty_bays` to correct those, and `since` to correct earlier counts |
 | technician | `POST /sites/:site/swaps` | `failed`, `failed_model` if it's a new serial number, and `replacement` if there's a spare |
 | technician | `POST /sites/:site/installs` | Puts a spare in a bay that a swap left empty |
@@ -64,7 +65,7 @@ failed), `faulty` (failed a test), `repaired` (not tested since) or `working`.
 | any | `GET /families/:family/plan` | Where the depot's next units would go, up to `limit` or 200 |
 | any | `GET /units` | Filters: `family`, `model`, `site`, `place`, `condition`, `is_flagged`, `is_overdue` |
 | any | `GET /units/:serial`, `/units/:serial/history` | |
-| any | `GET /families`, `/models`, `/sites`, `/sites/:site/installed` | |
+| any | `GET /families`, `/models`, `/sites`, `/sites/:site/installed`, `/sites/:site/lanes` | |
 
 An admin may call every route, and `GET /healthz` needs no token. A POST with no body listed takes a
 `serial`, and any swap or move of a unit may have a `note`. Send an `Idempotency-Key` header to make

@@ -124,6 +124,16 @@ pub Sites is row_ids.Table {
 pub fn sites() -> sql.Rows<Sites> { Sites.rows().read_only() }
 pub fn sites_for(_: Admin) -> sql.Writable<Sites, sql.Everyone> { Sites.rows() }
 
+pub type Lanes {}
+
+Lanes is tables.Shared {
+  name = "lane"
+  fixed = ["site", "to_site"]
+}
+
+pub fn lanes() -> sql.Rows<Lanes> { Lanes.rows().read_only() }
+pub fn lanes_for(_: Admin) -> sql.Writable<Lanes, sql.Everyone> { Lanes.rows() }
+
 pub type Accounts {}
 
 Accounts is tables.Shared {

@@ -205,5 +205,16 @@ pub Migrations is db.Schema {
           where sent.place = 'to_depot' and (ended.place is null or ended.place = 'depot')
         """,
     ).block_rollback(),
+    db.step(
+      "create_lane",
+      """
+        create table lane (
+          site text not null references site,
+          to_site text not null references site,
+          transit_days int not null check (transit_days between 1 and 365),
+          primary key (site, to_site),
+          check (site <> to_site))
+        """,
+    ),
   ]
 }

@@ -16,6 +16,7 @@ import ./catalog
 import ./database
 import ./depot
 import ./field
+import ./lanes
 import ./names { Code }
 import ./reports
 import ./shipments
@@ -66,6 +67,7 @@ spec fn is_from_depot(by: Recorder) -> Bool {
 
 fn add_routes(edit router: http.Router<Login>) {
   sites.add_routes(edit router)
+  lanes.add_routes(edit router)
   accounts.add_routes(edit router)
   catalog.add_routes(edit router)
   bases.add_routes(edit router)

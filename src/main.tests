@@ -1267,6 +1267,46 @@ test "overdue units are filtered and paged like any others" {
   })
 }
 
+// ## Lanes
+
+fn open_lane(site: Str, to: Str, transit_days: Int = 3, client: TestClient = admin()) -> Reply {
+  client.put("/sites/{site}/lanes/{to}", json.object().put("transit_days", transit_days).finish())
+}
+
+fn close_lane(site: Str, to: Str) -> Reply { admin().delete("/sites/{site}/lanes/{to}") }
+
+test "a lane goes one way, and can be changed, listed and closed" {
+  with_server(() => {
+    for site in ["akl", "mel", "syd"] { add_site(site) }
+    expect open_lane("akl", "syd", 1).body == `{"site":"akl","to":"syd","transit_days":1}`
+    expect open_lane("AKL", "Syd", 365).status() == 200 and open_lane("akl", "mel").status() == 200
+    expect admin().get("/sites/syd/lanes").json_at("items") == "[]"
+
+    first = add_technician("syd").get("/sites/akl/lanes?limit=1")
+    expect first.json_at("items") == `[{"site":"akl","to":"mel","transit_days":3}]`
+    expect admin().get("/sites/akl/lanes?after={first.text_at("next")}").json_at("items")
+      == `[{"site":"akl","to":"syd","transit_days":365}]`
+
+    expect open_lane("mel", "syd").status() == 200
+    expect close_lane("syd", "akl").text_at("code") == "unknown_lane"
+    expect close_lane("akl", "syd").status() == 204 and close_lane("akl", "syd").status() == 404
+    expect admin().get("/sites/akl/lanes").json_at("items") == first.json_at("items")
+    expect admin().get("/sites/mel/lanes").int_at("items.size") == 1
+  })
+}
+
+test "a lane joins two sites that exist, and takes as many days as a site may" {
+  with_network(() => {
+    for (site, to, status) in [("akl", "AKL", 400), ("akl", "syd", 404), ("syd", "akl", 404)] {
+      expect open_lane(site, to).status() == status and close_lane(site, to).status() == status
+    }
+
+    for days in [0, 366] { expect open_lane("akl", "nan", days).status() == 400 }
+    expect admin().get("/sites/syd/lanes").status() == 404
+    expect admin().get("/sites/akl/lanes").json_at("items") == "[]"
+  })
+}
+
 // ## Every route
 
 // Takes one unit round the whole loop, so that each route has a request that works.
@@ -1290,6 +1330,10 @@ fn set_up_site(name: Str) -> Customer {
   _ = report(clerk, "/depot/arrivals", second)
   _ = report(clerk, "/depot/scrap", second)
 
+  neighbor = "{name}-neighbor"
+  add_site(neighbor)
+  _ = open_lane(name, neighbor)
+
   Customer {
     people: [admin(), clerk, technician],
     refused: [
@@ -1297,6 +1341,7 @@ fn set_up_site(name: Str) -> Customer {
       (technician, "POST PUT DELETE /depot/*"),
       (technician, "POST /units"),
       (technician, "PUT /*"),
+      (technician, "DELETE /*"),
       (technician, "/accounts/*"),
       (clerk, "/accounts/*"),
     ],
@@ -1334,6 +1379,8 @@ fn every_write() -> List<(Int, (Str, Str, Str))> {
     (clerk, ("POST", "/depot/losses", unit)),
     (clerk, ("POST", "/units", `{"serial":"F2","model":"fan-a"}`)),
     (clerk, ("POST", "/depot/scrap", `{"serial":"F2"}`)),
+    (ann, ("PUT", "/sites/syd/lanes/akl", `{"transit_days":3}`)),
+    (ann, ("DELETE", "/sites/syd/lanes/akl", "\{}")),
   ]
 }
 
