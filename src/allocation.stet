@@ -60,8 +60,14 @@ pub fn best_site(sites: [Outlook], model: Code) -> Size? {
     }
   }
 
+  best_among(sites, List.filled_by(sites.size, at => at), model)
+}
+
+// Does the same for a part that can only reach the sites at these positions.
+pub fn best_among(sites: [Outlook], reachable: [Size], model: Code) -> Size? {
   var chosen: Size? = none
-  for at, site in sites {
+  for at in reachable {
+    site = sites[at]
     if site.chance_of_running_out() == 0 or not site.fitting.has(model) { continue }
     if chosen is some(best) and not site.is_ahead_of(sites[best]) { continue }
     chosen = at
