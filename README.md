@@ -55,7 +55,8 @@ failed), `faulty` (failed a test), `repaired` (not tested since) or `working`.
 | technician | `POST /sites/:site/swaps` | `failed`, `failed_model` if it's a new serial number, and `replacement` if there's a spare |
 | technician | `POST /sites/:site/installs` | Puts a spare in a bay that a swap left empty |
 | technician | `POST /sites/:site/returns` | Sends a unit from the shelf to the depot |
-| technician | `POST /sites/:site/arrivals` | Puts a shipment on the shelf |
+| technician | `POST /sites/:site/arrivals` | Puts a shipment or a transfer on the shelf |
+| technician | `POST /sites/:site/transfers` | Sends a spare along a lane. The service chooses the site, and replies with it |
 | depot | `POST /units` | `serial`, `model`, `is_tested`, and `site` if it's on a shelf already |
 | depot | `POST /depot/arrivals`, `/depot/repairs`, `/depot/scrap` | Receives, repairs or scraps a unit |
 | depot | `POST /depot/tests` | `serial`, `passed` |

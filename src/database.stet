@@ -216,5 +216,25 @@ pub Migrations is db.Schema {
           check (site <> to_site))
         """,
     ),
+    db.step(
+      "record_senders",
+      """
+        alter table unit
+          add column from_site text references site,
+          add constraint only_a_transfer_has_a_sender
+            check (from_site is null or place = 'to_site' and from_site <> site);
+        alter table event add column from_site text
+        """,
+    ),
+    db_rules.always(
+      "sender_is_as_its_history_says",
+      "unit",
+      """
+        exists (
+          select 1 from event
+          where event.serial = unit.serial and event.number = unit.last_event
+            and event.from_site is not distinct from unit.from_site)
+        """,
+    ),
   ]
 }

@@ -18,6 +18,13 @@ pub fn add_routes(edit router: http.Router<Login>) {
   router.change("DELETE /sites/:site/lanes/:to", close_lane)
 }
 
+// The sites that this one has a lane to.
+pub fn neighbors_of(edit tx: Tx, site: Code) -> List<Code> {
+  tx.all<Code>("select to_site from {access.lanes()} where site = {site}")
+}
+
+// ## Routes
+
 data Lane is Json { site: Id<Sites>, to: Code, transit_days: Int }
 Lane is Row { to as "to_site" }
 

@@ -18,14 +18,17 @@ fn leg_of(state: State) -> Leg? {
   // No clock runs for a unit that's at a site, so a site gains nothing by holding on to it.
   claim if state.place is :shelf | :installed { result is none }
 
-  // A unit is on a trip just while it's on its way, whatever its condition.
+  // A unit is on a trip just while it's on its way to or from the depot, whatever its condition.
   claim (result == some(:return_trip)) == (state.place == :to_depot)
-  claim (result == some(:delivery)) == (state.place == :to_site)
+  claim (result == some(:delivery)) == (state.place == :to_site and state.from_site is none)
+
+  // A transfer isn't part of the loop, so its time counts in no turnaround.
+  claim if state.place == :to_site and state.from_site is not none { result is none }
 
   match (state.place, state.condition) {
     (:to_depot, _) => :return_trip
     (:depot, :suspect | :faulty | :repaired) => :repair
-    (:to_site, _) => :delivery
+    (:to_site, _) if state.from_site is none => :delivery
     else => none
   }
 }

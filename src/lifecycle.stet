@@ -22,6 +22,7 @@ pub data State is Row {
   site: Code?,  // The site that it's at, going to or coming from.
   condition: Condition,
   no_fault_returns: Size = 0,
+  from_site: Code? = none,  // The site that sent it, while it's on a transfer.
 } where (site is none) == (place is :depot | :lost | :scrapped)
 
 pub type Action =
@@ -34,12 +35,15 @@ pub type Action =
   | fail_test
   | repair
   | ship(Code)
+  | transfer(from: Code, to: Code)
   | scrap
   | lose
 
+// The site that the action leaves the unit at, going to or coming from.
 pub fn Action.site(self) -> Code? {
   match self {
     :pull(site) | :install(site) | :send_back(site) | :arrive_at_site(site) | :ship(site) => site
+    :transfer(_, to) => to
     :arrive_at_depot | :pass_test | :fail_test | :repair | :scrap | :lose => none
   }
 }
@@ -62,6 +66,7 @@ spec fn State.allows(self, action: Action, fits: Bool) -> Bool {
     (:installed, :pull(site)) => @site == some(site)
     (:shelf, :install(site)) => @site == some(site) and is_spare
     (:shelf, :send_back(site)) => @site == some(site)
+    (:shelf, :transfer(from, _)) => @site == some(from) and is_spare
     (:to_depot, :arrive_at_depot) => true
     (:depot, :fail_test | :repair | :scrap) => true
     (:depot, :pass_test) => @condition != :faulty
@@ -73,7 +78,7 @@ spec fn State.allows(self, action: Action, fits: Bool) -> Bool {
   }
 }
 
-// `fits` says whether the unit's model fits the site that the action names.
+// `fits` says whether the unit's model fits `action.site()`.
 pub fn State.next(self, action: Action, fits: Bool) -> State {
   // Every move that the loop allows is accepted, and no other.
   claim succeeds == @allows(action, fits)
@@ -85,7 +90,7 @@ pub fn State.next(self, action: Action, fits: Bool) -> State {
       :install(_) => result.place == :installed
       :send_back(_) => result.place == :to_depot
       :arrive_at_depot | :pass_test | :fail_test | :repair => result.place == :depot
-      :ship(_) => result.place == :to_site
+      :ship(_) | :transfer(..) => result.place == :to_site
       :scrap => result.place == :scrapped
       :lose => result.place == :lost
     }
@@ -125,12 +130,24 @@ pub fn State.next(self, action: Action, fits: Bool) -> State {
     @place == :depot and result.place == :to_site and result.site == some(site)
   }
 
+  // A site only transfers a unit from its own shelf. The unit names its sender until its next move.
+  claim if succeeds {
+    match action {
+      :transfer(from, to) => @place == :shelf
+        and @site == some(from)
+        and result.site == some(to)
+        and result.from_site == some(from)
+      else => result.from_site is none
+    }
+  }
+
   // A unit only comes to be working by passing a test at the depot.
   claim if succeeds and result.condition == :working and @condition != :working {
     action == :pass_test and @place == :depot
   }
 
-  // A site can only touch its own units and lost ones, and can't pass them to another site.
+  // A site's other moves only touch its own units and lost ones, and don't pass them to another
+  // site.
   claim if succeeds
       and action is :pull(site) | :install(site) | :send_back(site) | :arrive_at_site(site) {
     result.site == some(site) and (@site == some(site) or @place == :lost)
@@ -146,7 +163,7 @@ pub fn State.next(self, action: Action, fits: Bool) -> State {
   claim if succeeds and @is_flagged() { result.is_flagged() }
 
   if not @is_placed_for(action) { fail Refusal.wrong_place }
-  if action is :install(_) | :ship(_) {
+  if action is :install(_) | :ship(_) | :transfer(..) {
     if @condition != :working { fail Refusal.not_working }
     if not fits { fail Refusal.incompatible }
   }
@@ -160,6 +177,7 @@ pub fn State.next(self, action: Action, fits: Bool) -> State {
     site: action.site(),
     condition: condition_after(action, @condition),
     no_fault_returns: @no_fault_returns + if is_no_fault_found { 1 } else { 0 },
+    from_site: if action is :transfer(from, _) { from } else { none },
   }
 }
 
@@ -167,7 +185,7 @@ pub fn State.next(self, action: Action, fits: Bool) -> State {
 fn State.is_placed_for(self, action: Action) -> Bool {
   match action {
     :pull(site) => @is_at(:installed, site) or @place == :lost
-    :install(site) | :send_back(site) => @is_at(:shelf, site)
+    :install(site) | :send_back(site) | :transfer(site, _) => @is_at(:shelf, site)
     :arrive_at_site(site) => @is_at(:to_site, site) or @place == :lost
     :arrive_at_depot => @place is :to_depot | :lost
     :pass_test | :fail_test | :repair | :ship(_) | :scrap => @place == :depot
@@ -175,14 +193,16 @@ fn State.is_placed_for(self, action: Action) -> Bool {
   }
 }
 
-fn State.is_at(self, place: Place, site: Code) -> Bool { @place == place and @site == some(site) }
+pub fn State.is_at(self, place: Place, site: Code) -> Bool {
+  @place == place and @site == some(site)
+}
 
 table place_after(action: Action) -> Place {
   :pull(_) or :arrive_at_site(_) => :shelf
   :install(_)                    => :installed
   :send_back(_)                  => :to_depot
   :arrive_at_depot or :pass_test or :fail_test or :repair => :depot
-  :ship(_)                       => :to_site
+  :ship(_) or :transfer(..)      => :to_site
   :scrap                         => :scrapped
   :lose                          => :lost
 }

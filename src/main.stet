@@ -21,6 +21,7 @@ import ./names { Code }
 import ./reports
 import ./shipments
 import ./sites
+import ./transfers
 import ./units
 
 // These hold for every route, including any that's added later.
@@ -41,7 +42,11 @@ claim before units.apply(_, _, unit, action, _) inside db.change {
 // A site's moves are only recorded by a caller who was let in for that site, and the other moves by
 // one who was let in for the depot.
 claim before units.apply(_, by, _, action, _) inside db.change {
-  if action is :pull(site) | :install(site) | :send_back(site) | :arrive_at_site(site) {
+  if action is :pull(site)
+      | :install(site)
+      | :send_back(site)
+      | :arrive_at_site(site)
+      | :transfer(site, _) {
     is_from_site(by, some(site))
   } else {
     is_from_depot(by)
@@ -79,6 +84,7 @@ fn add_routes(edit router: http.Router<Login>) {
   router.with(http.Options { cpu: 5s }, group => {
     reports.add_routes(edit group)
     shipments.add_routes(edit group)
+    transfers.add_routes(edit group)
   })
 
   router.health("/healthz", () => true)

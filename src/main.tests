@@ -326,6 +326,8 @@ test "a faulty unit is repaired and tested, and its history says so" {
     expect history.int_at("items.size") == 4
     expect history.text_at("items.2.action") == "repair"
     expect history.text_at("items.2.note") == "New board"
+    expect history.json_at("items.0")
+      .ends_with(`"action":"register","place":"depot","condition":"working","from_site":null}`)
   })
 }
 
@@ -531,7 +533,7 @@ test "a technician records only what happens at their own site" {
   with_network(() => {
     add_spare("S1", site: "akl")
     (outsider, clerk) = (add_technician("nan"), add_clerk())
-    for route in ["swaps", "installs", "returns", "arrivals"] {
+    for route in ["swaps", "installs", "returns", "arrivals", "transfers"] {
       expect report(outsider, "/sites/akl/{route}", "S1").status() == 403
       expect report(clerk, "/sites/akl/{route}", "S1").status() == 403
     }
@@ -1307,6 +1309,185 @@ test "a lane joins two sites that exist, and takes as many days as a site may" {
   })
 }
 
+// ## Transfers
+
+fn transfer(serial: Str, site: Str = "akl", client: TestClient = admin()) -> Reply {
+  report(client, "/sites/{site}/transfers", serial)
+}
+
+// "akl", "mel" and "syd" each have 240 drives from day 0, and there's a lane from akl to syd. A
+// site's chance of running out is 0.521 with a cover of 0, and then 0.169, 0.039, 0.007 and 0.001.
+fn with_neighbors(scene: fn()) {
+  with_catalog(() => {
+    _ = request(:quote_family("drive", plain.Family { percent: 2, repair_days: 14 }))
+    go_to_day(0)
+    for site in ["akl", "mel", "syd"] {
+      add_site(site, transit_days: 21)
+      _ = put_drives(site, 240)
+    }
+
+    expect open_lane("akl", "syd").status() == 200
+    scene()
+  })
+}
+
+// At "akl", these are A1, A2 and so on.
+fn stock_shelf(site: Str, spares: Int) {
+  for number in 1..=spares { add_spare("{site[..1]}{number}", site: site) }
+}
+
+fn leave_a_bay_empty(site: Str, models: [Text] = ["hd-a"]) {
+  expect request(:recount(site, "drive", 240, models, 1, none)).status() == 200
+}
+
+data Effect { chance_before: F64, chance_after: F64 }
+data Receiver { site: Text }
+data Sent is Json { unit: Receiver, effect: Effect, cost: F64 }
+
+// Returns a refusal's code, or a line such as "syd 0.521 to 0.169 for 0.007".
+fn outcome(reply: Reply) -> Text {
+  if reply.status() == 409 { return reply.text_at("code") }
+  sent = json.decode<Sent>(reply.body)
+  (before, after) = (sent.effect.chance_before.to_fixed(3), sent.effect.chance_after.to_fixed(3))
+  "{sent.unit.site} {before} to {after} for {sent.cost.to_fixed(3)}"
+}
+
+test "a site passes spares on while they do more good there, and the depot counts them" {
+  with_neighbors(() => {
+    stock_shelf("akl", 4)
+    expect outcome(transfer("A1")) == "syd 0.521 to 0.169 for 0.007"
+    expect outcome(transfer("A2")) == "syd 0.169 to 0.039 for 0.039"
+    expect outcome(transfer("A3")) == "not_needed" and whereabouts("A3") == "shelf working"
+    expect risk("akl", "on_shelf") == "2" and risk("syd", "on_the_way") == "2"
+
+    for i in 0..3 { add_spare("D{i}") }
+    expect List.filled_by(3, i => ship("D{i}").text_at("unit.site")) == ["mel", "mel", "akl"]
+  })
+}
+
+test "a transfer has to be worth a courier, and needs a lane that goes its way" {
+  with_neighbors(() => {
+    stock_shelf("akl", 5)
+    stock_shelf("syd", 2)
+    expect outcome(transfer("A1")) == "not_needed"
+    for serial in ["S1", "S2"] { expect outcome(transfer(serial, "syd")) == "not_needed" }
+  })
+}
+
+test "an empty bay comes first, once there's a lane to it" {
+  with_neighbors(() => {
+    stock_shelf("akl", 4)
+    leave_a_bay_empty("mel")
+    expect outcome(transfer("A1")) == "syd 0.521 to 0.169 for 0.007"
+    _ = open_lane("akl", "mel", 10)
+    expect outcome(transfer("A2")) == "mel 1.000 to 0.521 for 0.039"
+    expect outcome(transfer("A3")) == "mel 0.521 to 0.169 for 0.169"
+    expect outcome(transfer("A4")) == "not_needed"
+  })
+}
+
+test "a working part that doesn't fit its site goes for nothing, to one that it does fit" {
+  with_neighbors(() => {
+    _ = put_drives("mel", 240, ["hd-a", "hd-b"])
+    leave_a_bay_empty("akl")
+    add_spare("B1", "hd-b", "akl")
+    _ = request(:register("B2", "hd-b", "akl", is_tested: false))
+    expect outcome(transfer("B1")) == "not_needed"
+
+    _ = open_lane("akl", "mel")
+    expect outcome(transfer("B1")) == "mel 0.521 to 0.169 for 0.000"
+    expect outcome(transfer("B2")) == "not_working"
+    expect outcome(transfer("B1")) == "wrong_place"
+    expect outcome(transfer("B1", "mel")) == "wrong_place"
+    expect outcome(transfer("B2", "syd")) == "wrong_place"
+    expect transfer("B3").text_at("code") == "unknown_unit"
+  })
+}
+
+test "a site that doesn't use a family can send a part of it, but is never sent one" {
+  with_neighbors(() => {
+    add_site("bog")
+    add_spare("B1", site: "bog")
+    _ = open_lane("bog", "mel")
+    expect outcome(transfer("B1", "bog")) == "mel 0.521 to 0.169 for 0.000"
+
+    stock_shelf("syd", 4)
+    _ = open_lane("syd", "bog")
+    expect outcome(transfer("S1", "syd")) == "not_needed"
+  })
+}
+
+test "a site keeps the spare that its empty bay is waiting for, whatever is on its way" {
+  with_neighbors(() => {
+    leave_a_bay_empty("akl", ["hd-a", "hd-b"])
+    for i in 0..4 {
+      add_spare("B{i}", "hd-b")
+      expect ship("B{i}").text_at("unit.site") == "akl"
+    }
+
+    stock_shelf("akl", 1)
+    expect outcome(transfer("A1")) == "needed_here"
+    add_spare("A2", site: "akl")
+    expect outcome(transfer("A1")) == "syd 0.521 to 0.169 for 0.001"
+  })
+}
+
+test "a transfer outlasts its lane, counts in no turnaround, and arrives ready to use" {
+  with_neighbors(() => {
+    stock_shelf("akl", 4)
+    sent = add_technician("akl").post("/sites/akl/transfers", `{"serial":"A1","note":"By air"}`)
+    expect close_lane("akl", "syd").status() == 204 and outcome(transfer("A2")) == "not_needed"
+    expect sent.text_at("unit.from_site") == "akl" and whereabouts("A1") == "to_site working"
+    expect admin().get("/units/A1").body == sent.json_at("unit")
+
+    go_to_day(100)
+    expect ["akl", "mel", "syd"].all(site => turnarounds(site) == [56.0])
+    for site in ["akl", "mel"] {
+      expect outcome(make(:reach_site, "A1", site)) == "wrong_place"
+    }
+
+    expect make(:reach_site, "A1", "syd").json_at("from_site") == "null"
+    expect whereabouts("A1") == "shelf working"
+    expect ["akl", "mel", "syd"].all(site => turnarounds(site) == [56.0])
+
+    history = admin().get("/units/A1/history")
+    expect history.text_at("items.1.action") == "transfer"
+    expect history.text_at("items.1.site") == "syd" and history.text_at("items.1.note") == "By air"
+    expect [0, 1, 2].map(i => history.json_at("items.{i}.from_site")) == ["null", `"akl"`, "null"]
+    expect record_swap(admin(), "syd", "F1", "A1").status() == 200
+  })
+}
+
+test "a transfer that's lost counts for neither site, and has to be tested again" {
+  with_neighbors(() => {
+    stock_shelf("akl", 4)
+    _ = transfer("A1")
+    expect make(:lose, "A1").json_at("from_site") == "null" and whereabouts("A1") == "lost untested"
+    expect risk("akl", "on_shelf") == "3" and risk("syd", "on_the_way") == "0"
+  })
+}
+
+test "the database itself refuses a sender that the unit's place or history doesn't bear out" {
+  with_neighbors(() => {
+    stock_shelf("akl", 4)
+    _ = transfer("A1")
+    bad_writes: List<(Sql, Text)> = [
+      ("update unit set place = 'shelf' where serial = 'A1'", "only_a_transfer_has_a_sender"),
+      ("update unit set from_site = 'syd' where serial = 'A1'", "only_a_transfer_has_a_sender"),
+      (
+        """
+          with moved as (update unit set last_event = 3 where serial = 'A1' returning *)
+          insert into event (serial, number, family, account, action, place, site, condition)
+          select serial, last_event, family, 1, 'ship', place, site, condition from moved
+          """,
+        "sender_is_as_its_history_says",
+      ),
+    ]
+
+    for (statement, rule) in bad_writes { expect refusal(statement).contains(rule) }
+  })
+}
+
 // ## Every route
 
 // Takes one unit round the whole loop, so that each route has a request that works.
@@ -1333,6 +1514,9 @@ fn set_up_site(name: Str) -> Customer {
   neighbor = "{name}-neighbor"
   add_site(neighbor)
   _ = open_lane(name, neighbor)
+  _ = put_drives(neighbor, 100, ["hd-b"])
+  add_spare("{name}-4", "hd-b", name)
+  _ = transfer("{name}-4", name, technician)
 
   Customer {
     people: [admin(), clerk, technician],
@@ -1379,8 +1563,11 @@ fn every_write() -> List<(Int, (Str, Str, Str))> {
     (clerk, ("POST", "/depot/losses", unit)),
     (clerk, ("POST", "/units", `{"serial":"F2","model":"fan-a"}`)),
     (clerk, ("POST", "/depot/scrap", `{"serial":"F2"}`)),
-    (ann, ("PUT", "/sites/syd/lanes/akl", `{"transit_days":3}`)),
-    (ann, ("DELETE", "/sites/syd/lanes/akl", "\{}")),
+    (ann, ("PUT", "/sites/akl/lanes/syd", `{"transit_days":3}`)),
+    (ann, ("PUT", "/sites/syd/installed/psu", `{"installed":90,"models":["ps-a"]}`)),
+    (clerk, ("POST", "/units", `{"serial":"P1","model":"ps-a","site":"akl","is_tested":true}`)),
+    (technician, ("POST", "/sites/akl/transfers", `{"serial":"P1"}`)),
+    (ann, ("DELETE", "/sites/akl/lanes/syd", "\{}")),
   ]
 }
 

@@ -19,7 +19,7 @@ pub fn add_routes(edit router: http.Router<Login>) {
 }
 
 // What one more part does to a site's chance of running out.
-data Effect { chance_before: Figure, chance_after: Figure }
+pub data Effect { chance_before: Figure, chance_after: Figure }
 
 data Shipment is Json { unit: UnitView, effect: Effect }
 
@@ -76,17 +76,19 @@ fn ready_units(edit tx: Tx, family: Code) -> List<Unit> {
     """)
 }
 
-fn outlooks(edit tx: Tx, family: Code) -> List<Outlook> {
+pub fn outlooks(edit tx: Tx, family: Code) -> List<Outlook> {
   forecast.load(edit tx, :family(family)).map(each => each.outlook)
 }
 
 fn send(edit sites: List<Outlook>, model: Code) -> (Code, Effect)? {
   at = try allocation.send(edit sites, model)
-  chosen = sites[at]
-  effect = Effect {
+  (sites[at].site, effect_on(sites[at]))
+}
+
+// `chosen` already counts the part.
+pub fn effect_on(chosen: Outlook) -> Effect {
+  Effect {
     chance_before: Figure.units(chosen.demand.chance_of_running_out(chosen.stock.cover() - 1)),
     chance_after: Figure.units(chosen.chance_of_running_out()),
   }
-
-  (chosen.site, effect)
 }

@@ -1,5 +1,6 @@
 // Each unit's row and its history. Only this module writes them.
 import error
+import format { Flat }
 import json { Json }
 import sql { Row }
 import server/db { Page, Tx }
@@ -58,7 +59,7 @@ pub fn apply(edit tx: Tx, by: Recorder, unit: Unit, action: Action, note: Note?)
 
   // `next` is only told that the unit fits if that was found for its own model, at that site.
   claim before State.next(_, _, fits) {
-    if fits and action is :install(site) | :ship(site) {
+    if fits and action is :install(site) | :ship(site) | :transfer(_, site) {
       bases.fits(site: site, model: unit.model) returned true
     }
   }
@@ -94,6 +95,7 @@ table name_in_history(action: Action) -> Str {
   :fail_test                             => "fail_test"
   :repair                                => "repair"
   :ship(_)                               => "ship"
+  :transfer(..)                          => "transfer"
   :scrap                                 => "scrap"
   :lose                                  => "lose"
 }
@@ -109,9 +111,9 @@ pub fn record(edit tx: Tx, by: Recorder, report: Report, action: Action) -> Unit
 fn add_event(edit tx: Tx, by: Recorder, unit: Unit, action: Str, note: Note?) {
   tx.execute("""
     insert into {access.events_for(by)}
-      (serial, number, family, account, action, place, site, condition, note)
+      (serial, number, family, account, action, place, site, from_site, condition, note)
     values ({unit.serial}, {unit.last_event}, {unit.family}, {by.account}, {action},
-      {unit.state.place}, {unit.state.site}, {unit.state.condition}, {note})
+      {unit.state.place}, {unit.state.site}, {unit.state.from_site}, {unit.state.condition}, {note})
     """)
 }
 
@@ -123,6 +125,7 @@ pub data UnitView {
   family: Code,
   place: Place,
   site: Code?,
+  from_site: Code?,
   condition: Condition,
   no_fault_returns: Int,
   is_flagged: Bool,
@@ -137,6 +140,7 @@ pub fn Unit.view(self) -> UnitView {
     family: @family,
     place: @state.place,
     site: @state.site,
+    from_site: @state.from_site,
     condition: @state.condition,
     no_fault_returns: @state.no_fault_returns,
     is_flagged: @state.is_flagged(),
@@ -184,18 +188,31 @@ fn list_units(_: SignedIn<Login>, filter: Filter, paging: Paging) -> Page<UnitVi
 }
 
 // An event has the unit's place and condition as the action left them.
-data Event is Json, Row {
+data Event is Row {
   number: Int,
   at: Moment,
   account: Int,
   action: Text,
   place: Place,
   site: Code?,
+  from_site: Code?,
   condition: Condition,
   note: Text?,
 }
 
-fn list_history(_: SignedIn<Login>, edit tx: Tx, serial: Serial, paging: Paging) -> Page<Event> {
+// An entry leaves out a site or a note that it doesn't have, but shows a null for no sender.
+Event is Json { skip from_site }
+data EventView { event: Flat<Event>, from_site: Code? }
+EventView is Json { writes_null = true }
+
+fn list_history(
+  _: SignedIn<Login>,
+  edit tx: Tx,
+  serial: Serial,
+  paging: Paging,
+) -> Page<EventView> {
   _ = get(edit tx, serial)
-  tx.page<Event>(access.events().where("serial = {serial}"), "number", paging.page())
+  page = tx.page<Event>(access.events().where("serial = {serial}"), "number", paging.page())
+  items = page.items.map(event => EventView { event: Flat(event), from_site: event.from_site })
+  Page { items, next: page.next }
 }
