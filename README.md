@@ -77,7 +77,8 @@ page's `next`. A move that isn't allowed gets 409, with a `code` such as `wrong_
 A unit is *overdue* if its present trip, to or from a site, has lasted more than twice that site's
 `transit_days`, or its present repair more than twice its family's `repair_days`. It weighs on the
 estimates until it arrives, passes its test, or is lost or scrapped, so check
-`GET /units?is_overdue=true` now and then.
+`GET /units?is_overdue=true` now and then. A transfer is overdue once it has lasted more than twice
+its lane's `transit_days`, as they stood when it was sent.
 
 To put a mistyped count right, send the true one with a `since`, such as `"2027-01-07"`. For the
 failure rates, it then stands from 00:00 UTC on that day until now, in place of every count for that

@@ -236,5 +236,13 @@ pub Migrations is db.Schema {
             and event.from_site is not distinct from unit.from_site)
         """,
     ),
+    db.step(
+      "record_lane_days",
+      """
+        alter table event
+          add column lane_days int,
+          add constraint a_transfer_has_a_lane check ((from_site is null) = (lane_days is null))
+        """,
+    ),
   ]
 }

@@ -94,7 +94,7 @@ pub fn typical_time(measured: Measured, leg: Leg, subject: Code, quoted: Duratio
 pub data Overdue is Row { serial: Serial }
 
 // The units whose present trip or repair has lasted more than twice the days that are quoted for
-// it.
+// it. A transfer is no leg of the loop, so its start and its quote come from the unit's history.
 pub fn overdue() -> sql.Rows<Overdue> {
   """
     select leg.serial from {access.legs()}
@@ -102,5 +102,9 @@ pub fn overdue() -> sql.Rows<Overdue> {
     join {access.families()} on family.code = leg.family
     where leg.ended_at is null and now() - leg.began_at > 2 * interval '24 hours'
       * case leg.kind when 'repair' then family.repair_days else site.transit_days end
+    union all
+    select unit.serial from {access.units()}
+    join {access.events()} on event.serial = unit.serial and event.number = unit.last_event
+    where unit.from_site is not null and now() - event.at > 2 * interval '24 hours' * event.lane_days
     """
 }

@@ -1440,6 +1440,12 @@ test "a transfer outlasts its lane, counts in no turnaround, and arrives ready t
     expect sent.text_at("unit.from_site") == "akl" and whereabouts("A1") == "to_site working"
     expect admin().get("/units/A1").body == sent.json_at("unit")
 
+    go_to_day(5)
+    expect serials("is_overdue=true") == []
+    go_to_day(7)
+    for query in ["is_overdue=true", "is_overdue=true&site=syd"] { expect serials(query) == ["A1"] }
+    expect serials("is_overdue=true&site=akl") == []
+
     go_to_day(100)
     expect ["akl", "mel", "syd"].all(site => turnarounds(site) == [56.0])
     for site in ["akl", "mel"] {
@@ -1455,6 +1461,21 @@ test "a transfer outlasts its lane, counts in no turnaround, and arrives ready t
     expect history.text_at("items.1.site") == "syd" and history.text_at("items.1.note") == "By air"
     expect [0, 1, 2].map(i => history.json_at("items.{i}.from_site")) == ["null", `"akl"`, "null"]
     expect record_swap(admin(), "syd", "F1", "A1").status() == 200
+  })
+}
+
+test "a transfer is overdue from twice the days that its lane had when it was sent, until it ends" {
+  end = each(Move.reach_site, :lose)
+  with_neighbors(() => {
+    stock_shelf("akl", 4)
+    _ = open_lane("syd", "akl", 9)
+    _ = transfer("A1")
+    _ = open_lane("akl", "syd", each(1, 30))
+    scenarios.move_clock(day * 6 - 1m)
+    expect serials("is_overdue=true") == [] and serials("is_overdue=false&site=syd") == ["A1"]
+    scenarios.move_clock(2m)
+    expect serials("is_overdue=true") == ["A1"] and serials("is_overdue=false&site=syd") == []
+    expect make(end, "A1", "syd").status() == 200 and serials("is_overdue=true") == []
   })
 }
 
@@ -1481,6 +1502,13 @@ test "the database itself refuses a sender that the unit's place or history does
           select serial, last_event, family, 1, 'ship', place, site, condition from moved
           """,
         "sender_is_as_its_history_says",
+      ),
+      (
+        """
+          insert into event (serial, number, family, account, action, place, site, from_site, condition)
+          values ('A2', 2, 'drive', 1, 'transfer', 'to_site', 'mel', 'akl', 'working')
+          """,
+        "a_transfer_has_a_lane",
       ),
     ]
 

@@ -108,12 +108,15 @@ pub fn record(edit tx: Tx, by: Recorder, report: Report, action: Action) -> Unit
   apply(edit tx, by, unit, action, report.note).view()
 }
 
+// A transfer's entry keeps its lane's `transit_days`, since the lane may be changed or closed.
 fn add_event(edit tx: Tx, by: Recorder, unit: Unit, action: Str, note: Note?) {
   tx.execute("""
     insert into {access.events_for(by)}
-      (serial, number, family, account, action, place, site, from_site, condition, note)
+      (serial, number, family, account, action, place, site, from_site, condition, note, lane_days)
     values ({unit.serial}, {unit.last_event}, {unit.family}, {by.account}, {action},
-      {unit.state.place}, {unit.state.site}, {unit.state.from_site}, {unit.state.condition}, {note})
+      {unit.state.place}, {unit.state.site}, {unit.state.from_site}, {unit.state.condition}, {note},
+      (select lane.transit_days from {access.lanes()}
+       where lane.site = {unit.state.from_site} and lane.to_site = {unit.state.site}))
     """)
 }
 
