@@ -110,6 +110,10 @@ fn main() {
   var opened = db.open_from_settings(db.all_serializable())
   opened.migrate<database.Migrations>()
 
+  // On a large network, choosing a site is slow enough to lose to other writes many times running.
+  // With this many tries, it's the request's time limit that ends them.
+  opened.max_attempts = 100
+
   // Up to four cores serve requests. They share what's created above, and the database's
   // connections. Each has its own copy of anything that's created inside this call.
   cores.each(config.core_count(port), _ => {
