@@ -553,7 +553,7 @@ test "when two swaps take the same spare at once, only one gets it" {
   })
 }
 
-// All that a swap, an install or a return writes.
+// All that a swap, an install, a return or a transfer writes.
 data Written { units: List<Text>, empty_bays: Int, entries: Int, failures: Int, open_returns: Int }
 
 fn written() -> Written {
@@ -1485,6 +1485,66 @@ test "a transfer that's lost counts for neither site, and has to be tested again
     _ = transfer("A1")
     expect make(:lose, "A1").json_at("from_site") == "null" and whereabouts("A1") == "lost untested"
     expect risk("akl", "on_shelf") == "3" and risk("syd", "on_the_way") == "0"
+  })
+}
+
+test "of two sites that send a neighbor its last worthwhile spare at once, one keeps its own" {
+  with_neighbors(() => {
+    _ = open_lane("mel", "syd")
+    for (site, spares) in [("akl", 4), ("mel", 4), ("syd", 1)] { stock_shelf(site, spares) }
+    (at_akl, at_mel) = (add_technician("akl"), add_technician("mel"))
+    for outsider in [add_technician("syd"), add_clerk()] {
+      expect transfer("A1", "akl", outsider).status() == 403
+    }
+
+    expect open_lane("akl", "mel", client: at_akl).status() == 403
+
+    (first, second) = tasks.all(
+      () => outcome(transfer("A1", "akl", at_akl)),
+      () => outcome(transfer("M1", "mel", at_mel)),
+    )
+    expect [first, second].sorted() == ["not_needed", "syd 0.169 to 0.039 for 0.007"]
+    expect risk("syd", "on_the_way") == "1"
+  })
+}
+
+test "a transfer and a shipment that are made at once count each other" {
+  with_neighbors(() => {
+    for (site, spares) in [("akl", 4), ("mel", 2), ("syd", 1)] { stock_shelf(site, spares) }
+    add_spare("D1")
+    (sent, shipped) =
+      tasks.all(() => outcome(transfer("A1")), () => ship("D1").text_at("unit.site"))
+    expect (sent, shipped) == ("not_needed", "syd")
+      or (sent, shipped) == ("syd 0.169 to 0.039 for 0.007", "mel")
+    expect risk("syd", "on_the_way") == "1"
+  })
+}
+
+test "a site that sends two spares at once still keeps one for its empty bay" {
+  with_neighbors(() => {
+    _ = request(:recount("akl", "drive", 1, ["hd-a"], 1, none))
+    stock_shelf("akl", 2)
+    outcomes = tasks.map_index(2, i => outcome(transfer("A{i + 1}")))
+    expect outcomes.sorted() == ["needed_here", "syd 0.521 to 0.169 for 0.003"]
+  })
+}
+
+test "whatever fails, a transfer is saved once, and a retry is told the same site" {
+  set_time_limit(5m)
+  with_network(() => {
+    _ = put_drives("akl", 0)
+    _ = open_lane("akl", "nan")
+    add_spare("S1", site: "akl")
+    after = Written {
+      units: ["S1 to_site working"],
+      empty_bays: 0,
+      entries: 2,
+      failures: 0,
+      open_returns: 0,
+    }
+
+    expect_saved_once(after, technician => transfer("S1", "akl", technician))
+    expect risk("nan", "on_the_way") == "1"
   })
 }
 

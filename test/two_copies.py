@@ -1,5 +1,5 @@
 #!/usr/bin/env python3
-"""Two copies of the server ship at once, and share out the parts just as one at a time would."""
+"""Two copies of the server ship and transfer at once, and share out the parts just as one at a time would."""
 import sys
 from collections import Counter
 from concurrent.futures import ThreadPoolExecutor
@@ -30,4 +30,25 @@ with running(0) as first, running(1) as second:
 
     # Two shipments to a site that hadn't counted each other would have seen the same chance.
     seen = {(s["unit"]["site"], round(s["effect"]["chance_before"], 4)) for s in shipments}
+    assert len(seen) == PARTS, len(seen)
+
+    # A site that doesn't use the family sends out its shelf, while the depot ships as many again.
+    first.call("PUT", "/sites/hub", {"name": "A store room", "transit_days": 20})
+    for site in range(SITES):
+        first.call("PUT", f"/sites/hub/lanes/s{site}", {"transit_days": 3})
+        first.call("PUT", f"/sites/s{site}/installed/drive", {"installed": 3000, "models": ["hd"]})
+    for part in range(PARTS):
+        unit = {"serial": f"E{part}", "model": "hd", "is_tested": True}
+        second.call("POST", "/units", unit | ({"site": "hub"} if part % 4 < 2 else {}))
+
+    def send(part):
+        path = "/sites/hub/transfers" if part % 4 < 2 else "/depot/shipments"
+        return (first, second)[part % 2].call("POST", path, {"serial": f"E{part}"})
+
+    with ThreadPoolExecutor(CLERKS) as people:
+        sent = list(people.map(send, range(PARTS)))
+
+    shares = Counter(each["unit"]["site"] for each in sent)
+    assert list(shares.values()) == [PARTS // SITES] * SITES, shares
+    seen = {(s["unit"]["site"], round(s["effect"]["chance_before"], 4)) for s in sent}
     assert len(seen) == PARTS, len(seen)
