@@ -64,6 +64,7 @@ failed), `faulty` (failed a test), `repaired` (not tested since) or `working`.
 | depot | `POST /depot/losses` | Writes off a unit that isn't where it should be, until it turns up |
 | any | `GET /sites/:site/risk`, `/families/:family/risk` | The risks and their figures, most urgent first |
 | any | `GET /families/:family/plan` | Where the depot's next units would go, up to `limit` or 200 |
+| any | `GET /families/:family/transfers` | The transfers to make now, in order, up to `limit` or 200 |
 | any | `GET /units` | Filters: `family`, `model`, `site`, `place`, `condition`, `is_flagged`, `is_overdue` |
 | any | `GET /units/:serial`, `/units/:serial/history` | |
 | any | `GET /families`, `/models`, `/sites`, `/sites/:site/installed`, `/sites/:site/lanes` | |

@@ -23,6 +23,16 @@ pub fn neighbors_of(edit tx: Tx, site: Code) -> List<Code> {
   tx.all<Code>("select to_site from {access.lanes()} where site = {site}")
 }
 
+data Neighbors is Row { site: Code, neighbors: List<Code> }
+
+// The same for every site that has a lane.
+pub fn all_neighbors(edit tx: Tx) -> Map<Code, List<Code>> {
+  found = tx.all<Neighbors>(
+    "select site, array_agg(to_site) as neighbors from {access.lanes()} group by site"
+  )
+  Map.of(found, each => (each.site, each.neighbors))
+}
+
 // ## Routes
 
 data Lane is Json { site: Id<Sites>, to: Code, transit_days: Int }

@@ -1352,11 +1352,35 @@ fn outcome(reply: Reply) -> Text {
   "{sent.unit.site} {before} to {after} for {sent.cost.to_fixed(3)}"
 }
 
+data Listed {
+  serial: Text,
+  from_site: Text,
+  site: Text,
+  is_flagged: Bool,
+  effect: Effect,
+  cost: F64,
+}
+
+data Listing is Json { items: List<Listed> }
+
+fn worth_sending(query: Str = "", family: Str = "drive") -> List<Listed> {
+  json.decode<Listing>(admin().get("/families/{family}/transfers{query}").body).items
+}
+
+// Returns lines such as "A1 akl to syd for 0.007".
+fn listed(query: Str = "") -> List<Text> {
+  worth_sending(query).map(line => {
+    "{line.serial} {line.from_site} to {line.site} for {line.cost.to_fixed(3)}"
+  })
+}
+
 test "a site passes spares on while they do more good there, and the depot counts them" {
   with_neighbors(() => {
     stock_shelf("akl", 4)
+    expect listed() == ["A1 akl to syd for 0.007", "A2 akl to syd for 0.039"]
     expect outcome(transfer("A1")) == "syd 0.521 to 0.169 for 0.007"
     expect outcome(transfer("A2")) == "syd 0.169 to 0.039 for 0.039"
+    expect listed() == []
     expect outcome(transfer("A3")) == "not_needed" and whereabouts("A3") == "shelf working"
     expect risk("akl", "on_shelf") == "2" and risk("syd", "on_the_way") == "2"
 
@@ -1426,8 +1450,9 @@ test "a site keeps the spare that its empty bay is waiting for, whatever is on i
     }
 
     stock_shelf("akl", 1)
-    expect outcome(transfer("A1")) == "needed_here"
+    expect outcome(transfer("A1")) == "needed_here" and listed() == []
     add_spare("A2", site: "akl")
+    expect listed() == ["A1 akl to syd for 0.001"]
     expect outcome(transfer("A1")) == "syd 0.521 to 0.169 for 0.001"
   })
 }
@@ -1573,6 +1598,65 @@ test "the database itself refuses a sender that the unit's place or history does
     ]
 
     for (statement, rule) in bad_writes { expect refusal(statement).contains(rule) }
+  })
+}
+
+// ## What's worth sending
+
+test "the list takes each spare from the site that will miss it least, and saves nothing" {
+  with_neighbors(() => {
+    _ = open_lane("mel", "syd")
+    stock_shelf("akl", 4)
+    stock_shelf("mel", 5)
+    leave_a_bay_empty("syd")
+    add_spare("D1")  // It counts for nothing while it's at the depot.
+    risks = admin().get("/families/drive/risk").body
+
+    lines: List<Text> = [
+      "M1 mel to syd for 0.001",
+      "A1 akl to syd for 0.007",
+      "M2 mel to syd for 0.007",
+    ]
+    expect listed() == lines and listed("?limit=2") == lines[..2]
+    expect admin().get("/families/drive/risk").body == risks
+
+    reader = add_technician("syd")
+    expect reader.get("/families/drive/transfers").text_at("items.0.model") == "hd-a"
+    expect reader.get("/families/psu/transfers").json_at("items") == "[]"
+    expect reader.get("/families/fan/transfers").status() == 404
+    for limit in [0, 201] {
+      expect reader.get("/families/drive/transfers?limit={limit}").status() == 400
+    }
+  })
+}
+
+test "a site that's sent a spare can then afford to pass on its own" {
+  with_neighbors(() => {
+    _ = open_lane("syd", "mel")
+    stock_shelf("akl", 4)
+    stock_shelf("syd", 1)
+    expect outcome(transfer("S1", "syd")) == "not_needed"
+    expect listed()
+      == ["A1 akl to syd for 0.007", "S1 syd to mel for 0.169", "A2 akl to syd for 0.039"]
+  })
+}
+
+test "the list has a flagged unit after those that cost as much, and no untested one" {
+  with_network(() => {
+    _ = put_drives("nan", 0)
+    return_with_no_fault("F1")
+    put_back("F1")
+    return_with_no_fault("F1")
+    _ = ship("F1")
+    _ = make(:reach_site, "F1")
+    add_spare("S1", site: "akl")
+    _ = request(:register("A1", "hd-a", "akl", is_tested: false))
+
+    _ = put_drives("akl", 100, [])
+    _ = put_drives("nan", 200)
+    _ = open_lane("akl", "nan")
+    expect worth_sending().map(line => (line.serial, line.is_flagged))
+      == [("S1", false), ("F1", true)]
   })
 }
 

@@ -38,9 +38,9 @@ fn ship(caller: AtDepot, edit tx: Tx, report: Report) -> Shipment {
   Shipment { unit: shipped.view(), effect }
 }
 
-type PlanSize = Int where 1 <= it <= 200
+pub type PlanSize = Int where 1 <= it <= 200
 
-data PlanRequest is http.Query { limit: PlanSize = 200 }
+pub data PlanRequest is http.Query { limit: PlanSize = 200 }
 data Planned { serial: Serial, model: Code, is_flagged: Bool, site: Code, effect: Effect }
 data Plan is Json { items: List<Planned> }
 

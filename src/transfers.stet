@@ -2,20 +2,22 @@
 import error
 import json { Json }
 import server/db { Tx }
-import server/http
+import server/http { SignedIn }
 import server/verbs { Verbs }
 import ./access { AtSite, Login }
 import ./allocation { Outlook }
+import ./catalog
 import ./lanes
 import ./lifecycle { Action }
-import ./names { Code }
+import ./names { Code, Serial }
 import ./reports { Figure }
-import ./sharing { Refusal, Sender }
-import ./shipments { Effect }
-import ./units { Report, UnitView }
+import ./sharing { Refusal, Sender, Spare }
+import ./shipments { Effect, PlanRequest }
+import ./units { Report, Unit, UnitView }
 
 pub fn add_routes(edit router: http.Router<Login>) {
   router.change("POST /sites/:site/transfers", transfer)
+  router.query("GET /families/:family/transfers", list_transfers)
 }
 
 data Transfer is Json { unit: UnitView, effect: Effect, cost: Figure }
@@ -47,6 +49,56 @@ fn refused(refusal: Refusal) -> error.Error {
   }
 }
 
+data Line {
+  serial: Serial,
+  model: Code,
+  is_flagged: Bool,
+  from_site: Code,
+  site: Code,
+  effect: Effect,
+  cost: Figure,
+}
+
+data Lines is Json { items: List<Line> }
+
+// Shows the transfers to make now, as they'd go if they were made in this order. It saves nothing.
+fn list_transfers(_: SignedIn<Login>, edit tx: Tx, family: Code, wanted: PlanRequest) -> Lines {
+  _ = catalog.find_family(edit tx, family)
+  var sites = shipments.outlooks(edit tx, family), items = List<Line>()
+  var spares = spares_with_lanes(edit tx, family, positions_of(sites))
+  while items.size < wanted.limit {
+    spare = spares.swap_remove(sharing.best_spare(sites, spares) else break)
+    made = sharing.transfer(edit sites, spare.sender, spare.model) catch _ {
+      panic("the best spare is one that would be accepted")
+    }
+
+    items.push(Line {
+      serial: spare.serial,
+      model: spare.model,
+      is_flagged: spare.is_flagged,
+      from_site: spare.sender.site,
+      site: sites[made.to].site,
+      effect: shipments.effect_on(sites[made.to]),
+      cost: Figure.units(made.cost),
+    })
+  }
+
+  Lines { items }
+}
+
+fn spares_with_lanes(edit tx: Tx, family: Code, positions: Map<Code, Size>) -> List<Spare> {
+  senders = Map.of_pairs(lanes.all_neighbors(edit tx)
+    .map((site, neighbors) => { (site, Frozen.of(sender_at(site, neighbors, positions))) }))
+
+  shelved = tx.all<Unit>("""
+    select * from {access.units()} where family = {family} and place = 'shelf' and condition = 'working'
+    """)
+  shelved.filter_map(unit => {
+    sender = try senders.get(try unit.state.site)
+    Spare { serial: unit.serial, model: unit.model, is_flagged: unit.state.is_flagged(), sender }
+  })
+}
+
 fn positions_of(sites: [Outlook]) -> Map<Code, Size> {
   var positions = Map<Code, Size>()
   for at, outlook in sites { positions[outlook.site] = at }
@@ -55,5 +107,9 @@ fn positions_of(sites: [Outlook]) -> Map<Code, Size> {
 
 // A neighbor that doesn't use the family has no position, and no part of it fits there.
 fn sender_at(site: Code, neighbors: [Code], positions: Map<Code, Size>) -> Sender {
-  Sender { own: positions.get(site), neighbors: neighbors.filter_map(to => positions.get(to)) }
+  Sender {
+    site,
+    own: positions.get(site),
+    neighbors: neighbors.filter_map(to => positions.get(to)),
+  }
 }
