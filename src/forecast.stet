@@ -21,12 +21,13 @@ pub data Forecast {
   outlook: Outlook,
 }
 
-pub type Scope = site(Code) | family(Code)
+pub type Scope = site(Code) | family(Code) | family_at(family: Code, sites: List<Code>)
 
 fn Scope.narrow<T: sql.Named>(self, rows: sql.Rows<T>) -> sql.Rows<T> {
   match self {
     :site(site) => rows.where("site = {site}")
     :family(family) => rows.where("family = {family}")
+    :family_at(family, sites) => rows.where("family = {family} and site = any({sites})")
   }
 }
 

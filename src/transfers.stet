@@ -1,12 +1,14 @@
 // Sends spares from one site's shelf to another site.
 import error
 import json { Json }
+import tasks
 import server/db { Tx }
 import server/http { SignedIn }
 import server/verbs { Verbs }
 import ./access { AtSite, Login }
 import ./allocation { Outlook }
 import ./catalog
+import ./forecast
 import ./lanes
 import ./lifecycle { Action }
 import ./names { Code, Serial }
@@ -28,8 +30,11 @@ fn transfer(caller: AtSite, edit tx: Tx, report: Report) -> Transfer {
   if not unit.state.is_at(:shelf, caller.site) { fail units.refused(:wrong_place, unit.state) }
   if unit.state.condition != :working { fail units.refused(:not_working, unit.state) }
 
-  var sites = shipments.outlooks(edit tx, unit.family)
-  sender = sender_at(caller.site, lanes.neighbors_of(edit tx, caller.site), positions_of(sites))
+  // Only these sites are forecast, since a shorter transaction conflicts with fewer others.
+  neighbors = lanes.neighbors_of(edit tx, caller.site)
+  forecasts = forecast.load(edit tx, :family_at(unit.family, neighbors + [caller.site]))
+  var sites = forecasts.map(each => each.outlook)
+  sender = sender_at(caller.site, neighbors, positions_of(sites))
   made = sharing.transfer(edit sites, sender, unit.model) catch refusal { fail refused(refusal) }
 
   receiver = sites[made.to]
@@ -67,6 +72,8 @@ fn list_transfers(_: SignedIn<Login>, edit tx: Tx, family: Code, wanted: PlanReq
   var sites = shipments.outlooks(edit tx, family), items = List<Line>()
   var spares = spares_with_lanes(edit tx, family, positions_of(sites))
   while items.size < wanted.limit {
+    // Each line weighs every spare, so let the core's other requests have a turn.
+    if not tasks.yield_now() { fail error.new(504, "the list took too long") }
     spare = spares.swap_remove(sharing.best_spare(sites, spares) else break)
     made = sharing.transfer(edit sites, spare.sender, spare.model) catch _ {
       panic("the best spare is one that would be accepted")
