@@ -1875,6 +1875,12 @@ fn request(change: Change) -> Reply {
       details = json.object().put("name", family).put("annual_failure_percent", quoted.percent)
       admin().put("/families/{family}", details.put("repair_days", quoted.repair_days).finish())
     }
+    :set_lane(site, to, days) => if days is some(quoted) {
+      open_lane(site, to, quoted)
+    } else {
+      close_lane(site, to)
+    }
+    :transfer(serial, site, _) => transfer(serial, site)
   }
 }
 
@@ -1899,10 +1905,37 @@ fn change_both(edit network: Network, change: Change) {
     made = :move(serial, :ship, reply.text_at("unit.site"))
   }
 
+  if change is :transfer(serial, site, _) {
+    made = :transfer(serial, site, checked_receiver(network, serial, site, reply) else return)
+  }
+
   expected = network.after(made)
-  expect reply.status()
-    == if expected is none { 409 } else if made is :register(..) { 201 } else { 200 }
+  expect reply.status() == match made {
+    _ if expected is none => 409
+    :register(..) => 201
+    :set_lane(site, to, none) => if network.lanes.has((site, to)) { 204 } else { 404 }
+    else => 200
+  }
+
   network = expected else return
+}
+
+// Expects the model to agree with the reply to a transfer, and returns the site that it names.
+fn checked_receiver(network: Network, serial: Str, site: Str, reply: Reply) -> Text? {
+  unit = network.units.get(serial) else panic("a walk only transfers units that it has")
+  bar = network.bar_to_sending(unit, site)
+  if reply.status() == 409 {
+    expect reply.text_at("code") == (bar else "not_needed")
+    expect bar is not none or network.is_right_transfer(unit.model, site, none)
+    return none
+  }
+
+  sent = json.decode<Sent>(reply.body)
+  expect bar is none and network.is_right_transfer(unit.model, site, sent.unit.site)
+  expect network.cost(unit.model, site, 1.0 - plain.drift)
+    <= (sent.cost * 1e6).round()
+    <= network.cost(unit.model, site, 1.0 + plain.drift)
+  sent.unit.site
 }
 
 fn expect_same_units(network: Network) {
@@ -1912,6 +1945,7 @@ fn expect_same_units(network: Network) {
     unit = network.units.get(serial) else panic("it's one of the keys")
     expect listed.text_at("items.{at}.serial") == serial
     expect listed.json_at("items.{at}.site") == json.encode(unit.site)
+    expect listed.json_at("items.{at}.from_site") == json.encode(unit.transfer?.from_site)
     expect listed.text_at("items.{at}.place") == unit.tracked.place
     expect listed.text_at("items.{at}.condition") == unit.tracked.condition
     expect listed.int_at("items.{at}.no_fault_returns") == unit.tracked.no_fault_returns
@@ -1990,9 +2024,26 @@ fn expect_same_plan(network: Network, family: Str) {
   expect planned.keys() == placed
 }
 
-// Takes both through the same random changes, and compares them after each.
-fn walk_both(seed: u64, steps: Int) -> Network {
-  var rng = random.new(seed), network = Network {}
+fn expect_same_transfers(network: Network, family: Str) {
+  var supposed = copy network
+  for line in worth_sending(family: family) {
+    sendable = supposed.sendable(family)
+    first =
+      sendable.first_where(spare => spare.serial == line.serial) else panic("the model bars it")
+    expect first.site == line.from_site and first.is_flagged == line.is_flagged
+    expect supposed.is_right_transfer(first.model, first.site, line.site)
+    expect sendable.all(other => supposed.may_go_before(first, other))
+    supposed =
+      supposed.after(:transfer(line.serial, line.from_site, line.site)) else panic("there's a lane")
+  }
+
+  expect supposed.sendable(family)
+    .all(left => supposed.is_right_transfer(left.model, left.site, none))
+}
+
+// Gives both the same random sites, lanes and counts.
+fn begin_both(edit rng: random.Rng) -> Network {
+  var network = Network {}
   for site in walk.sites { change_both(edit network, walk.quote_site(edit rng, site)) }
   for family in walk.families {
     change_both(edit network, walk.quote_family(edit rng, family))
@@ -2010,6 +2061,14 @@ fn walk_both(seed: u64, steps: Int) -> Network {
     }
   }
 
+  for _ in 0..12 { change_both(edit network, walk.set_lane(edit rng)) }
+  network
+}
+
+// Takes both through the same random changes, and compares them after each.
+fn walk_both(seed: u64, steps: Int) -> Network {
+  var rng = random.new(seed)
+  var network = begin_both(edit rng)
   for step in 0..steps {
     change_both(edit network, walk.next_change(edit rng, network))
     scenarios.move_clock(day * walk.days_to_pass(edit rng))
@@ -2019,6 +2078,7 @@ fn walk_both(seed: u64, steps: Int) -> Network {
     for family in walk.families { expect_same_family(network, family) }
     expect_same_site(network, walk.sites[step % walk.sites.size])
     expect_same_plan(network, walk.families[step % walk.families.size])
+    expect_same_transfers(network, walk.families[step % walk.families.size])
   }
 
   network
@@ -2049,6 +2109,7 @@ test "the server agrees with a plain model of a network, over several years" {
     expect network.units.any((_, unit) => unit.is_flagged())
     expect Set.of(network.timed(:delivery).map(trip => trip.subject)) == Set.of(walk.sites)
     expect network.timed(:repair).any(repair => repair.end == some(:scrap))
+    expect test_db.rows("select 1 from event where action = 'transfer'").size >= 3
     for leg in plain.Leg.all {
       expect network.timed(leg).any(one => one.end == some(leg.ends_with))
       expect network.timed(leg).any(one => one.end == some(:lose))
@@ -2063,5 +2124,45 @@ test "the server agrees with a plain model of a network, on any walk" (seed: u64
   with_server(() => {
     _ = walk_both(seed, steps: 120)
     expect_same_returns_from_history()
+  })
+}
+
+fn drive_risks() -> List<Reported> {
+  json.decode<Report>(admin().get("/families/drive/risk").body).items
+    .sorted_by(risk => risk.site[..])
+}
+
+// A walk has few spares, so its lists are short. These shelves are full.
+test "on any shelves, the list comes true, and each transfer does good and leaves no bay waiting" (
+  seed: u64,
+) {
+  set_time_limit(5m)
+  with_server(() => {
+    var rng = random.new(seed)
+    var network = begin_both(edit rng)
+    for i in 0..16 {
+      change_both(edit network, walk.stock_a_shelf(edit rng, "U{i}"))
+    }
+
+    // Once the counts have stood for a year, the estimates don't move between two requests.
+    scenarios.move_clock(day * 366)
+    network.now = now_in_days()
+    expect_same_transfers(network, "drive")
+
+    for line in worth_sending() {
+      before = drive_risks()
+      expect json.decode<Sent>(transfer(line.serial, line.from_site).body)
+        == Sent { unit: Receiver { site: line.site }, effect: line.effect, cost: line.cost }
+
+      after = drive_risks()
+      saved =
+        before.sum(risk => risk.expected_shortfall) - after.sum(risk => risk.expected_shortfall)
+      expect (saved * 1e6).round() >= 100_000.0
+      for at, risk in after {
+        expect risk.on_shelf >= min(risk.empty_bays, before[at].on_shelf)
+      }
+    }
+
+    expect worth_sending().is_empty()
   })
 }

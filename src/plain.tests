@@ -46,7 +46,16 @@ pub fn Tracked.after(self, move: Move, fits: Bool, empty: Int) -> Tracked? {
 
 // Times are in days since 1970 began.
 pub data Entry { at: F64, move: Move, site: Text?, before: Tracked }
-pub data Unit { model: Text, site: Text?, tracked: Tracked, history: List<Entry> = [] }
+pub data Transfer { from_site: Text, at: F64, transit_days: Int }
+
+pub data Unit {
+  model: Text,
+  site: Text?,
+  tracked: Tracked,
+  history: List<Entry> = [],   // This leaves out transfers, which are no part of the loop.
+  transfer: Transfer? = none,  // The one that it's on.
+}
+
 pub data Family { percent: Int, repair_days: Int }
 pub data Count { from: F64, site: Text, family: Text, installed: Int }
 
@@ -56,6 +65,7 @@ pub data Base { site: Text, family: Text, installed: Int, empty_bays: Int, model
 pub data Network {
   now: F64 = 0.0,
   transit_days: Map<Text, Int> = Map(),
+  lanes: Map<(Text, Text), Int> = Map(),  // The transit days from one site to another.
   families: Map<Text, Family> = Map(),
   units: Map<Text, Unit> = Map(),
   bases: List<Base> = [],
@@ -66,7 +76,7 @@ pub data Network {
 pub fn family_of(model: Str) -> Text { model.cut('-').0 }
 
 // A request that changes something. A move's `site` only matters if a site records it, or it's a
-// shipment.
+// shipment. A lane with no `transit_days` is closed.
 pub type Change =
   | register(serial: Text, model: Text, site: Text?, is_tested: Bool)
   | move(serial: Text, move: Move, site: Text)
@@ -81,6 +91,8 @@ pub type Change =
   )
   | quote_site(site: Text, transit_days: Int)
   | quote_family(family: Text, quoted: Family)
+  | set_lane(site: Text, to: Text, transit_days: Int?)
+  | transfer(serial: Text, site: Text, to: Text)
 
 // Returns the network as the change leaves it, or none if the change should be refused.
 pub fn Network.after(self, change: Change) -> Network? {
@@ -121,6 +133,29 @@ pub fn Network.after(self, change: Change) -> Network? {
       next.families[family] = quoted
       next
     }
+    :set_lane(site, to, transit_days) => {
+      var next = copy self
+      if transit_days is some(days) {
+        next.lanes[(site, to)] = days
+      } else {
+        _ = next.lanes.swap_remove((site, to))
+      }
+
+      next
+    }
+    :transfer(serial, site, to) => {
+      var next = copy self
+      edit sent = try next.units.get(serial)
+      sent.tracked.place = "to_site"
+      sent.site = to
+      sent.transfer = Transfer {
+        from_site: site,
+        at: @now,
+        transit_days: try @lanes.get((site, to)),
+      }
+
+      next
+    }
   }
 }
 
@@ -147,6 +182,7 @@ fn Network.after_move(self, serial: Str, move: Move, site: Str) -> Network? {
 
   edit moved = next.units.get(serial) else panic("it was there before")
   moved.tracked = tracked
+  moved.transfer = none
   moved.site = if is_by_site or move == :ship { site } else { none }
   moved.history.push(Entry { at: @now, move, site: moved.site, before: unit.tracked })
   next
@@ -297,6 +333,12 @@ pub fn Network.overdue(self) -> List<Text> {
     }
   }
 
+  for serial, unit in @units {
+    if unit.transfer is some(sent) and @now - sent.at > 2.0 * F64(sent.transit_days) {
+      serials.push(serial)
+    }
+  }
+
   serials.sorted()
 }
 
@@ -340,7 +382,10 @@ fn Network.chance(self, base: Base, scale: F64) -> F64 {
 // Says whether a part of this model may go to `site`, or may stay at the depot if that's none. Only
 // where two chances are within the drift of each other may it go to either.
 pub fn Network.is_right_choice(self, model: Str, site: Text?) -> Bool {
-  fitting = @bases.filter(base => base.models.has(model))
+  @is_right_among(@bases.filter(base => base.models.has(model)), site)
+}
+
+fn Network.is_right_among(self, fitting: [Base], site: Text?) -> Bool {
   code = site else return fitting.all(base => @chance(base, 1.0 - drift) == 0.0)
   chosen = fitting.first_where(base => base.site == code) else return false
   at_most = @chance(chosen, 1.0 + drift)
@@ -367,4 +412,58 @@ pub fn Network.in_order_of_plan(self, family: Str) -> List<(Text, Text)> {
       (entry.value.is_flagged(), sites, entry.key[..])
     })
     .map(entry => (entry.key, entry.value.model))
+}
+
+// ## Transfers
+
+// Returns the code that a transfer is refused with, whatever any other site needs.
+pub fn Network.bar_to_sending(self, unit: Unit, site: Str) -> Text? {
+  if unit.tracked.place != "shelf" or unit.site != some(site) { return "wrong_place" }
+  if unit.tracked.condition != "working" { return "not_working" }
+  base = @base(site, family_of(unit.model))
+  left = @spares(base, "shelf") - 1
+  if base.models.has(unit.model) and left < base.empty_bays { "needed_here" } else { none }
+}
+
+// In millionths, as `chance` is.
+pub fn Network.cost(self, model: Str, site: Str, scale: F64) -> F64 {
+  base = @base(site, family_of(model))
+  if not base.models.has(model) { return 0.0 }
+  (chance_of_running_out(@cover(base) - 1, @expected_failures(base) * scale) * 1e6).round()
+}
+
+fn Network.receivers(self, model: Str, site: Str) -> List<Base> {
+  @bases.filter(base => base.models.has(model) and @lanes.has((site, base.site)))
+}
+
+// How far the best gain exceeds the cost, if the estimates err by `lean` in the transfer's favor.
+fn Network.margin(self, model: Str, site: Str, lean: F64) -> F64 {
+  gain = @receivers(model, site).map(base => @chance(base, 1.0 + lean)).max() else return 0.0
+  gain - @cost(model, site, 1.0 - lean)
+}
+
+// Says whether a part that nothing bars may go to `to`, or may stay if that's none.
+pub fn Network.is_right_transfer(self, model: Str, site: Str, to: Text?) -> Bool {
+  if to is none { return @margin(model, site, -drift) < 100_000.0 }
+  @margin(model, site, drift) >= 100_000.0 and @is_right_among(@receivers(model, site), to)
+}
+
+pub data Sendable { serial: Text, model: Text, site: Text, is_flagged: Bool }
+
+pub fn Network.sendable(self, family: Str) -> List<Sendable> {
+  @units.filter_map((serial, unit) => {
+    site = try unit.site
+    if family_of(unit.model) != family or @bar_to_sending(unit, site) is not none { return none }
+    Sendable { serial, model: unit.model, site, is_flagged: unit.is_flagged() }
+  })
+}
+
+// Says whether a list may have `first` ahead of `other`. Units of one model on one shelf are tied
+// however the estimates drift.
+pub fn Network.may_go_before(self, first: Sendable, other: Sendable) -> Bool {
+  wins_tie = (first.is_flagged, first.serial) <= (other.is_flagged, other.serial)
+  if first.model == other.model and first.site == other.site { return wins_tie }
+  (at_most, at_least) =
+    (@margin(first.model, first.site, drift), @margin(other.model, other.site, -drift))
+  at_least < at_most or (at_least == at_most and wins_tie)
 }

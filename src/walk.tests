@@ -16,6 +16,8 @@ pub fn next_change(edit rng: Rng, network: Network) -> Change {
     8 => quote_site(edit rng, pick(edit rng, sites))
     9 => quote_family(edit rng, pick(edit rng, families))
     10..=19 => any_change(edit rng, network)
+    20..=22 => set_lane(edit rng)
+    23..=30 => transfer(edit rng, network)
     else => {
       for _ in 0..200 {
         change = any_change(edit rng, network)
@@ -36,6 +38,30 @@ pub fn quote_site(edit rng: Rng, site: Str) -> Change { :quote_site(site, rng.be
 
 pub fn quote_family(edit rng: Rng, family: Str) -> Change {
   :quote_family(family, Family { percent: rng.between(1, 20), repair_days: rng.between(5, 30) })
+}
+
+pub fn set_lane(edit rng: Rng) -> Change {
+  site = pick(edit rng, sites)
+  to = pick(edit rng, sites.filter(other => other != site))
+  :set_lane(site, to, if rng.chance(0.8) { rng.between(1, 12) } else { none })
+}
+
+// Puts a drive on one of the first three shelves, so that the last has none.
+pub fn stock_a_shelf(edit rng: Rng, serial: Str) -> Change {
+  model = pick(edit rng, models.filter(model => plain.family_of(model) == "drive"))
+  :register(serial, model, pick(edit rng, sites[..3]), is_tested: rng.chance(0.9))
+}
+
+// The server chooses the receiver, so that's left blank.
+fn transfer(edit rng: Rng, network: Network) -> Change {
+  sendable = families.flat_map(family => network.sendable(family))
+  if rng.chance(0.7) and rng.choice(sendable) is some(spare) {
+    return :transfer(spare.serial, spare.site, "")
+  }
+
+  serial = rng.choice(network.units.keys()) else return set_lane(edit rng)
+  own = if rng.chance(0.9) { network.units.get(serial)?.site } else { none }
+  :transfer(serial, own else pick(edit rng, sites), "")
 }
 
 pub fn recount(edit rng: Rng, network: Network, site: Str, family: Str) -> Change {
