@@ -10,15 +10,26 @@ pub fn Outlook.chance_of_running_out(self) -> Chance {
   @demand.chance_of_running_out(@stock.cover())
 }
 
-spec fn Outlook.exact_cover(self) -> Int { @stock.on_shelf + @stock.on_the_way - @stock.empty_bays }
+pub spec fn Outlook.exact_cover(self) -> Int {
+  @stock.on_shelf + @stock.on_the_way - @stock.empty_bays
+}
 
 // How far the site's risk would fall if it were sent one more part.
-spec fn Outlook.gain(self) -> Int {
+pub spec fn Outlook.gain(self) -> Int {
   @demand.exact_shortfall(@exact_cover()) - @demand.exact_shortfall(@exact_cover() + 1)
 }
 
-spec fn Outlook.has_unfilled_bay(self) -> Bool {
+pub spec fn Outlook.has_unfilled_bay(self) -> Bool {
   @stock.empty_bays > @stock.on_shelf + @stock.on_the_way
+}
+
+pub spec fn Outlook.could_use(self, model: Code) -> Bool { @fitting.has(model) and @gain() > 0 }
+
+// By gain, then by the least cover, and then by code.
+pub spec fn Outlook.ranks_with_or_above(self, other: Outlook) -> Bool {
+  if @gain() != other.gain() { return @gain() > other.gain() }
+  if @exact_cover() != other.exact_cover() { return @exact_cover() < other.exact_cover() }
+  @site <= other.site
 }
 
 // Several sites may be certain to run out, so a tie goes to the one with the least cover, and then
@@ -65,6 +76,16 @@ pub fn best_site(sites: [Outlook], model: Code) -> Size? {
 
 // Does the same for a part that can only reach the sites at these positions.
 pub fn best_among(sites: [Outlook], reachable: [Size], model: Code) -> Size? {
+  claim if result is some(best) {
+    reachable.has(best) and best < sites.size and sites[best].could_use(model)
+  }
+
+  claim every at in reachable {
+    if sites.get(at) is some(site) and site.could_use(model) {
+      result is some(best) and sites[best].ranks_with_or_above(site)
+    }
+  }
+
   var chosen: Size? = none
   for at in reachable {
     site = sites[at]

@@ -19,6 +19,7 @@ import ./field
 import ./lanes
 import ./names { Code }
 import ./reports
+import ./sharing
 import ./shipments
 import ./sites
 import ./transfers
@@ -35,6 +36,18 @@ claim before units.apply(_, _, unit, action, _) inside db.change {
   if action is :ship(site) {
     any allocation.send(outlooks, model) returned some(at) {
       model == unit.model and at < outlooks.size and outlooks[at].site == site
+    }
+  }
+}
+
+// A unit is only transferred as was decided for its model and its sender in the same transaction.
+claim before units.apply(_, _, unit, action, _) inside db.change {
+  if action is :transfer(from, to) {
+    any sharing.transfer(outlooks, sender, model) returned made {
+      model == unit.model
+        and sender.site == from
+        and made.to < outlooks.size
+        and outlooks[made.to].site == to
     }
   }
 }
