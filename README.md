@@ -2,7 +2,8 @@
 
 An HTTP service, on Postgres, that follows failed server parts through repair and back. It estimates
 each edge site's risk of running out of spares, sends each working part where it lowers that risk
-most, and flags units that keep coming back with no fault found.
+most, lets neighboring sites pass spares to each other, and flags units that keep coming back with no
+fault found.
 
 ## Running it
 
@@ -17,6 +18,9 @@ creates its own tables, and any number of copies can share them.
 To upgrade from a build that timed returns from the swap, stop its copies first. This one retimes the
 recorded returns as it starts. After that, the database refuses an old copy's swaps, and an old build
 won't start.
+
+A build from before lanes can share the database with this one, but gets 400 if it records a
+transfer's arrival or loss. So replace every copy before you open a lane.
 
 Once it prints `ready`, this takes a drive round the loop:
 
@@ -71,7 +75,7 @@ failed), `faulty` (failed a test), `repaired` (not tested since) or `working`.
 
 An admin may call every route, and `GET /healthz` needs no token. A POST with no body listed takes a
 `serial`, and any swap or move of a unit may have a `note`. Send an `Idempotency-Key` header to make
-a retry safe for a day. Lists other than risks and plans take `limit`, and `after` with the last
+a retry safe for a day. Lists other than risks, plans and transfers take `limit`, and `after` with the last
 page's `next`. A move that isn't allowed gets 409, with a `code` such as `wrong_place`, `not_working`,
 `incompatible` or `not_needed`.
 
@@ -85,6 +89,28 @@ To put a mistyped count right, send the true one with a `since`, such as `"2027-
 failure rates, it then stands from 00:00 UTC on that day until now, in place of every count for that
 stretch. It never reaches back before the site's first count of that family, and `models` and
 `empty_bays` still take effect from now. A date after today in UTC gets 400.
+
+## Transfers
+
+A site can send a working unit from its shelf to any site that it has a *lane* to, with no new test. A
+lane is shown as its `site`, `to` and `transit_days`. The service ranks the receivers that the unit
+fits as it does for a shipment. The *gain* is the receiver's chance of running out. The *cost* is the
+sender's without the unit, or 0 if the unit doesn't fit the sender. The reply has the `unit`, the
+`effect` on the receiver and the `cost`. A refusal has the first of these codes that applies:
+
+1. `wrong_place`: the unit isn't on the sender's shelf.
+2. `not_working`: it isn't working.
+3. `needed_here`: it fits the sender, whose shelf would be left with fewer spares than it has empty
+   bays, whatever is on its way.
+4. `not_needed`: no receiver's gain exceeds the cost by 0.1 or more.
+
+The unit is then `to_site`, and counts for the receiver. It arrives or is lost as a shipment is. Until
+then it shows the sender as `from_site`, as its history's `transfer` entry does for good. Its time
+counts in no turnaround, and changing or closing the lane does nothing to it.
+
+`GET /families/:family/transfers` lists the transfers to make now, and reserves nothing. Each line is
+the one whose gain most exceeds its cost, once the earlier lines are made. A tie goes to an unflagged
+unit, and then to the first serial number in ASCII order. Parts at the depot count for nothing.
 
 ## How the risk is estimated
 
@@ -107,8 +133,9 @@ under way, and for 365 days after it ends.
 **Proved,** of the functions that make these decisions:
 - Every move that the loop allows is accepted, and no other, and it leaves the unit in the right place
   and condition. A scrapped unit never moves. A site can only move its own units and lost ones.
-- Only a working unit that fits is shipped or installed. It's only shipped from the depot, and only
-  installed from that site's shelf.
+- Only a working unit that fits is shipped, transferred or installed. It's only shipped from the depot,
+  transferred from the sender's shelf, and installed from that site's shelf. It names its sender from
+  its transfer until its next move, and at no other time.
 - Unless it's registered as tested, a unit only becomes working by passing a test at the depot. It
   stops being so when it's pulled, fails a test, is repaired, is lost or gets back to the depot. One
   that has failed a test stays faulty until it's repaired.
@@ -118,27 +145,39 @@ under way, and for 365 days after it ends.
   A tie goes to the least cover, and then to the first by code. It only stays at the depot if no site
   would gain. A site that it fits, with an empty bay that nothing will fill, is never passed over for a
   site without one. The part then counts as on its way.
+- Given the forecasts and the lanes, a working part on a shelf is transferred just if no empty bay there
+  is waiting for it, and a neighbor that it fits gains at least 0.1 more than it costs. The neighbors
+  are ranked as for a shipment. The part then counts for the receiver, and no longer for the sender.
+- A transfer lowers the expected shortfall, summed over the sites, by at least 0.1. Every empty bay that
+  had a spare on the shelf still has one.
+- Of the spares that a list weighs, it takes next the one whose gain most exceeds its cost, with ties
+  as above, and finds none only if all would be refused. Putting the lines together is only tested.
 - An unfinished trip or repair never shortens the estimate of its time.
 - A unit that's on a site's shelf or installed is on no trip or repair. It's on a return trip or a
-  delivery just while it's on its way. Saving their times and adding them up is only tested.
+  delivery just while it's on its way to or from the depot, so a transfer is never timed as one. Saving
+  their times and adding them up is only tested.
 
 **Proved of every route,** including any that's added later:
 - Only two functions write a unit or its history. One registers it, and the other saves the state that
   the rules above give for a move.
-- A unit is only shipped to a site that was chosen for its model in the same transaction. None is
-  registered as already on its way.
+- A unit is only shipped to a site that was chosen for its model in the same transaction, and only
+  transferred to one that was chosen for its model and its sender. None is registered as already on its
+  way.
 - A site's moves are only recorded by a caller who was let in for that site, which takes an admin's
   account or one of that site's. Other moves need a caller who was let in for the depot. So does
   registering a unit, unless it's in one of the caller's own site's servers.
 
 These proofs take the facts that they're given as true. Gathering those is only tested, both the SQL
 and the code around it. That includes the caller's account and role, the unit as it is now, whether
-its model fits, each site's stock and forecast, and that no site is left out of the choice.
+its model fits, each site's stock, forecast and lanes, and that no site or spare is left out of the
+choice.
 
 **Checked by the database at each commit,** whoever writes to it:
 - A serial number has one row, with one place and one condition, which agree with the last entry of
   its history. Each change to a unit adds the next entry, so it can't be set back to an earlier one.
 - A unit that's on its way to a site, or installed, is working.
+- Only a unit that's on its way to a site has a sender, which is another site, and is the one that its
+  history names.
 - A unit's count of returns with no fault found never falls.
 - A move leaves a unit with a return trip under way if it's on its way to the depot, and not otherwise.
 - A scrapped unit and a history's entries never change, and no unit or entry is removed.
@@ -148,16 +187,23 @@ unit's model, but only by adding an entry to the history.
 
 **Only tested:**
 - The SQL, the empty bays, corrected counts, the failure rates, timings and Poisson figures, which units
-  are overdue, and the order of a report or a plan. Besides examples, they're compared with a plain
-  model (src/plain.tests) after each step of random walks, over four sites, two families, five models
-  and more than three years. Rates and expected failures have to agree to one part in 10,000, and a
-  shipment has to go to the model's site unless another is that close.
+  are overdue, and the order of a report, a plan or a list of transfers. Besides examples, they're
+  compared with a plain model (src/plain.tests) after each step of random walks, over four sites, two
+  families, five models and more than three years. Rates and expected failures have to agree to one
+  part in 10,000, and a shipment or a transfer has to go to the model's site unless another is that
+  close.
+- That sending the listed units in order makes exactly the listed transfers.
 - Who may call each route, and that a token stops working once it's replaced or revoked.
-- That a swap, an install, a return or a shipment is saved once, whole or not at all, when it's
-  retried with its key after a crash or a lost reply. The gate tries a sample of the possible faults.
+- That a swap, an install, a return, a shipment or a transfer is saved once, whole or not at all, when
+  it's retried with its key after a crash or a lost reply. The gate tries a sample of the possible
+  faults.
 - That retiming the recorded returns gives the same trips as if this build had recorded them.
-- That requests made at once don't share a spare or a bay, and that shipments made at once count each
-  other, even on two copies.
+- That requests made at once don't share a spare or a bay, and that shipments and transfers made at
+  once count each other, even on two copies.
 
 With 1,000 sites and 50,000 failures a year, choosing a site takes about 0.3 s. Shipments take turns,
 so send them a few at a time. At that size, with 50 at once, about a third got 503 after 30 s.
+
+With 10 lanes from each of those sites and 5,000 spares, a transfer takes about 0.06 s, and the list
+0.8 s. The list's time grows with its lines, the spares and the lanes from each site. With 100 lanes it
+takes 4 s, and with a lane to every site it runs out of time, so ask for a smaller `limit`.
