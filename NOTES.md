@@ -1,8 +1,9 @@
 # Notes
 
 ## Open questions about the spec
-- Should a site with an empty bay be stopped from sending a working spare back to the depot? Rule 13
-  is taken to be about transfers, since nothing is to change without lanes, so a return is allowed.
+- Should a scrapped unit's model be open to correction? Scrapping is final (rule 6): the database lets
+  nothing about a scrapped unit change, and no decision goes by its model. So that gets 409
+  `wrong_place`.
 
 ## Rules that must always hold
 1. Each serial number is in exactly one place and one condition at a time.
@@ -23,10 +24,12 @@
 11. After a count with `since`, the counts that it replaced have no effect on any failure rate.
 12. Every transfer lowers its family's expected shortfall, summed over the sites, by at least 0.1.
 13. A site never transfers a spare that one of its own empty bays is waiting for, whatever is on its
-    way.
+    way. It may still send one back to the depot, since its technician may doubt the part.
 14. If nothing else changes, sending the listed transfers' units in order makes exactly those
     transfers.
 15. A transfer's time counts in no turnaround.
+16. A correction changes nothing about a unit but its model.
+17. After a correction, no decision goes by the old model.
 
 ## Other rules
 - Everyone who's signed in may read everything but the accounts. An account's role and site are fixed.
@@ -56,7 +59,12 @@
   whatever its `since`. A `since` of null is the same as none, as for the other optional fields.
 - Every swap counts as a failure, even if no fault is found, since it still needed a spare.
 - An entry in a unit's history has the time when it was recorded. It can't be backdated or undone,
-  and earlier history can't be imported. A unit keeps the model that it was registered as.
+  and earlier history can't be imported.
+- A unit may be corrected to a model that doesn't fit where it is. If it's installed, it stays so, and
+  its bay isn't empty. If it's on its way to a site, it still arrives there, but isn't that site's spare.
+- A correction's entry shows the unit's place, condition and any `from_site`, as they already were.
+- Naming the model that a unit already has gets 200 even if it's scrapped, and its `note` isn't kept.
+- A swap's `failed_model` never corrects a unit. If it isn't the recorded one, it gets 409 `other_model`.
 - A repair is timed from when a failed unit reaches the depot, or from when another fails a test or is
   mended there, until it passes a test.
 - A trip or repair that ends in a loss or in scrapping isn't counted, even if the unit turns up. If a
