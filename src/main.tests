@@ -1457,6 +1457,17 @@ test "a site keeps the spare that its empty bay is waiting for, whatever is on i
   })
 }
 
+test "a spare that an empty bay is waiting for can still be sent back to the depot" {
+  with_neighbors(() => {
+    leave_a_bay_empty("akl")
+    stock_shelf("akl", 1)
+    technician = add_technician("akl")
+    expect outcome(transfer("A1", "akl", technician)) == "needed_here"
+    expect report(technician, "/sites/akl/returns", "A1").status() == 200
+    expect whereabouts("A1") == "to_depot working"
+  })
+}
+
 test "a transfer outlasts its lane, counts in no turnaround, and arrives ready to use" {
   with_neighbors(() => {
     stock_shelf("akl", 4)
