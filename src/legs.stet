@@ -104,7 +104,9 @@ pub fn overdue() -> sql.Rows<Overdue> {
       * case leg.kind when 'repair' then family.repair_days else site.transit_days end
     union all
     select unit.serial from {access.units()}
-    join {access.events()} on event.serial = unit.serial and event.number = unit.last_event
-    where unit.from_site is not null and now() - event.at > 2 * interval '24 hours' * event.lane_days
+    where unit.from_site is not null and (
+      select now() - event.at > 2 * interval '24 hours' * event.lane_days from {access.events()}
+      where event.serial = unit.serial and event.action = 'transfer'
+      order by event.number desc limit 1)
     """
 }

@@ -1515,6 +1515,22 @@ test "a transfer is overdue from twice the days that its lane had when it was se
   })
 }
 
+test "a unit that's transferred again is overdue by its latest transfer" {
+  with_neighbors(() => {
+    stock_shelf("akl", 4)
+    _ = transfer("A1")
+    go_to_day(10)
+    _ = make(:reach_site, "A1", "syd")
+    _ = put_drives("syd", 0)
+    _ = open_lane("syd", "mel", 5)
+    expect transfer("A1", "syd").text_at("unit.site") == "mel"
+    scenarios.move_clock(day * 10 - 1m)
+    expect serials("is_overdue=true") == []
+    scenarios.move_clock(2m)
+    expect serials("is_overdue=true") == ["A1"]
+  })
+}
+
 test "a transfer that's lost counts for neither site, and has to be tested again" {
   with_neighbors(() => {
     stock_shelf("akl", 4)
