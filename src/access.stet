@@ -208,7 +208,7 @@ pub type Units {}
 
 Units is tables.Shared {
   name = "unit"
-  fixed = ["serial", "model", "family"]
+  fixed = ["serial", "family"]
 }
 
 pub Units is row_ids.Table {

@@ -244,5 +244,16 @@ pub Migrations is db.Schema {
           add constraint a_transfer_has_a_lane check ((from_site is null) = (lane_days is null))
         """,
     ),
+    db.step(
+      "record_corrections",
+      """
+        alter table event
+          add column old_model text,
+          add column new_model text,
+          add constraint a_correction_names_two_models check (
+            num_nonnulls(old_model, new_model) = case action when 'correct_model' then 2 else 0 end
+              and old_model <> new_model)
+        """,
+    ),
   ]
 }

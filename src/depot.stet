@@ -16,6 +16,7 @@ pub fn add_routes(edit router: http.Router<Login>) {
   router.change("POST /depot/repairs", repair)
   router.change("POST /depot/scrap", scrap)
   router.change("POST /depot/losses", lose)
+  router.change("POST /depot/corrections", correct_model)
 }
 
 // `site` is for a spare that was on a site's shelf before the service knew of it.
@@ -59,4 +60,11 @@ fn scrap(caller: AtDepot, edit tx: Tx, report: Report) -> UnitView {
 // For any unit that isn't where it's recorded as being, such as a shipment that never arrives.
 fn lose(caller: AtDepot, edit tx: Tx, report: Report) -> UnitView {
   units.record(edit tx, caller.recorder, report, :lose)
+}
+
+data Correction is Json { serial: Serial, model: Code, note: Note? }
+
+fn correct_model(caller: AtDepot, edit tx: Tx, correction: Correction) -> UnitView {
+  unit = units.get(edit tx, correction.serial)
+  units.correct_model(edit tx, caller.recorder, unit, correction.model, correction.note).view()
 }

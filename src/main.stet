@@ -27,9 +27,9 @@ import ./units
 
 // These hold for every route, including any that's added later.
 
-// A unit and its history are only written by registering it, or by applying a move to it.
-claim never uses access.units_for except [units.register, units.apply]
-claim never uses access.events_for except [units.register, units.apply]
+// A unit and its history are only written by registering it, moving it or correcting its model.
+claim never uses access.units_for except [units.register, units.apply, units.correct_model]
+claim never uses access.events_for except [units.register, units.apply, units.correct_model]
 
 // A unit is only shipped to the site that was chosen for its model in the same transaction.
 claim before units.apply(_, _, unit, action, _) inside db.change {
@@ -72,6 +72,9 @@ claim before units.register(_, by, _, _, state) inside db.change {
   (state.place is :depot | :shelf and is_from_depot(by))
     or (state.place == :installed and is_from_site(by, state.site))
 }
+
+// Only the depot corrects a unit's model.
+claim before units.correct_model(_, by, _, _, _) inside db.change { is_from_depot(by) }
 
 spec fn is_from_site(by: Recorder, site: Code?) -> Bool {
   any access.AtSite.admit returned caller {

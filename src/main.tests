@@ -1687,6 +1687,174 @@ test "the list has a flagged unit after those that cost as much, and no untested
   })
 }
 
+// ## Correcting a model
+
+fn correct(serial: Str, model: Str, client: TestClient = admin()) -> Reply {
+  client.post(
+    "/depot/corrections",
+    json.object().put("serial", serial).put("model", model).finish(),
+  )
+}
+
+fn model_of(serial: Str) -> Text { admin().get("/units/{serial}").text_at("model") }
+
+// Returns the action of each entry in a unit's history.
+fn actions(serial: Str) -> List<Text> {
+  history = admin().get("/units/{serial}/history")
+  List.filled_by(history.int_at("items.size"), i => history.text_at("items.{i}.action"))
+}
+
+// "akl" and "syd" each have 240 drives from day 0. Only "hd-a" fits akl, and only "hd-b" fits syd.
+// A site's chance of running out is 0.521 with a cover of 0, and 0.169 with 1.
+fn with_a_model_each(scene: fn()) {
+  with_catalog(() => {
+    _ = request(:quote_family("drive", plain.Family { percent: 2, repair_days: 14 }))
+    go_to_day(0)
+    for (site, model) in [("akl", "hd-a"), ("syd", "hd-b")] {
+      add_site(site, transit_days: 21)
+      _ = put_drives(site, 240, [model])
+    }
+
+    scene()
+  })
+}
+
+fn chance_at(site: Str) -> Text { risks_at(site)[0].chance_of_running_out.to_fixed(3) }
+
+data Shipped is Json { unit: Receiver, effect: Effect }
+
+test "a corrected unit is listed, planned and shipped as its new model, and its history says so" {
+  with_a_model_each(() => {
+    add_spare("X1")
+    expect plan() == [("X1", "akl")]
+    correction = `{"serial":"X1","model":"hd-b","note":"Misread label"}`
+    reply = add_clerk().post("/depot/corrections", correction)
+    expect reply.status() == 200 and reply.body == admin().get("/units/X1").body
+    expect model_of("X1") == "hd-b" and whereabouts("X1") == "depot working"
+    expect serials("model=hd-a") == [] and serials("model=hd-b") == ["X1"]
+    expect plan() == [("X1", "syd")]
+
+    shipped = json.decode<Shipped>(ship("X1").body)
+    expect shipped.unit.site == "syd"
+    expect shipped.effect.chance_before.to_fixed(3) == "0.521"
+    expect shipped.effect.chance_after.to_fixed(3) == "0.169"
+
+    expect actions("X1") == ["register", "correct_model", "ship"]
+    history = admin().get("/units/X1/history")
+    expect history.text_at("items.1.note") == "Misread label"
+    expect history.int_at("items.1.account") == 2
+    expect history.text_at("items.1.old_model") == "hd-a"
+    expect history.text_at("items.1.new_model") == "hd-b"
+    for other in [0, 2] {
+      expect not history.json_at("items.{other}").contains("_model")
+    }
+  })
+}
+
+test "a unit that's corrected to a model that fits its site is a spare there" {
+  with_a_model_each(() => {
+    add_spare("A1", "hd-b", "akl")
+    expect risk("akl", "on_shelf") == "0" and chance_at("akl") == "0.521"
+    expect correct("A1", "hd-a").status() == 200
+    expect risk("akl", "on_shelf") == "1" and chance_at("akl") == "0.169"
+    expect record_swap(admin(), "akl", "F1", "A1").text_at("replacement.place") == "installed"
+  })
+}
+
+test "a unit that's corrected to a model that doesn't fit its site can be passed on for nothing" {
+  with_a_model_each(() => {
+    _ = open_lane("akl", "syd")
+    add_spare("A1", site: "akl")
+    expect listed() == [] and chance_at("akl") == "0.169"
+    expect correct("A1", "hd-b").status() == 200
+    expect listed() == ["A1 akl to syd for 0.000"] and chance_at("akl") == "0.521"
+    expect record_swap(admin(), "akl", "F1", "A1").text_at("code") == "incompatible"
+    expect outcome(transfer("A1")) == "syd 0.521 to 0.169 for 0.000"
+  })
+}
+
+test "a correction leaves a failure counted, and a repair under way" {
+  with_a_model_each(() => {
+    for move in [Move.fail_in_server, :send_back, :reach_depot] { _ = make(move, "F1") }
+    go_to_day(20)
+    before = drive_risks()
+    expect correct("F1", "hd-b").text_at("condition") == "suspect"
+    for at, after in drive_risks() {
+      expect is_near(after.annual_failure_percent, before[at].annual_failure_percent)
+      expect after.turnaround_days == before[at].turnaround_days
+    }
+
+    go_to_day(27)
+    expect serials("is_overdue=true") == []
+    go_to_day(29)
+    expect serials("is_overdue=true") == ["F1"]
+    expect record_test("F1", true).int_at("no_fault_returns") == 1
+    expect ship("F1").text_at("unit.site") == "syd"
+  })
+}
+
+test "a unit can be corrected again, but not by a retry, or to the model that it has" {
+  with_catalog(() => {
+    _ = admin().post("/units", `{"serial":"X1","model":"hd-a"}`)
+    expect correct("X1", "hd-a").status() == 200 and actions("X1") == ["register"]
+
+    with_key = admin().with_header("idempotency-key", "k")
+    first = correct("X1", "HD-B", with_key)
+    expect first.text_at("model") == "hd-b"
+    expect correct("X1", "hd-a").text_at("model") == "hd-a"
+    again = correct("X1", "HD-B", with_key)
+    expect again.status() == 200 and again.body == first.body
+    expect model_of("X1") == "hd-a" and whereabouts("X1") == "depot untested"
+    expect actions("X1") == ["register", "correct_model", "correct_model"]
+  })
+}
+
+test "a correction needs the depot, a known unit and a known model of its family" {
+  with_a_model_each(() => {
+    add_spare("X1")
+    for (serial, model, status, code) in [
+      ("X1", "ps-a", 409, "other_family"),
+      ("X1", "zz", 404, "unknown_model"),
+      ("NOPE", "zz", 404, "unknown_unit"),
+    ] {
+      reply = correct(serial, model)
+      expect reply.status() == status and reply.text_at("code") == code
+    }
+
+    expect report(admin(), "/depot/corrections", "X1").status() == 400
+    expect correct("X1", "hd-b", add_technician("akl")).status() == 403
+    expect model_of("X1") == "hd-a" and actions("X1") == ["register"]
+  })
+}
+
+test "a scrapped unit keeps its model" {
+  with_catalog(() => {
+    add_spare("X1")
+    _ = make(:scrap, "X1")
+    reply = correct("X1", "hd-b")
+    expect reply.status() == 409 and reply.text_at("code") == "wrong_place"
+    expect correct("X1", "hd-a").text_at("place") == "scrapped"
+    expect model_of("X1") == "hd-a" and actions("X1") == ["register", "scrap"]
+  })
+}
+
+test "a transfer that's corrected on its way keeps its sender, and is overdue just as soon" {
+  with_neighbors(() => {
+    stock_shelf("akl", 4)
+    _ = transfer("A1")
+    _ = request(:set_lane("akl", "syd", each(none, some(1), some(30))))
+    scenarios.move_clock(day * 5)
+    expect correct("A1", "hd-b").text_at("from_site") == "akl" and risk("syd", "on_the_way") == "0"
+    expect correct("A1", "hd-a").text_at("from_site") == "akl" and risk("syd", "on_the_way") == "1"
+    scenarios.move_clock(day - 1m)
+    expect serials("is_overdue=true") == []
+    scenarios.move_clock(2m)
+    expect serials("is_overdue=true") == ["A1"]
+    expect correct("A1", "hd-b").status() == 200 and serials("is_overdue=true") == ["A1"]
+    expect make(:reach_site, "A1", "syd").status() == 200 and serials("is_overdue=true") == []
+  })
+}
+
 // ## Every route
 
 // Takes one unit round the whole loop, so that each route has a request that works.
@@ -1716,6 +1884,7 @@ fn set_up_site(name: Str) -> Customer {
   _ = put_drives(neighbor, 100, ["hd-b"])
   add_spare("{name}-4", "hd-b", name)
   _ = transfer("{name}-4", name, technician)
+  _ = correct(third, "hd-b", clerk)
 
   Customer {
     people: [admin(), clerk, technician],
@@ -1767,6 +1936,8 @@ fn every_write() -> List<(Int, (Str, Str, Str))> {
     (clerk, ("POST", "/units", `{"serial":"P1","model":"ps-a","site":"akl","is_tested":true}`)),
     (technician, ("POST", "/sites/akl/transfers", `{"serial":"P1"}`)),
     (ann, ("DELETE", "/sites/akl/lanes/syd", "\{}")),
+    (ann, ("PUT", "/models/fan-b", `{"name":"Another fan","family":"fan"}`)),
+    (clerk, ("POST", "/depot/corrections", `{"serial":"F1","model":"fan-b"}`)),
   ]
 }
 

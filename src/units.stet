@@ -74,6 +74,21 @@ pub fn apply(edit tx: Tx, by: Recorder, unit: Unit, action: Action, note: Note?)
   changed
 }
 
+// A correction isn't a move, so the unit stays as it is, and any trip or repair of its goes on.
+pub fn correct_model(edit tx: Tx, by: Recorder, unit: Unit, model: Code, note: Note?) -> Unit {
+  if catalog.family_of(edit tx, model) != unit.family {
+    fail error.conflict("that model is in another family", code: "other_family")
+  }
+
+  if model == unit.model { return unit }
+  if unit.state.place == :scrapped { fail refused(:wrong_place, unit.state) }
+
+  corrected = Unit { ..copy unit, model, last_event: unit.last_event + 1 }
+  tx.save(access.units_for(by), unit, corrected)
+  add_event(edit tx, by, corrected, "correct_model", note, old_model: unit.model)
+  corrected
+}
+
 pub fn refused(refusal: Refusal, state: State) -> error.Error {
   match refusal {
     :wrong_place => error.conflict(
@@ -108,15 +123,30 @@ pub fn record(edit tx: Tx, by: Recorder, report: Report, action: Action) -> Unit
   apply(edit tx, by, unit, action, report.note).view()
 }
 
-// A transfer's entry keeps its lane's `transit_days`, since the lane may be changed or closed.
-fn add_event(edit tx: Tx, by: Recorder, unit: Unit, action: Str, note: Note?) {
+// A transfer's entry keeps its lane's `transit_days`, since the lane may be changed or closed. A
+// correction on the way takes them from the entry before it.
+fn add_event(
+  edit tx: Tx,
+  by: Recorder,
+  unit: Unit,
+  action: Str,
+  note: Note?,
+  old_model: Code? = none,
+) {
+  new_model = old_model.map(_ => unit.model)
   tx.execute("""
     insert into {access.events_for(by)}
-      (serial, number, family, account, action, place, site, from_site, condition, note, lane_days)
+      (serial, number, family, account, action, place, site, from_site, condition, note,
+        old_model, new_model, lane_days)
     values ({unit.serial}, {unit.last_event}, {unit.family}, {by.account}, {action},
       {unit.state.place}, {unit.state.site}, {unit.state.from_site}, {unit.state.condition}, {note},
-      (select lane.transit_days from {access.lanes()}
-       where lane.site = {unit.state.from_site} and lane.to_site = {unit.state.site}))
+      {old_model}, {new_model},
+      coalesce(
+        (select event.lane_days from {access.events()}
+         where event.serial = {unit.serial} and event.number = {unit.last_event - 1}
+           and event.from_site = {unit.state.from_site}),
+        (select lane.transit_days from {access.lanes()}
+         where lane.site = {unit.state.from_site} and lane.to_site = {unit.state.site})))
     """)
 }
 
@@ -201,9 +231,11 @@ data Event is Row {
   from_site: Code?,
   condition: Condition,
   note: Text?,
+  old_model: Code?,  // Only a correction has these two.
+  new_model: Code?,
 }
 
-// An entry leaves out a site or a note that it doesn't have, but shows a null for no sender.
+// An entry leaves out whatever it doesn't have, but shows a null for no sender.
 Event is Json { skip from_site }
 data EventView { event: Flat<Event>, from_site: Code? }
 EventView is Json { writes_null = true }
