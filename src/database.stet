@@ -255,5 +255,26 @@ pub Migrations is db.Schema {
               and old_model <> new_model)
         """,
     ),
+    db_rules.on_update(
+      "unit_keeps_its_model_unless_corrected",
+      "unit",
+      """
+        exists (
+          select 1 from event
+          where event.serial = new.serial and event.number = new.last_event
+            and (event.old_model is null and new.model = old.model
+              or event.old_model = old.model and event.new_model = new.model))
+        """,
+    ),
+    db_rules.on_update(
+      "correction_only_changes_the_model",
+      "unit",
+      """
+        new.model = old.model
+          or (new.family, new.place, new.site, new.from_site, new.condition, new.no_fault_returns)
+            is not distinct from
+            (old.family, old.place, old.site, old.from_site, old.condition, old.no_fault_returns)
+        """,
+    ),
   ]
 }

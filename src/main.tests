@@ -1855,6 +1855,52 @@ test "a transfer that's corrected on its way keeps its sender, and is overdue ju
   })
 }
 
+test "a unit that an older build recorded can be corrected" {
+  test_db.run(main, database.Migrations.steps[..18], inserts: [timed_from_the_swap], () => {
+    _ = admin().put("/models/hd-b", `{"name":"Another drive","family":"drive"}`)
+    expect correct("D1", "hd-b").text_at("model") == "hd-b" and whereabouts("D1") == "depot suspect"
+    expect actions("D1") == ["register", "pull", "send_back", "arrive", "correct_model"]
+    expect admin().get("/units/D1/history").text_at("items.4.old_model") == "hd-a"
+  })
+}
+
+test "the database itself refuses a change of model that isn't as recorded, or that changes more" {
+  with_catalog(() => {
+    add_spare("X1")
+    (as_recorded, only_the_model) =
+      ("unit_keeps_its_model_unless_corrected", "correction_only_changes_the_model")
+    a_to_b: Sql = "'correct_model', 'hd-a', 'hd-b'"
+
+    // Each has a change to the unit, and its entry's action, old model and new model.
+    bad_writes: List<(Sql, Sql, Text)> = [
+      ("model = 'hd-b'", "'pass_test', null, null", as_recorded),
+      ("model = 'hd-a'", a_to_b, as_recorded),
+      ("model = 'hd-b'", "'correct_model', 'ps-a', 'hd-b'", as_recorded),
+      ("model = 'hd-b'", "'pass_test', 'hd-a', 'hd-b'", "a_correction_names_two_models"),
+      ("model = 'hd-a'", "'correct_model', null, null", "a_correction_names_two_models"),
+      ("model = 'hd-a'", "'correct_model', 'hd-a', 'hd-a'", "a_correction_names_two_models"),
+      ("model = 'hd-b', place = 'lost'", a_to_b, only_the_model),
+      ("model = 'hd-b', condition = 'untested'", a_to_b, only_the_model),
+      ("model = 'hd-b', no_fault_returns = 1", a_to_b, only_the_model),
+      ("model = 'ps-a', family = 'psu'", "'correct_model', 'hd-a', 'ps-a'", only_the_model),
+    ]
+
+    for (change, entry, rule) in bad_writes {
+      expect refusal(with_entry(change, entry)).contains(rule)
+    }
+
+    expect refusal(with_entry("model = 'hd-b'", a_to_b)) == ""
+  })
+}
+
+fn with_entry(change: Sql, entry: Sql) -> Sql {
+  """
+    with changed as (update unit set {change}, last_event = last_event + 1 returning *)
+    insert into event (serial, number, family, account, place, condition, action, old_model, new_model)
+    select serial, last_event, family, 1, place, condition, {entry} from changed
+    """
+}
+
 // ## Every route
 
 // Takes one unit round the whole loop, so that each route has a request that works.
