@@ -2125,6 +2125,7 @@ fn request(change: Change) -> Reply {
       close_lane(site, to)
     }
     :transfer(serial, site, _) => transfer(serial, site)
+    :correct(serial, model) => correct(serial, model)
   }
 }
 
@@ -2188,6 +2189,7 @@ fn expect_same_units(network: Network) {
   for at, serial in network.units.keys().sorted() {
     unit = network.units.get(serial) else panic("it's one of the keys")
     expect listed.text_at("items.{at}.serial") == serial
+    expect listed.text_at("items.{at}.model") == unit.model
     expect listed.json_at("items.{at}.site") == json.encode(unit.site)
     expect listed.json_at("items.{at}.from_site") == json.encode(unit.transfer?.from_site)
     expect listed.text_at("items.{at}.place") == unit.tracked.place
@@ -2328,10 +2330,15 @@ fn walk_both(seed: u64, steps: Int) -> Network {
   network
 }
 
-// Has the migration work the return trips out again from the units' histories.
+// Has the migration work the return trips out again from the units' histories. It runs before there
+// can be any corrections, so it isn't asked about a trip that has one partway.
 fn expect_same_returns_from_history() {
   returns: Sql = """
-    select serial, site, family, began_at, ended_at from leg where kind = 'return_trip'
+    select serial, site, family, began_at, ended_at from leg
+    where kind = 'return_trip' and not exists (
+      select 1 from event
+      where event.serial = leg.serial and action = 'correct_model' and place = 'to_depot'
+        and at between began_at and coalesce(ended_at, 'infinity'))
     order by serial, began_at
     """
   recorded = test_db.rows(returns)
@@ -2354,6 +2361,9 @@ test "the server agrees with a plain model of a network, over several years" {
     expect Set.of(network.timed(:delivery).map(trip => trip.subject)) == Set.of(walk.sites)
     expect network.timed(:repair).any(repair => repair.end == some(:scrap))
     expect test_db.rows("select 1 from event where action = 'transfer'").size >= 3
+    expect test_db.rows("select distinct place from event where action = 'correct_model'").size >= 4
+    expect not test_db.rows("select 1 from event where old_model <> '' and from_site <> ''")
+      .is_empty()
     for leg in plain.Leg.all {
       expect network.timed(leg).any(one => one.end == some(leg.ends_with))
       expect network.timed(leg).any(one => one.end == some(:lose))

@@ -52,7 +52,7 @@ pub data Unit {
   model: Text,
   site: Text?,
   tracked: Tracked,
-  history: List<Entry> = [],   // This leaves out transfers, which are no part of the loop.
+  history: List<Entry> = [],   // Transfers and corrections are left out, as no part of the loop.
   transfer: Transfer? = none,  // The one that it's on.
 }
 
@@ -93,6 +93,7 @@ pub type Change =
   | quote_family(family: Text, quoted: Family)
   | set_lane(site: Text, to: Text, transit_days: Int?)
   | transfer(serial: Text, site: Text, to: Text)
+  | correct(serial: Text, model: Text)
 
 // Returns the network as the change leaves it, or none if the change should be refused.
 pub fn Network.after(self, change: Change) -> Network? {
@@ -154,6 +155,14 @@ pub fn Network.after(self, change: Change) -> Network? {
         transit_days: try @lanes.get((site, to)),
       }
 
+      next
+    }
+    :correct(serial, model) => {
+      var next = copy self
+      edit unit = try next.units.get(serial)
+      if family_of(model) != family_of(unit.model) { return none }
+      if unit.tracked.place == "scrapped" and model != unit.model { return none }
+      unit.model = model
       next
     }
   }

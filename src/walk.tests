@@ -18,6 +18,7 @@ pub fn next_change(edit rng: Rng, network: Network) -> Change {
     10..=19 => any_change(edit rng, network)
     20..=22 => set_lane(edit rng)
     23..=30 => transfer(edit rng, network)
+    31..=37 => correct(edit rng, network)
     else => {
       for _ in 0..200 {
         change = any_change(edit rng, network)
@@ -62,6 +63,16 @@ fn transfer(edit rng: Rng, network: Network) -> Change {
   serial = rng.choice(network.units.keys()) else return set_lane(edit rng)
   own = if rng.chance(0.9) { network.units.get(serial)?.site } else { none }
   :transfer(serial, own else pick(edit rng, sites), "")
+}
+
+// Few units are on a transfer at any time, so those are often chosen first.
+fn correct(edit rng: Rng, network: Network) -> Change {
+  sent = network.units.filter_map((serial, unit) => unit.transfer.map(_ => copy serial))
+  serials = if not sent.is_empty() and rng.chance(0.5) { sent } else { network.units.keys() }
+  serial = rng.choice(serials) else return set_lane(edit rng)
+  family = network.units.get(serial).map(unit => plain.family_of(unit.model))
+  alike = models.filter(model => some(plain.family_of(model)) == family)
+  :correct(serial, pick(edit rng, if rng.chance(0.9) { alike } else { models }))
 }
 
 pub fn recount(edit rng: Rng, network: Network, site: Str, family: Str) -> Change {
