@@ -553,7 +553,7 @@ test "when two swaps take the same spare at once, only one gets it" {
   })
 }
 
-// All that a swap, an install, a return or a transfer writes.
+// All that a swap, an install, a return, a transfer or a correction writes.
 data Written { units: List<Text>, empty_bays: Int, entries: Int, failures: Int, open_returns: Int }
 
 fn written() -> Written {
@@ -569,11 +569,11 @@ fn written() -> Written {
   }
 }
 
-// Has a technician send a request while anything may fail, and then send it again.
-fn expect_saved_once(after: Written, send: fn(TestClient) -> Reply) {
-  technician = add_technician("akl").with_header("idempotency-key", "k")
+// Has `by`, or else a technician, send a request while anything may fail, and then send it again.
+fn expect_saved_once(after: Written, by: TestClient? = none, send: fn(TestClient) -> Reply) {
+  client = (by else add_technician("akl")).with_header("idempotency-key", "k")
   before = written()
-  first = simulate(() => send(technician))
+  first = simulate(() => send(client))
   was_told = first.end is :status(200)
 
   // A write goes on after its client is cut off, for up to 30 s, and `written` takes several reads.
@@ -581,7 +581,7 @@ fn expect_saved_once(after: Written, send: fn(TestClient) -> Reply) {
   saved = written()
   expect saved == after or (saved == before and not was_told)
 
-  again = send(technician)
+  again = send(client)
   expect again.status() == 200 and written() == after
   if was_told { expect again.body == first.body }
 }
@@ -1852,6 +1852,113 @@ test "a transfer that's corrected on its way keeps its sender, and is overdue ju
     expect serials("is_overdue=true") == ["A1"]
     expect correct("A1", "hd-b").status() == 200 and serials("is_overdue=true") == ["A1"]
     expect make(:reach_site, "A1", "syd").status() == 200 and serials("is_overdue=true") == []
+  })
+}
+
+test "wherever a unit is in the loop, a correction changes nothing but its model" {
+  with_a_model_each(() => {
+    moves: List<Move> = [
+      :fail_in_server,
+      :send_back,
+      :reach_depot,
+      :pass,
+      :ship,
+      :reach_site,
+      :install,
+      :fail_in_server,
+      :send_back,
+      :reach_depot,
+      :pass,
+      :flunk,
+      :mend,
+      :lose,
+    ]
+
+    for move in moves {
+      expect make(move, "F1").status() == 200
+      scenarios.move_clock(day)
+      unit = admin().get("/units/F1").body
+      (timed, bays) = (test_db.rows("select * from leg order by id"), empty_bays("akl"))
+      for model in ["hd-b", "hd-a"] {
+        expect correct("F1", model).status() == 200
+        expect admin().get("/units/F1").body == unit.replace("hd-a", model)
+        expect test_db.rows("select * from leg order by id") == timed and empty_bays("akl") == bays
+      }
+    }
+
+    expect serials("is_flagged=true") == ["F1"]
+  })
+}
+
+test "a unit that's corrected on its way is replaced, and is no spare when it arrives" {
+  with_a_model_each(() => {
+    for serial in ["X1", "X2"] { add_spare(serial) }
+    _ = ship("X1")
+    _ = correct("X1", "hd-b")
+    expect risk("akl", "on_the_way") == "0" and risk("syd", "on_the_way") == "0"
+    expect json.decode<Shipped>(ship("X2").body).effect.chance_before.to_fixed(3) == "0.521"
+    expect make(:reach_site, "X1").status() == 200 and risk("akl", "on_shelf") == "0"
+    expect record_swap(admin(), "akl", "F1", "X1").text_at("code") == "incompatible"
+  })
+}
+
+test "a swap has to name a corrected unit's new model" {
+  with_a_model_each(() => {
+    add_spare("A1", site: "akl")
+    _ = record_swap(admin(), "akl", "F1", "A1")
+    expect correct("A1", "hd-b").text_at("place") == "installed"
+    expect record_swap(admin(), "akl", "A1").text_at("code") == "other_model"
+    expect request(:swap("akl", "A1", "hd-b", none)).text_at("failed.model") == "hd-b"
+  })
+}
+
+test "a unit that's shipped and corrected at once goes by the model that its history gives" {
+  with_a_model_each(() => {
+    add_spare("X1")
+    (site, corrected) = tasks.all(
+      () => {
+        wait(10ms)
+        ship("X1").text_at("unit.site")
+      },
+      () => {
+        wait(each(0ms, 7ms, 9ms, 10ms, 11ms, 13ms, 20ms))
+        correct("X1", "hd-b").status()
+      },
+    )
+    expect corrected == 200 and model_of("X1") == "hd-b" and whereabouts("X1") == "to_site working"
+    expect (site, actions("X1")) == ("syd", ["register", "correct_model", "ship"])
+      or (site, actions("X1")) == ("akl", ["register", "ship", "correct_model"])
+  })
+}
+
+test "a spare that's installed and corrected at once is never installed as a model that doesn't fit" {
+  with_a_model_each(() => {
+    add_spare("A1", site: "akl")
+    (swapped, corrected) = tasks.all(
+      () => record_swap(admin(), "akl", "F1", "A1").status(),
+      () => correct("A1", "hd-b").status(),
+    )
+    expect corrected == 200 and model_of("A1") == "hd-b"
+    expect (swapped, actions("A1")) == (409, ["register", "correct_model"])
+      or (swapped, actions("A1")) == (200, ["register", "install", "correct_model"])
+  })
+}
+
+test "a correction that three people make at once is recorded once" {
+  with_catalog(() => {
+    add_spare("X1")
+    expect tasks.map_index(3, _ => correct("X1", "hd-b").status()) == [200, 200, 200]
+    expect actions("X1") == ["register", "correct_model"]
+  })
+}
+
+test "whatever fails, a correction is saved once, along with its entry" {
+  set_time_limit(5m)
+  with_network(() => {
+    add_spare("S1")
+    after = Written { ..written(), entries: 2 }
+    expect_saved_once(after, by: add_clerk(), clerk => correct("S1", "hd-b", clerk))
+    expect model_of("S1") == "hd-b"
   })
 }
 
