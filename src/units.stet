@@ -76,6 +76,26 @@ pub fn apply(edit tx: Tx, by: Recorder, unit: Unit, action: Action, note: Note?)
 
 // A correction isn't a move, so the unit stays as it is, and any trip or repair of its goes on.
 pub fn correct_model(edit tx: Tx, by: Recorder, unit: Unit, model: Code, note: Note?) -> Unit {
+  // The unit ends up as that model, and is otherwise as it was, in the reply and in its row.
+  claim if succeeds {
+    result == Unit { ..unit, model, last_event: result.last_event }
+  }
+
+  claim before db.Tx.save<Units, sql.Everyone, Unit>(_, _, _, saved) {
+    saved == Unit { ..unit, model, last_event: unit.last_event + 1 }
+  }
+
+  // Nothing is timed afresh, so a correction can't hide that a trip or repair is slow.
+  claim never uses access.legs_for
+
+  // A unit never leaves its family.
+  claim if succeeds {
+    any catalog.family_of(_, asked) returned family { asked == model and family == unit.family }
+  }
+
+  // Naming the model that it has adds no entry.
+  claim if model == unit.model { add_event never called }
+
   if catalog.family_of(edit tx, model) != unit.family {
     fail error.conflict("that model is in another family", code: "other_family")
   }
