@@ -104,9 +104,10 @@ pub fn overdue() -> sql.Rows<Overdue> {
       * case leg.kind when 'repair' then family.repair_days else site.transit_days end
     union all
     select unit.serial from {access.units()}
-    where unit.from_site is not null and (
-      select now() - event.at > 2 * interval '24 hours' * event.lane_days from {access.events()}
-      where event.serial = unit.serial and event.action = 'transfer'
-      order by event.number desc limit 1)
+    join {access.events()} on event.serial = unit.serial and event.action = 'transfer'
+    where unit.from_site is not null and now() - event.at > 2 * interval '24 hours' * event.lane_days
+      and not exists (
+        select 1 from {access.events()} later
+        where later.serial = event.serial and later.number > event.number and later.action = 'transfer')
     """
 }

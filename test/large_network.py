@@ -42,6 +42,14 @@ insert into event (serial, number, family, at, account, action, place, site, con
   select serial, 1, 'f4', at, 1, 'send_back', 'to_depot', site, 'suspect' from stuck;
 insert into leg (serial, kind, site, family, began_at)
   select serial, 'return_trip', site, 'f4', at from stuck;
+
+-- And 5,000 have just been transferred.
+insert into unit
+  select 'T' || n, 'f4-0', 'f4', 'to_site', 's' || n % 999, 'working', 0, 1, 's999'
+  from generate_series(0, 4999) n;
+insert into event (serial, number, family, account, action, place, site, from_site, condition, lane_days)
+  select serial, 1, family, 1, 'transfer', place, site, from_site, condition, 3
+  from unit where from_site is not null;
 analyze site, model, base, fit, base_period, unit, event, leg;
 """
 
@@ -67,7 +75,9 @@ with running() as server:
     assert len(timed("GET", "/sites/s7/risk")["items"]) == 5
     assert len(timed("GET", "/units?place=depot")["items"]) == 200
     assert timed("GET", "/units?is_flagged=true")["items"] == []
+    began = time.monotonic()
     assert len(timed("GET", "/units?is_overdue=true")["items"]) == 200
+    assert time.monotonic() - began < 5
     assert len(timed("GET", "/units?is_overdue=true&site=s7")["items"]) == 10
     assert len(timed("GET", "/units?is_overdue=false")["items"]) == 200
     assert timed("GET", "/units?is_overdue=false&place=to_depot")["items"] == []
