@@ -84,6 +84,8 @@ with running() as server:
     recount = {"installed": 100_000, "models": ["f4-0"], "since": "0000-01-01"}
     timed("PUT", "/sites/s7/installed/f4", recount)
     timed("POST", "/sites/s7/swaps", {"failed": "N" * 64, "failed_model": "f0-0", "note": "é" * 1000})
+    correction = {"serial": "N" * 64, "model": "f0-1", "note": "é" * 1000}
+    assert timed("POST", "/depot/corrections", correction)["model"] == "f0-1"
 
     # Clerks ship three families at once, while technicians record swaps. Nobody is turned away.
     def work(n):

@@ -52,3 +52,17 @@ with running(0) as first, running(1) as second:
     assert list(shares.values()) == [PARTS // SITES] * SITES, shares
     seen = {(s["unit"]["site"], round(s["effect"]["chance_before"], 4)) for s in sent}
     assert len(seen) == PARTS, len(seen)
+
+    # Clerks on both copies correct one unit at once, and each entry begins where the last one ended.
+    for clerk in range(CLERKS):
+        first.call("PUT", f"/models/m{clerk}", {"name": "A drive", "family": "drive"})
+
+    def correct(clerk):
+        (first, second)[clerk % 2].call("POST", "/depot/corrections", {"serial": "E0", "model": f"m{clerk}"})
+
+    with ThreadPoolExecutor(CLERKS) as clerks:
+        list(clerks.map(correct, range(CLERKS)))
+
+    entries = first.call("GET", "/units/E0/history")["items"][2:]
+    models = [entry["old_model"] for entry in entries] + [second.call("GET", "/units/E0")["model"]]
+    assert len(entries) == CLERKS and models == ["hd"] + [entry["new_model"] for entry in entries], entries
