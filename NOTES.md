@@ -62,6 +62,7 @@
   and earlier history can't be imported.
 - A unit may be corrected to a model that doesn't fit where it is. If it's installed, it stays so, and
   its bay isn't empty. If it's on its way to a site, it still arrives there, but isn't that site's spare.
+- A request that's under way when a correction is saved may count as having come before it.
 - A correction's entry shows the unit's place, condition and any `from_site`, as they already were.
 - Naming the model that a unit already has gets 200 even if it's scrapped, and its `note` isn't kept.
 - A swap's `failed_model` never corrects a unit. If it isn't the recorded one, it gets 409 `other_model`.

@@ -22,6 +22,9 @@ won't start.
 A build from before lanes can share the database with this one, but gets 400 if it records a
 transfer's arrival or loss. So replace every copy before you open a lane.
 
+So can a build from before corrections. But it shows no `old_model` or `new_model`, and times a
+corrected transfer from the correction when it lists what's overdue.
+
 Once it prints `ready`, this takes a drive round the loop:
 
     api() { curl -s -X "$1" "127.0.0.1:8080$2" -H "Authorization: Bearer $ADMIN_TOKEN" ${3:+--json "$3"}; echo; }
@@ -66,6 +69,7 @@ failed), `faulty` (failed a test), `repaired` (not tested since) or `working`.
 | depot | `POST /depot/tests` | `serial`, `passed` |
 | depot | `POST /depot/shipments` | Ships a working unit. The service chooses the site, and replies with it |
 | depot | `POST /depot/losses` | Writes off a unit that isn't where it should be, until it turns up |
+| depot | `POST /depot/corrections` | `serial`, and the unit's true `model` |
 | any | `GET /sites/:site/risk`, `/families/:family/risk` | The risks and their figures, most urgent first |
 | any | `GET /families/:family/plan` | Where the depot's next units would go, up to `limit` or 200 |
 | any | `GET /families/:family/transfers` | The transfers to make now, in order, up to `limit` or 200 |
@@ -74,10 +78,10 @@ failed), `faulty` (failed a test), `repaired` (not tested since) or `working`.
 | any | `GET /families`, `/models`, `/sites`, `/sites/:site/installed`, `/sites/:site/lanes` | |
 
 An admin may call every route, and `GET /healthz` needs no token. A POST with no body listed takes a
-`serial`, and any swap or move of a unit may have a `note`. Send an `Idempotency-Key` header to make
-a retry safe for a day. Lists other than risks, plans and transfers take `limit`, and `after` with the last
-page's `next`. A move that isn't allowed gets 409, with a `code` such as `wrong_place`, `not_working`,
-`incompatible` or `not_needed`.
+`serial`, and any swap, move or correction of a unit may have a `note`. Send an `Idempotency-Key` header
+to make a retry safe for a day. Lists other than risks, plans and transfers take `limit`, and `after`
+with the last page's `next`. A move that isn't allowed gets 409, with a `code` such as `wrong_place`,
+`not_working`, `incompatible` or `not_needed`.
 
 A unit is *overdue* if its present trip, to or from a site, has lasted more than twice that site's
 `transit_days`, or its present repair more than twice its family's `repair_days`. It weighs on the
@@ -89,6 +93,24 @@ To put a mistyped count right, send the true one with a `since`, such as `"2027-
 failure rates, it then stands from 00:00 UTC on that day until now, in place of every count for that
 stretch. It never reaches back before the site's first count of that family, and `models` and
 `empty_bays` still take effect from now. A date after today in UTC gets 400.
+
+## Correcting a unit's model
+
+If a unit was entered as the wrong model of its family, the depot sends the true one:
+
+    api PUT /models/hd-81 '{"name": "HD-81", "family": "8tb"}'
+    api POST /depot/corrections '{"serial": "ZA007", "model": "hd-81", "note": "Misread label"}'
+
+The reply is the unit. From then on it's listed, counted, planned, shipped, transferred and installed as
+the new model. Nothing else about it changes: it needs no new test, and any trip or repair goes on from
+when it began. Its history gains a `correct_model` entry, the only kind that shows `old_model` and
+`new_model`. A unit may be corrected again, and naming the model that it has gets 200 and adds no entry.
+A refusal changes nothing, and has the first of these codes that applies:
+
+1. 404 `unknown_unit`
+2. 404 `unknown_model`
+3. 409 `other_family`: the model isn't of the unit's family.
+4. 409 `wrong_place`: the unit has been scrapped.
 
 ## Transfers
 
@@ -156,16 +178,19 @@ under way, and for 365 days after it ends.
 - A unit that's on a site's shelf or installed is on no trip or repair. It's on a return trip or a
   delivery just while it's on its way to or from the depot, so a transfer is never timed as one. Saving
   their times and adding them up is only tested.
+- A correction gives a unit the named model, only if that's of its family, and leaves its place, site,
+  sender, condition and count of returns as they were. It writes no trip or repair, and adds no entry
+  if the model is the same. That it's accepted and saved when it should be is only tested.
 
 **Proved of every route,** including any that's added later:
-- Only two functions write a unit or its history. One registers it, and the other saves the state that
-  the rules above give for a move.
+- Only three functions write a unit or its history. One registers it, one corrects its model, and one
+  saves the state that the rules above give for a move.
 - A unit is only shipped to a site that was chosen for its model in the same transaction, and only
   transferred to one that was chosen for its model and its sender. None is registered as already on its
   way.
 - A site's moves are only recorded by a caller who was let in for that site, which takes an admin's
   account or one of that site's. Other moves need a caller who was let in for the depot. So does
-  registering a unit, unless it's in one of the caller's own site's servers.
+  a correction, and so does registering a unit, unless it's in one of the caller's own site's servers.
 
 These proofs take the facts that they're given as true. Gathering those is only tested, both the SQL
 and the code around it. That includes the caller's account and role, the unit as it is now, whether
@@ -179,11 +204,13 @@ choice.
 - Only a unit that's on its way to a site has a sender, which is another site, and is the one that its
   history names.
 - A unit's count of returns with no fault found never falls.
+- A unit's model only changes with a `correct_model` entry that names the old and the new one. Its
+  family, place, site, sender, condition and count of returns then stay as they were.
 - A move leaves a unit with a return trip under way if it's on its way to the depot, and not otherwise.
 - A scrapped unit and a history's entries never change, and no unit or entry is removed.
 
-The database doesn't know which moves are allowed. Another program could make a wrong one, or change a
-unit's model, but only by adding an entry to the history.
+The database doesn't know which moves are allowed. Another program could make a wrong one, but only by
+adding an entry to the history.
 
 **Only tested:**
 - The SQL, the empty bays, corrected counts, the failure rates, timings and Poisson figures, which units
@@ -192,14 +219,16 @@ unit's model, but only by adding an entry to the history.
   families, five models and more than three years. Rates and expected failures have to agree to one
   part in 10,000, and a shipment or a transfer has to go to the model's site unless another is that
   close.
+- That no decision goes by a corrected unit's old model, and that a correction doesn't change when it's
+  overdue. The walks include corrections.
 - That sending the listed units in order makes exactly the listed transfers.
 - Who may call each route, and that a token stops working once it's replaced or revoked.
-- That a swap, an install, a return, a shipment or a transfer is saved once, whole or not at all, when
-  it's retried with its key after a crash or a lost reply. The gate tries a sample of the possible
-  faults.
+- That a swap, an install, a return, a shipment, a transfer or a correction is saved once, whole or not
+  at all, when it's retried with its key after a crash or a lost reply. The gate tries a sample of the
+  possible faults.
 - That retiming the recorded returns gives the same trips as if this build had recorded them.
-- That requests made at once don't share a spare or a bay, and that shipments and transfers made at
-  once count each other, even on two copies.
+- That requests made at once don't share a spare or a bay, that shipments and transfers made at
+  once count each other, and that corrections made at once take turns, even on two copies.
 
 With 1,000 sites and 50,000 failures a year, choosing a site takes about 0.3 s. Shipments take turns,
 so send them a few at a time. At that size, with 50 at once, about a third got 503 after 30 s.
