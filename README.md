@@ -156,8 +156,8 @@ under way, and for 365 days after it ends.
 - Every move that the loop allows is accepted, and no other, and it leaves the unit in the right place
   and condition. A scrapped unit never moves. A site can only move its own units and lost ones.
 - Only a working unit that fits is shipped, transferred or installed. It's only shipped from the depot,
-  transferred from the sender's shelf, and installed from that site's shelf. It names its sender from
-  its transfer until its next move, and at no other time.
+  transferred from the sender's shelf, and installed from that site's shelf.
+- A transfer sets a unit's `from_site` to the sender, and every other move clears it.
 - Unless it's registered as tested, a unit only becomes working by passing a test at the depot. It
   stops being so when it's pulled, fails a test, is repaired, is lost or gets back to the depot. One
   that has failed a test stays faulty until it's repaired.
@@ -167,17 +167,20 @@ under way, and for 365 days after it ends.
   A tie goes to the least cover, and then to the first by code. It only stays at the depot if no site
   would gain. A site that it fits, with an empty bay that nothing will fill, is never passed over for a
   site without one. The part then counts as on its way.
-- Given the forecasts and the lanes, a working part on a shelf is transferred just if no empty bay there
-  is waiting for it, and a neighbor that it fits gains at least 0.1 more than it costs. The neighbors
-  are ranked as for a shipment. The part then counts for the receiver, and no longer for the sender.
+- Given the forecasts and the lanes, a transfer of a working part is accepted if no empty bay at the
+  sender is waiting for it, and a neighbor that it fits gains at least 0.1 more than it costs. Otherwise
+  it's refused. The neighbors are ranked as for a shipment. The part then counts for the receiver, and
+  no longer for the sender.
 - A transfer lowers the expected shortfall, summed over the sites, by at least 0.1. Every empty bay that
   had a spare on the shelf still has one.
-- Of the spares that a list weighs, it takes next the one whose gain most exceeds its cost, with ties
-  as above, and finds none only if all would be refused. Putting the lines together is only tested.
-- An unfinished trip or repair never shortens the estimate of its time.
-- A unit that's on a site's shelf or installed is on no trip or repair. It's on a return trip or a
-  delivery just while it's on its way to or from the depot, so a transfer is never timed as one. Saving
-  their times and adding them up is only tested.
+- The next spare for a list of transfers is the one whose gain most exceeds its cost. A tie goes to an
+  unflagged unit, and then to the first serial number. There's none only if every spare would be
+  refused. Putting the lines together is only tested.
+- Unfinished trips or repairs never bring an estimate below what the quote and the finished ones give.
+  That a slow one raises it is only tested.
+- A unit's time on a shelf, in a server or on a transfer is part of no trip or repair. Its time on the
+  way to the depot is a return trip, and on the way from it a delivery. Saving those times and adding
+  them up is only tested.
 - A correction gives a unit the named model, only if that's of its family, and leaves its place, site,
   sender, condition and count of returns as they were. It writes no trip or repair, and adds no entry
   if the model is the same. That it's accepted and saved when it should be is only tested.
@@ -188,14 +191,19 @@ under way, and for 365 days after it ends.
 - A unit is only shipped to a site that was chosen for its model in the same transaction, and only
   transferred to one that was chosen for its model and its sender. None is registered as already on its
   way.
-- A site's moves are only recorded by a caller who was let in for that site, which takes an admin's
-  account or one of that site's. Other moves need a caller who was let in for the depot. So does
-  a correction, and so does registering a unit, unless it's in one of the caller's own site's servers.
+- A site's moves are only recorded by an admin, or by one of that site's accounts. They may also
+  register a unit that's in one of its servers, as a swap does.
+- Every other move or registration, and every correction, has to pass the depot's check of the caller.
+  That only the depot's staff and admins pass it is only tested.
 
 These proofs take the facts that they're given as true. Gathering those is only tested, both the SQL
 and the code around it. That includes the caller's account and role, the unit as it is now, whether
 its model fits, each site's stock, forecast and lanes, and that no site or spare is left out of the
 choice.
+
+Acting on a request is only tested too: that each route asks for the right move, that an accepted move
+is saved, and that a new unit is saved as it was described. So it isn't proved that `"passed": false`
+is recorded as a failed test, or that a unit registered without `is_tested` starts as untested.
 
 **Checked by the database at each commit,** whoever writes to it:
 - A serial number has one row, with one place and one condition, which agree with the last entry of
@@ -221,7 +229,9 @@ adding an entry to the history.
   close.
 - That no decision goes by a corrected unit's old model, and that a correction doesn't change when it's
   overdue. The walks include corrections.
-- That sending the listed units in order makes exactly the listed transfers.
+- That sending the listed units in order makes exactly the listed transfers, while the estimates stand
+  still. They drift as time passes, so a near tie can go the other way within seconds. Address a
+  parcel by the transfer's reply, and not by the list.
 - Who may call each route, and that a token stops working once it's replaced or revoked.
 - That a swap, an install, a return, a shipment, a transfer or a correction is saved once, whole or not
   at all, when it's retried with its key after a crash or a lost reply. The gate tries a sample of the
