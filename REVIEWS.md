@@ -59,3 +59,63 @@ Each of these follows from README.md or NOTES.md, was seen, and could hurt a use
 - **Large networks are slow at the extremes.** On 1,000 sites, 50 shipments at once took up to 25 s, and
   swaps beside them up to 5 s. With a lane to every site and 5,000 spares, the list of transfers took
   13 s. None of those failed here.
+
+## 2027-01-07, a second review, at 31ac166
+
+Two more bugs: a list that times out, and a small one in retries. No lost data, panic, wrong count or way
+round a role was found. The code hasn't changed since the review above, so its findings stand.
+
+**Tried,** on the built program, where that review didn't look:
+- Three older builds (20dd138, f20a822 and e81171c), each left running while this one started on its
+  database, and then started again. Each did as README.md says.
+- Cutting the database's connections several times a second, while 300 units went round the loop with
+  keyed retries. Each step was saved once. Also taking the database away, and bringing it back.
+- Codes and serial numbers such as `null`, `true`, `007` and `1e5`, in transfers, filters and pages.
+  Misspelled and doubled fields, and a site in the query or the body that differs from the path's.
+- Keys on PUT, DELETE and the account routes.
+- The heavy reads, many times running, on 1,000 sites with 30 families, and a family that's added to a
+  network that's already in use. Days were made to pass by moving the stored times back.
+
+### Bugs
+
+1. **Listing a new family's units that aren't overdue times out, and can hold up swaps.**
+   - Input: load `NETWORK` from test/large_network.py (1,000 sites and 65,000 units). Add the family
+     `psu` with the model `p1`, and register 3,000 tested units of it at the depot by `POST /units`. Then
+     `GET /units?is_overdue=false&family=psu`.
+   - Right answer: the first 200 of them, at once. README.md offers both filters, and the same request
+     for the older family `f0` takes 0.03 s.
+   - What it did: 504 after 30 s. So did `limit=10`, and `model=p1` in place of the family. It took 1.5 s
+     when there were 100 of the units, and 22 s with 1,000. While 16 of these requests ran, a swap took
+     28 s.
+   - It needs no overdue unit, and no loading by SQL. With 200 sites, 15,000 units and 5,000 returns, all
+     entered through the API, a new family of 1,000 units took 4 s, against 0.01 s for the old one.
+   - It was as slow two minutes later. Running `analyze unit` by hand brought it to 0.03 s, so don't run
+     that after adding the family if you want to see it.
+
+2. **A request for a token that's repeated with its key is carried out again.**
+   - Input: `POST /accounts/2/token` with an `Idempotency-Key`, and then the same request again. Then
+     `DELETE /accounts/2/token`, and that first request once more.
+   - Right answer: the repeats change nothing. README.md says that a key makes "a retry safe for a day",
+     and neither it nor NOTES.md has an exception.
+   - What it did: the first repeat made a new token, and the one from the first reply then got 401. The
+     last gave the revoked account a token that worked.
+   - The harm is small, since only the admin who repeats the request is sent the new token. A comment in
+     the code shows that it's meant, so it may be README.md that should change.
+
+### For the owner to decide
+
+Each of these was seen, could hurt a user, and isn't in the list above.
+
+- **Entering a backlog of failures inflates every site's risk.** History can't be imported, and a swap is
+  the only way to enter a part as failed. Ten sites of 240 drives each entered three on their first day.
+  Their rate went from 2% to 40%, and that of a site with no failures to 22%. After 30 days with no more
+  failures, the rates were still 11% and 5.8%.
+- **A good part that's delivered to the wrong site can't be used there,** even in an empty bay. It has to
+  be reported lost before it can arrive, which makes it untested, so it has to go back to the depot.
+- **A pass that's entered by mistake counts toward a flag for good.** A suspect unit was recorded as
+  passing, and straight away as failing. It's `faulty`, and still has 1 return with no fault found.
+- **A failed part that's never sent back is never overdue.** Units that had lain on sites' shelves as
+  `suspect` for over 400 days weren't listed. `GET /units?place=shelf&condition=suspect` is the way to
+  look for them, but doesn't say how long they've been there.
+- **`GET /healthz` answers 200 while the database can't be reached,** though `GET /sites` then gets 503.
+  So a load balancer that goes by it would keep sending requests to that copy.
