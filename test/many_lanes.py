@@ -1,11 +1,10 @@
 #!/usr/bin/env python3
 """Lists and makes the transfers among 1,000 sites, with 10 lanes from each and 5,000 spares."""
-import os
-import subprocess
 import sys
 import time
 
 sys.dont_write_bytecode = True
+from support.network import load
 from support.server import running
 
 # Half of the sites have ten spares each, of different models, and the rest have none. Few parts
@@ -30,8 +29,7 @@ analyze site, lane, model, base, fit, base_period, unit, event;
 """
 
 with running() as server:
-    load = ["psql", "-Xq1", "-v", "ON_ERROR_STOP=1", "-f", "-", os.environ["DATABASE_URL"]]
-    subprocess.run(load, input=NETWORK, text=True, check=True)
+    load(NETWORK)
 
     def list_transfers():
         began = time.monotonic()
