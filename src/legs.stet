@@ -2,7 +2,7 @@
 // replacement when there are none to spare.
 import sql { Row }
 import server/db { Tx }
-import ./access { Recorder }
+import ./access { Recorder, Units }
 import ./estimates { Timings }
 import ./lifecycle { State }
 import ./names { Code, Serial }
@@ -91,23 +91,24 @@ pub fn typical_time(measured: Measured, leg: Leg, subject: Code, quoted: Duratio
   Duration.from_seconds(estimates.typical_seconds(quoted.seconds(), timings))
 }
 
-pub data Overdue is Row { serial: Serial }
-
-// The units whose present trip or repair has lasted more than twice the days that are quoted for
-// it. A transfer is no leg of the loop, so its start and its quote come from the unit's history.
-pub fn overdue() -> sql.Rows<Overdue> {
+// A unit is overdue once its present trip or repair has lasted more than twice the days that are
+// quoted for it. A transfer is no leg of the loop, so it's timed from the unit's history.
+//
+// Each subquery finds one row by its key. With a join, Postgres would plan by how many units it
+// expects, and for a new family it would go through all that's under way once for each of them.
+pub fn is_overdue() -> sql.Where<Units> {
   """
-    select leg.serial from {access.legs()}
-    left join {access.sites()} on site.code = leg.site
-    join {access.families()} on family.code = leg.family
-    where leg.ended_at is null and now() - leg.began_at > 2 * interval '24 hours'
-      * case leg.kind when 'repair' then family.repair_days else site.transit_days end
-    union all
-    select unit.serial from {access.units()}
-    join {access.events()} on event.serial = unit.serial and event.action = 'transfer'
-    where unit.from_site is not null and now() - event.at > 2 * interval '24 hours' * event.lane_days
-      and not exists (
-        select 1 from {access.events()} later
-        where later.serial = event.serial and later.number > event.number and later.action = 'transfer')
+    case
+      when unit.condition = 'working' and unit.place not in ('to_site', 'to_depot') then false
+      when unit.from_site is not null then (
+        select now() - event.at > 2 * interval '24 hours' * event.lane_days from {access.events()}
+        where event.serial = unit.serial and event.action = 'transfer'
+        order by event.number desc limit 1)
+      else (
+        select now() - leg.began_at > 2 * interval '24 hours' * case leg.kind
+          when 'repair' then (select repair_days from {access.families()} where family.code = leg.family)
+          else (select transit_days from {access.sites()} where site.code = leg.site) end
+        from {access.legs()} where leg.serial = unit.serial and leg.ended_at is null)
+    end is true
     """
 }

@@ -225,18 +225,16 @@ fn list_units(_: SignedIn<Login>, filter: Filter, paging: Paging) -> Page<UnitVi
     rows = rows.where("(no_fault_returns >= {lifecycle.returns_to_flag}) = {is_flagged}")
   }
 
-  if filter.is_overdue is some(is_overdue) {
-    overdue = legs.overdue()
-    rows = rows.where(
-      if is_overdue {
-        "exists (select 1 from {overdue} late where late.serial = unit.serial)"
-      } else {
-        "not exists (select 1 from {overdue} late where late.serial = unit.serial)"
-      }
-    )
+  page = if filter.is_overdue is some(is_overdue) {
+    db.snapshot(tx => {
+      // Postgres would take ten times as long to compile this condition as to run it.
+      _ = tx.one<Text>("select set_config('jit', 'off', true)")
+      tx.page<Unit>(rows.where("({legs.is_overdue()}) = {is_overdue}"), "serial", paging.page())
+    })
+  } else {
+    db.page<Unit>(rows, "serial", paging.page())
   }
 
-  page = db.page<Unit>(rows, "serial", paging.page())
   Page { items: page.items.map(unit => unit.view()), next: page.next }
 }
 
