@@ -1070,11 +1070,12 @@ test "a failed part that's left on a shelf earns its site no more spares" {
   with_twin_sites(() => {
     _ = request(:swap("bog", "P1", "ps-a", none))
     go_to_day(300)
-    expect turnarounds("bog") == [56.0, 56.0] and serials("is_overdue=true") == []
+    expect turnarounds("bog") == [56.0, 56.0] and serials("is_overdue=true") == ["P1"]
     for i in 0..6 { add_spare("S{i}") }
     expect plan().map(((_, site)) => site).sorted() == ["akl", "akl", "akl", "bog", "bog", "bog"]
 
     _ = make(:send_back, "P1", "bog")
+    expect serials("is_overdue=true") == []
     go_to_day(311)
     _ = make(:reach_depot, "P1")
     expect turnarounds("bog") == [51.0, 51.0]
@@ -1266,6 +1267,65 @@ test "overdue units are filtered and paged like any others" {
     expect serials("is_overdue=false&place=to_depot") == ["S5"]
     expect serials("is_overdue=true&family=psu") == []
     expect admin().get("/units?is_overdue=soon").status() == 400
+  })
+}
+
+// Moves on to that day, and returns the units that are overdue then.
+fn overdue_on(number: Int) -> List<Text> {
+  go_to_day(number)
+  serials("is_overdue=true")
+}
+
+test "a failed part that's left on a shelf is overdue, until it's sent back" {
+  with_twin_sites(() => {
+    _ = make(:fail_in_server, "F1")
+    expect overdue_on(41) == [] and overdue_on(43) == ["F1"]
+    for filter in ["site=akl", "place=shelf"] {
+      expect serials("is_overdue=true&{filter}") == ["F1"]
+    }
+
+    for query in ["is_overdue=true&site=bog", "is_overdue=false"] { expect serials(query) == [] }
+    for site in ["akl", "bog"] { expect turnarounds(site) == [56.0, 56.0] }
+
+    _ = make(:send_back, "F1")
+    expect overdue_on(43) == [] and overdue_on(84) == [] and overdue_on(86) == ["F1"]
+  })
+}
+
+test "an untested part on a shelf is overdue by today's transit days, even if it's corrected" {
+  with_twin_sites(() => {
+    add_spare("W1", site: "akl")
+    _ = request(:register("U1", "hd-a", "akl", is_tested: false))
+    _ = request(:register("D1", "hd-a", none, is_tested: false))
+    go_to_day(30)
+    expect correct("U1", "hd-b").status() == 200
+    expect overdue_on(43) == ["U1"]
+    add_site("akl", transit_days: 30)
+    expect overdue_on(43) == [] and overdue_on(61) == ["U1"]
+  })
+}
+
+test "time on a shelf is counted from when the part was last put there" {
+  with_twin_sites(() => {
+    add_spare("S1", site: "akl")
+    _ = request(:recount("akl", "drive", 240, ["hd-a"], empty_bays: 1, since: none))
+    expect make(:install, "S1").status() == 200
+    go_to_day(100)
+    _ = make(:fail_in_server, "S1")
+    expect overdue_on(141) == [] and overdue_on(143) == ["S1"]
+    _ = make(:lose, "S1")
+    expect overdue_on(143) == [] and overdue_on(150) == []
+    _ = make(:reach_site, "S1", "bog")
+    expect overdue_on(191) == [] and overdue_on(193) == ["S1"]
+    expect serials("is_overdue=true&site=bog") == ["S1"]
+  })
+}
+
+test "a failed part that an older build left on a shelf is overdue, even if it's corrected" {
+  test_db.run(main, database.Migrations.steps[..18], inserts: [timed_from_the_swap], () => {
+    expect serials("is_overdue=true") == ["P1"]
+    _ = admin().put("/models/ps-b", `{"name":"Another power supply","family":"psu"}`)
+    expect correct("P1", "ps-b").status() == 200 and serials("is_overdue=true") == ["P1"]
   })
 }
 
