@@ -2548,6 +2548,29 @@ test "the server agrees with a plain model of a network, on any walk" (seed: u64
   })
 }
 
+// This doesn't go by the rule for being overdue, but by what it's for.
+test "whatever has happened, no part that isn't working lies on a shelf for years unlisted" (
+  seed: u64,
+) {
+  set_time_limit(5m)
+  with_server(() => {
+    var rng = random.new(seed)
+    var network = begin_both(edit rng)
+    for _ in 0..60 {
+      change_both(edit network, walk.next_change(edit rng, network))
+    }
+
+    // Paperwork that leaves a part where it is mustn't hide it.
+    scenarios.move_clock(day * 365 * 3)
+    for site in walk.sites { add_site(site, transit_days: 365) }
+    for serial in serials("place=shelf") {
+      for model in walk.models { _ = correct(serial, model) }
+    }
+
+    expect serials("place=shelf&is_overdue=false") == serials("place=shelf&condition=working")
+  })
+}
+
 fn drive_risks() -> List<Reported> {
   json.decode<Report>(admin().get("/families/drive/risk").body).items
     .sorted_by(risk => risk.site[..])

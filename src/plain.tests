@@ -52,6 +52,7 @@ pub data Unit {
   model: Text,
   site: Text?,
   tracked: Tracked,
+  registered_at: F64,
   history: List<Entry> = [],   // Transfers and corrections are left out, as no part of the loop.
   transfer: Transfer? = none,  // The one that it's on.
 }
@@ -104,11 +105,11 @@ pub fn Network.after(self, change: Change) -> Network? {
         condition: if is_tested { "working" } else { "untested" },
       }
 
-      @after_adding(serial, Unit { model, site, tracked })
+      @after_adding(serial, Unit { model, site, tracked, registered_at: @now })
     }
     :move(serial, move, site) => @after_move(serial, move, site)
     :swap(site, failed, model, replacement) => {
-      running = Unit { model, site, tracked: Tracked { place: "installed" } }
+      running = Unit { model, site, tracked: Tracked { place: "installed" }, registered_at: @now }
       known = @after_adding(failed, running) else copy self
       pulled = try known.after_move(failed, :fail_in_server, site)
       spare = replacement else return pulled
@@ -345,6 +346,13 @@ pub fn Network.overdue(self) -> List<Text> {
   for serial, unit in @units {
     if unit.transfer is some(sent) and @now - sent.at > 2.0 * F64(sent.transit_days) {
       serials.push(serial)
+    }
+
+    if unit.tracked.place == "shelf" and unit.tracked.condition != "working" {
+      put_there = unit.history.last_where(entry => entry.move is :fail_in_server | :reach_site)
+      site = unit.site else panic("a shelf is at a site")
+      days = @now - (put_there?.at else unit.registered_at)
+      if days > 2.0 * F64(@transit(site)) { serials.push(serial) }
     }
   }
 

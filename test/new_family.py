@@ -36,6 +36,7 @@ create temporary table added as
     ('Q', 1, 'to_site', 'working', 'transfer', null),
     ('X', 99, 'to_site', 'working', 'transfer', null),
     ('Q', 1, 'shelf', 'suspect', 'pull', null),
+    ('X', 99, 'shelf', 'suspect', 'pull', null),
     ('Q', 99, 'shelf', 'working', 'arrive', null)) kind (prefix, days, place, condition, action, leg);
 insert into unit
   select serial, 'p1', 'psu', place, site, condition, no_fault_returns, 1, from_site from added;
