@@ -30,6 +30,7 @@
 15. A transfer's time counts in no turnaround.
 16. A correction changes nothing about a unit but its model.
 17. After a correction, no decision goes by the old model.
+18. A unit that isn't working can't lie on a site's shelf indefinitely without being listed as overdue.
 
 ## Other rules
 - Everyone who's signed in may read everything but the accounts. An account's role and site are fixed.

@@ -89,6 +89,11 @@ estimates until it arrives, passes its test, or is lost or scrapped, so check
 `GET /units?is_overdue=true` now and then. A transfer is overdue once it has lasted more than twice
 its lane's `transit_days`, as they stood when it was sent.
 
+A unit on a site's shelf that isn't working is overdue once it has lain there for more than twice that
+site's `transit_days`. That's counted from when it was last put there, by a swap, an arrival or being
+registered, and a correction doesn't restart it. Once it's sent back, only the trip's own time counts.
+A working spare on a shelf is never overdue, and time on a shelf counts in no turnaround.
+
 To put a mistyped count right, send the true one with a `since`, such as `"2027-01-07"`. For the
 failure rates, it then stands from 00:00 UTC on that day until now, in place of every count for that
 stretch. It never reaches back before the site's first count of that family, and `models` and

@@ -92,7 +92,8 @@ pub fn typical_time(measured: Measured, leg: Leg, subject: Code, quoted: Duratio
 }
 
 // A unit is overdue once its present trip or repair has lasted more than twice the days that are
-// quoted for it. A transfer is no leg of the loop, so it's timed from the unit's history.
+// quoted for it, or it has lain on a shelf, not working, for more than twice the site's. Neither a
+// transfer nor a shelf is a leg of the loop, so those are timed from the unit's last move.
 //
 // Each subquery finds one row by its key. With a join, Postgres would plan by how many units it
 // expects, and for a new family it would go through all that's under way once for each of them.
@@ -100,9 +101,10 @@ pub fn is_overdue() -> sql.Where<Units> {
   """
     case
       when unit.condition = 'working' and unit.place not in ('to_site', 'to_depot') then false
-      when unit.from_site is not null then (
-        select now() - event.at > 2 * interval '24 hours' * event.lane_days from {access.events()}
-        where event.serial = unit.serial and event.action = 'transfer'
+      when unit.from_site is not null or unit.place = 'shelf' then (
+        select now() - event.at > 2 * interval '24 hours' * coalesce(
+          event.lane_days, (select transit_days from {access.sites()} where site.code = unit.site))
+        from {access.events()} where event.serial = unit.serial and event.action <> 'correct_model'
         order by event.number desc limit 1)
       else (
         select now() - leg.began_at > 2 * interval '24 hours' * case leg.kind
