@@ -144,6 +144,47 @@ test "only an admin hands out tokens, and a token ends when it's replaced or rev
   })
 }
 
+test "a request for a token that's repeated with its key changes nothing" {
+  with_server(() => {
+    _ = add_clerk()
+    first = ask_for_token("k")
+    expect first.status() == 201 and is_already_done(ask_for_token("k")) and token_works(first)
+    second = ask_for_token("k2")
+    expect second.status() == 201 and token_works(second) and not token_works(first)
+
+    expect admin().delete("/accounts/2/token").status() == 204
+    for key in ["k", "k2"] { expect is_already_done(ask_for_token(key)) }
+    expect not token_works(first) and not token_works(second)
+
+    unkeyed = List.filled_by(2, _ => admin().post("/accounts/2/token", ""))
+    expect unkeyed.all(reply => reply.status() == 201)
+    expect unkeyed.map(reply => token_works(reply)) == [false, true]
+  })
+}
+
+test "a request for a token that's sent three times at once with one key makes one token" {
+  with_server(() => {
+    _ = add_clerk()
+    replies = tasks.map_index(3, _ => ask_for_token("k"))
+    expect replies.count(reply => is_already_done(reply)) == 2
+    expect replies.any(reply => reply.status() == 201 and token_works(reply))
+  })
+}
+
+fn ask_for_token(key: Str) -> Reply {
+  admin().with_header("idempotency-key", key).post("/accounts/2/token", "")
+}
+
+fn is_already_done(reply: Reply) -> Bool {
+  reply.status() == 409 and reply.text_at("code") == "already_done"
+}
+
+fn token_works(issued: Reply) -> Bool {
+  status = with_token("holder", issued.text_at("token")).get("/sites").status()
+  expect status is 200 | 401
+  status == 200
+}
+
 test "the first admin's token is a setting, so a request to end it is refused" {
   with_server(() => {
     for reply in [admin().delete("/accounts/1/token"), admin().post("/accounts/1/token", "")] {
