@@ -2195,6 +2195,58 @@ fn every_write() -> List<(Int, (Str, Str, Str))> {
   ]
 }
 
+test "every route that writes is in every_write" {
+  with_server(() => {
+    routes = scenarios.served_routes().filter(((method, _)) => method != "GET")
+    expect not routes.is_empty()
+    for (method, pattern) in routes {
+      expect every_write().any(((_, sent)) => sent.0 == method and is_path_of(pattern, sent.1))
+    }
+  })
+}
+
+fn is_path_of(pattern: Str, path: Str) -> Bool {
+  (wanted, given) = (pattern.split('/').list(), path.split('/').list())
+  if wanted.size != given.size { return false }
+  for at, part in wanted {
+    if not part.starts_with(":") and part != given[at] { return false }
+  }
+
+  true
+}
+
+test "no route carries out a write again when it's repeated with its key within a day" {
+  with_network(() => {
+    staff = Map.of_pairs([(2, add_admin()), (3, add_clerk()), (4, add_technician("akl"))])
+    calls = List.filled_by(every_write().size, at => {
+      (account, (method, path, body)) = every_write()[at]
+      client = staff.get(account) else panic("it's one of those three")
+      client.with_header("idempotency-key", "k{at}").new_request(method, path, body)
+    })
+
+    firsts = calls.map(call => call.send())
+    expect firsts.all(first => first.status() < 300)
+
+    // Without these later changes, a PUT or a DELETE could be done again and leave no sign.
+    _ = [admin().post("/accounts/5/token", ""), open_lane("akl", "syd", 4)]
+    _ = request(:quote_family("fan", plain.Family { percent: 6, repair_days: 6 }))
+    _ = request(:recount("akl", "fan", 10, [], empty_bays: none, since: none))
+    _ = admin().put("/models/fan-a", `{"name":"Renamed","family":"fan"}`)
+    add_site("syd")
+
+    scenarios.move_clock(day - 1m)
+    kill()
+    start([])
+    saved = test_db.read_rows()
+    for at, call in calls {
+      again = call.send()
+      expect is_already_done(again)
+        or (again.status(), again.body) == (firsts[at].status(), firsts[at].body)
+      expect test_db.read_rows() == saved
+    }
+  })
+}
+
 test "no route takes a write whose token ended while it was on its way" {
   with_network(() => {
     _ = [add_admin(), add_clerk(), add_technician("akl")]
