@@ -31,6 +31,7 @@
 16. A correction changes nothing about a unit but its model.
 17. After a correction, no decision goes by the old model.
 18. A unit that isn't working can't lie on a site's shelf indefinitely without being listed as overdue.
+19. A write that's repeated with its key within a day is never carried out twice, on any route.
 
 ## Other rules
 - Everyone who's signed in may read everything but the accounts. An account's role and site are fixed.

@@ -83,6 +83,10 @@ to make a retry safe for a day. Lists other than risks, plans and transfers take
 with the last page's `next`. A move that isn't allowed gets 409, with a `code` such as `wrong_place`,
 `not_working`, `incompatible` or `not_needed`.
 
+A write that's repeated with its key changes nothing, and gets the first reply. But a token is shown
+only once and never stored, so a repeated `POST /accounts/:id/token` gets 409 `already_done`. If you
+lost the first reply, ask again with a new key, or with none.
+
 A unit is *overdue* if its present trip, to or from a site, has lasted more than twice that site's
 `transit_days`, or its present repair more than twice its family's `repair_days`. It weighs on the
 estimates until it arrives, passes its test, or is lost or scrapped, so check
