@@ -2109,6 +2109,23 @@ fn with_entry(change: Sql, entry: Sql) -> Sql {
     """
 }
 
+// ## Health
+
+fn health() -> Int { anonymous().get("/healthz").status() }
+
+test "the health check fails while the database can't be reached, and passes once it can" {
+  with_server(() => {
+    expect health() == 200
+    scenarios.set_peer("sql", :down)
+    expect scenarios.becomes_true(10s, () => health() == 503)
+    scenarios.set_peer("sql", :ok)
+    expect scenarios.becomes_true(
+      10s,
+      () => health() == 200 and admin().get("/sites").status() == 200,
+    )
+  })
+}
+
 // ## Every route
 
 // Takes one unit round the whole loop, so that each route has a request that works.
