@@ -2,7 +2,7 @@
 """Calls the heavy routes on 1,000 sites with a year of history, and with the largest inputs."""
 import sys
 import time
-from concurrent.futures import ThreadPoolExecutor
+from concurrent.futures import ThreadPoolExecutor, wait
 
 sys.dont_write_bytecode = True
 from support.network import NETWORK, load
@@ -41,7 +41,8 @@ with running() as server:
     correction = {"serial": "N" * 64, "model": "f0-1", "note": "é" * 1000}
     assert timed("POST", "/depot/corrections", correction)["model"] == "f0-1"
 
-    # Clerks ship three families at once, while technicians record swaps. Nobody is turned away.
+    # Clerks ship three families at once, while technicians record swaps. Nobody is turned away,
+    # and the copy stays healthy.
     def work(n):
         if n % 4 == 0:
             server.call("POST", "/depot/shipments", {"serial": f"U{10_000 * (1 + n % 3) + n}"})
@@ -50,7 +51,11 @@ with running() as server:
 
     began = time.monotonic()
     with ThreadPoolExecutor(12) as people:
-        list(people.map(work, range(160)))
+        jobs = [people.submit(work, n) for n in range(160)]
+        while wait(jobs, timeout=0.1).not_done:
+            server.check_health()
+        for job in jobs:
+            job.result()
     print(f"{time.monotonic() - began:6.3f} s  40 shipments and 120 swaps, 12 at a time")
 
     # A new family, with the largest count, rate and repair time at every site.

@@ -28,6 +28,10 @@ class Server:
         except urllib.error.HTTPError as e:
             raise AssertionError(f"{method} {path}: {e.code} {e.read().decode()}") from None
 
+    def check_health(self):
+        """Fails with an OSError unless the health check passes."""
+        urllib.request.urlopen(self.url + "/healthz", timeout=10).close()
+
 
 @contextlib.contextmanager
 def running(copy=0):
@@ -47,7 +51,7 @@ def wait_until_up(server, process):
     deadline = time.monotonic() + 60
     while True:
         try:
-            urllib.request.urlopen(server.url + "/healthz", timeout=5).close()
+            server.check_health()
             return
         except OSError:
             assert process.poll() is None and time.monotonic() < deadline, "it didn't start"
