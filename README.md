@@ -15,6 +15,10 @@ That serves http://127.0.0.1:8080 on a development database. For a real one, set
 (Postgres 14 or later), and `HOST`, `PORT` and `HOSTS` (the names that it answers to) as needed. It
 creates its own tables, and any number of copies can share them.
 
+Point a load balancer at `GET /healthz`. It gets 503 within 10 seconds of that copy being cut off from
+the database, and 200 within 10 seconds of its return, with no restart. It waits up to 4 seconds for the
+database to answer, so give it longer than that.
+
 To upgrade from a build that timed returns from the swap, stop its copies first. This one retimes the
 recorded returns as it starts. After that, the database refuses an old copy's swaps, and an old build
 won't start.

@@ -5,6 +5,7 @@ import cores
 import keys
 import settings
 import system
+import tasks
 import server/config
 import server/db { Db }
 import server/http
@@ -103,7 +104,13 @@ fn add_routes(edit router: http.Router<Login>) {
     transfers.add_routes(edit group)
   })
 
-  router.health("/healthz", () => true)
+  router.health("/healthz", () => is_database_reachable())
+}
+
+// Transactions can't take every connection, so this doesn't wait for them. If the database is
+// silent, one try and then the next still end within the 10 s in which the answer has to change.
+fn is_database_reachable() -> Bool {
+  tasks.limit_waits(4s, () => db.one<Int>("select 1") is not none) catch _ { false }
 }
 
 // HOSTS lists the names that the server answers to, and DATABASE_URL names the database.
