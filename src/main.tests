@@ -340,6 +340,16 @@ test "the depot registers a unit, which is untested unless it says otherwise" {
   })
 }
 
+test "a null is_tested registers an untested unit, but a test has to say whether it was passed" {
+  with_network(() => {
+    unit = `{"serial":"N0","model":"hd-a","is_tested":null}`
+    expect admin().post("/units", unit.replace("null", `"yes"`)).status() == 400
+    expect admin().post("/units", unit).status() == 201
+    expect whereabouts("N0") == "depot untested" and ship("N0").text_at("code") == "not_working"
+    expect admin().post("/depot/tests", `{"serial":"N0","passed":null}`).status() == 400
+  })
+}
+
 test "a serial number is registered once, even in two spellings at the same time" {
   with_server(() => {
     add_catalog()
