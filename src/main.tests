@@ -2243,23 +2243,25 @@ fn with_catalog(scene: fn()) {
 }
 
 // One request for each route that writes, with the account that sends it. In this order, each
-// works.
+// works. Between them, they name every field of every body.
 fn every_write() -> List<(Int, (Str, Str, Str))> {
   (ann, clerk, technician) = (2, 3, 4)
-  unit = `{"serial":"F1"}`
+  unit = `{"serial":"F1","note":"A note"}`
+  fans = `{"installed":9,"models":["fan-a"],"empty_bays":0,"since":"2027-01-01"}`
+  swap = `{"failed":"F1","failed_model":"fan-a","replacement":null,"note":"A note"}`
   [
-    (ann, ("POST", "/accounts", `{"name":"Bob","role":"admin"}`)),
+    (ann, ("POST", "/accounts", `{"name":"Bob","role":"admin","site":null}`)),
     (ann, ("POST", "/accounts/5/token", "\{}")),
     (ann, ("DELETE", "/accounts/5/token", "\{}")),
     (ann, ("PUT", "/families/fan", `{"name":"Fans","annual_failure_percent":5,"repair_days":5}`)),
     (ann, ("PUT", "/models/fan-a", `{"name":"A fan","family":"fan"}`)),
     (ann, ("PUT", "/sites/syd", `{"name":"Sydney","transit_days":9}`)),
-    (ann, ("PUT", "/sites/akl/installed/fan", `{"installed":9,"models":["fan-a"]}`)),
-    (technician, ("POST", "/sites/akl/swaps", `{"failed":"F1","failed_model":"fan-a"}`)),
+    (ann, ("PUT", "/sites/akl/installed/fan", fans)),
+    (technician, ("POST", "/sites/akl/swaps", swap)),
     (technician, ("POST", "/sites/akl/returns", unit)),
     (clerk, ("POST", "/depot/arrivals", unit)),
     (clerk, ("POST", "/depot/repairs", unit)),
-    (clerk, ("POST", "/depot/tests", `{"serial":"F1","passed":true}`)),
+    (clerk, ("POST", "/depot/tests", `{"serial":"F1","passed":true,"note":"A note"}`)),
     (clerk, ("POST", "/depot/shipments", unit)),
     (technician, ("POST", "/sites/akl/arrivals", unit)),
     (technician, ("POST", "/sites/akl/installs", unit)),
@@ -2272,7 +2274,7 @@ fn every_write() -> List<(Int, (Str, Str, Str))> {
     (technician, ("POST", "/sites/akl/transfers", `{"serial":"P1"}`)),
     (ann, ("DELETE", "/sites/akl/lanes/syd", "\{}")),
     (ann, ("PUT", "/models/fan-b", `{"name":"Another fan","family":"fan"}`)),
-    (clerk, ("POST", "/depot/corrections", `{"serial":"F1","model":"fan-b"}`)),
+    (clerk, ("POST", "/depot/corrections", `{"serial":"F1","model":"fan-b","note":"A note"}`)),
   ]
 }
 
@@ -2324,6 +2326,22 @@ test "no route carries out a write again when it's repeated with its key within 
       expect is_already_done(again)
         or (again.status(), again.body) == (firsts[at].status(), firsts[at].body)
       expect test_db.read_rows() == saved
+    }
+  })
+}
+
+test "in any body, a field may be null just if it may be left out" {
+  with_network(() => {
+    for (_, (method, path, body)) in every_write() {
+      fields = json.decode<Map<Text, json.Tree>>(body)
+      for name in fields.keys() {
+        var changed = copy fields
+        changed[name] = :null
+        with_null = admin().call(method, path, json.encode(changed))
+        _ = changed.swap_remove(name)
+        without = admin().call(method, path, json.encode(changed))
+        expect (name, with_null.status() == 400) == (name, without.status() == 400)
+      }
     }
   })
 }
