@@ -58,7 +58,8 @@
 - The installed counts are what an admin says, up to 100,000 of a family at a site. The parts that
   came in a server are only registered when they first fail.
 - The counts that a `since` replaces aren't kept. A site's first count of a family stands from now,
-  whatever its `since`. A `since` of null is the same as none, as for the other optional fields.
+  whatever its `since`.
+- In any optional field of a body, null is the same as none.
 - Every swap counts as a failure, even if no fault is found, since it still needed a spare.
 - An entry in a unit's history has the time when it was recorded. It can't be backdated or undone,
   and earlier history can't be imported.

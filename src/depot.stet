@@ -20,14 +20,14 @@ pub fn add_routes(edit router: http.Router<Login>) {
 }
 
 // `site` is for a spare that was on a site's shelf before the service knew of it.
-data NewUnit is Json { serial: Serial, model: Code, site: Code?, is_tested: Bool = false }
+data NewUnit is Json { serial: Serial, model: Code, site: Code?, is_tested: Bool? }
 
 fn register(caller: AtDepot, edit tx: Tx, new: NewUnit) -> Created<UnitView> {
   if new.site is some(site) { sites.check_exists(edit tx, site) }
   state = State {
     place: if new.site is none { :depot } else { :shelf },
     site: new.site,
-    condition: if new.is_tested { :working } else { :untested },
+    condition: if new.is_tested == some(true) { :working } else { :untested },
   }
 
   Created(units.register(edit tx, caller.recorder, new.serial, new.model, state).view())
