@@ -1,14 +1,13 @@
 # Notes
 
 ## Open questions about the spec
-- Should a scrapped unit's model be open to correction? Scrapping is final (rule 6): the database lets
-  nothing about a scrapped unit change, and no decision goes by its model. So that gets 409
-  `wrong_place`.
+None.
 
 ## Rules that must always hold
 1. Each serial number is in exactly one place and one condition at a time.
 2. A part that's untested, or that doesn't fit a site, never counts as its spare, and is never sent
-   there or installed there.
+   there or accepted there as a replacement. A correction may still leave a unit installed where it
+   doesn't fit.
 3. Parts that are on their way to a site are counted before it's given another.
 4. A part goes where it lowers the risk most, and a site with an empty bay that nothing will fill is
    never passed over for one that can wait. A transfer chooses among the sites that its sender has a
@@ -26,7 +25,8 @@
 13. A site never transfers a spare that one of its own empty bays is waiting for, whatever is on its
     way. It may still send one back to the depot, since its technician may doubt the part.
 14. If nothing else changes, sending the listed transfers' units in order makes exactly those
-    transfers.
+    transfers. The passing of time is a change, since the estimates drift, so a parcel is addressed by
+    the transfer's reply.
 15. A transfer's time counts in no turnaround.
 16. A correction changes nothing about a unit but its model.
 17. After a correction, no decision goes by the old model.
@@ -37,6 +37,8 @@
 - Everyone who's signed in may read everything but the accounts. An account's role and site are fixed.
 - Account 1 has no token but `ADMIN_TOKEN`. A request to replace or revoke it gets 409.
 - A read that has begun when its token ends may finish, and so may a write whose transaction has.
+- An `Idempotency-Key` belongs to the account that sent it. A write that was refused runs again when
+  it's repeated, and another request under a key that's been used gets 409 `key_reused`.
 - Codes and serial numbers are 1 to 64 letters, digits or `. - _`, with a letter or digit first. Case
   is ignored: codes are kept in lower case, and serial numbers in upper case.
 - A model belongs to one family for good, so a spare is never counted for two kinds of bay.

@@ -87,9 +87,9 @@ to make a retry safe for a day. Lists other than risks, plans and transfers take
 with the last page's `next`. A move that isn't allowed gets 409, with a `code` such as `wrong_place`,
 `not_working`, `incompatible` or `not_needed`.
 
-A write that's repeated with its key changes nothing, and gets the first reply. But a token is shown
-only once and never stored, so a repeated `POST /accounts/:id/token` gets 409 `already_done`. If you
-lost the first reply, ask again with a new key, or with none.
+Once a write is saved, repeating it with its key changes nothing, and gets the first reply. But a token
+is shown only once and never stored, so a repeated `POST /accounts/:id/token` gets 409 `already_done`.
+If you lost the first reply, ask again with a new key, or with none.
 
 A unit is *overdue* if its present trip, to or from a site, has lasted more than twice that site's
 `transit_days`, or its present repair more than twice its family's `repair_days`. It weighs on the
@@ -245,6 +245,10 @@ adding an entry to the history.
 - That sending the listed units in order makes exactly the listed transfers, while the estimates stand
   still. They drift as time passes, so a near tie can go the other way within seconds. Address a
   parcel by the transfer's reply, and not by the list.
+- That no unit which isn't working lies on a shelf for good without being listed as overdue.
+- That no route carries out a write twice when it's repeated with its key within a day, and that any
+  optional field of a body may be null.
+- That the health check follows the database through outages, and keeps passing under load.
 - Who may call each route, and that a token stops working once it's replaced or revoked.
 - That a swap, an install, a return, a shipment, a transfer or a correction is saved once, whole or not
   at all, when it's retried with its key after a crash or a lost reply. The gate tries a sample of the
@@ -252,6 +256,8 @@ adding an entry to the history.
 - That retiming the recorded returns gives the same trips as if this build had recorded them.
 - That requests made at once don't share a spare or a bay, that shipments and transfers made at
   once count each other, and that corrections made at once take turns, even on two copies.
+
+With 65,000 units, a page of them takes under a second, whatever its filters and however new the family.
 
 With 1,000 sites and 50,000 failures a year, choosing a site takes about 0.3 s. Shipments take turns,
 so send them a few at a time. At that size, with 50 at once, about a third got 503 after 30 s.
