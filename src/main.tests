@@ -31,9 +31,13 @@ fn with_token(name: Str, token: Str) -> TestClient {
 
 fn admin() -> TestClient { with_token("admin", admin_token) }
 
+fn put_site(site: Str, transit_days: Int) -> Reply {
+  details = json.object().put("name", site).put("transit_days", transit_days)
+  admin().put("/sites/{site}", details.finish())
+}
+
 fn add_site(site: Str, transit_days: Int = 20) {
-  details = json.object().put("name", site).put("transit_days", transit_days).finish()
-  expect admin().put("/sites/{site}", details).status() == 200
+  expect put_site(site, transit_days).status() == 200
 }
 
 fn add_account(name: Str, details: Str) -> TestClient {
@@ -49,28 +53,63 @@ fn add_technician(site: Str) -> TestClient {
   add_account(site, details.finish())
 }
 
+fn put_family(family: Str, percent: Int, repair_days: Int) -> Reply {
+  details = json.object().put("name", family).put("annual_failure_percent", percent)
+  admin().put("/families/{family}", details.put("repair_days", repair_days).finish())
+}
+
+fn add_model(model: Str, family: Str) {
+  details = json.object().put("name", model).put("family", family)
+  expect admin().put("/models/{model}", details.finish()).status() == 200
+}
+
 // Drives of the models "hd-a" and "hd-b", and power supplies of the model "ps-a".
 fn add_catalog() {
-  family = `{"name":"Parts","annual_failure_percent":10,"repair_days":10}`
-  for code in ["drive", "psu"] {
-    expect admin().put("/families/{code}", family).status() == 200
+  for family in ["drive", "psu"] {
+    expect put_family(family, percent: 10, repair_days: 10).status() == 200
   }
 
-  for (model, code) in [("hd-a", "drive"), ("hd-b", "drive"), ("ps-a", "psu")] {
-    details = json.object().put("name", model).put("family", code).finish()
-    expect admin().put("/models/{model}", details).status() == 200
+  for (model, family) in [("hd-a", "drive"), ("hd-b", "drive"), ("ps-a", "psu")] {
+    add_model(model, family)
   }
 }
 
-fn put_drives(site: Str, installed: Int, models: [Text] = ["hd-a"]) -> Reply {
-  details = json.object().put("installed", installed).put("models", models).finish()
-  admin().put("/sites/{site}/installed/drive", details)
+fn put_installed(
+  site: Str,
+  family: Str,
+  installed: Int,
+  models: [Text],
+  empty_bays: Int? = none,
+  since: Text? = none,
+) -> Reply {
+  var base = json.object().put("installed", installed).put("models", models)
+  if empty_bays is some(bays) { base = base.put("empty_bays", bays) }
+  if since is some(date) { base = base.put("since", date) }
+  admin().put("/sites/{site}/installed/{family}", base.finish())
 }
 
-// A tested unit, at the depot or on a site's shelf.
-fn add_spare(serial: Str, model: Str = "hd-a", site: Text? = none) {
+fn put_drives(
+  site: Str,
+  installed: Int,
+  models: [Text] = ["hd-a"],
+  empty_bays: Int? = none,
+  since: Text? = none,
+) -> Reply {
+  put_installed(site, "drive", installed, models, empty_bays, since)
+}
+
+// A unit with no `site` is at the depot, and any other is on that site's shelf.
+fn register(serial: Str, model: Str, site: Text?, is_tested: Bool) -> Reply {
   unit = json.object().put("serial", serial).put("model", model).put("site", site)
-  expect admin().post("/units", unit.put("is_tested", true).finish()).status() == 201
+  admin().post("/units", unit.put("is_tested", is_tested).finish())
+}
+
+fn add_spare(serial: Str, model: Str = "hd-a", site: Text? = none) {
+  expect register(serial, model, site, is_tested: true).status() == 201
+}
+
+fn add_untested(serial: Str, model: Str = "hd-a", site: Text? = none) {
+  expect register(serial, model, site, is_tested: false).status() == 201
 }
 
 // Returns a unit's place and condition, as in "shelf working".
@@ -87,9 +126,32 @@ fn record_test(serial: Str, passed: Bool) -> Reply {
   admin().post("/depot/tests", json.object().put("serial", serial).put("passed", passed).finish())
 }
 
-fn record_swap(client: TestClient, site: Str, failed: Str, replacement: Text? = none) -> Reply {
-  swap = json.object().put("failed", failed).put("failed_model", "hd-a")
+fn record_swap(
+  client: TestClient,
+  site: Str,
+  failed: Str,
+  replacement: Text? = none,
+  model: Str = "hd-a",
+) -> Reply {
+  swap = json.object().put("failed", failed).put("failed_model", model)
   client.post("/sites/{site}/swaps", swap.put("replacement", replacement).finish())
+}
+
+// Has the admin record a move. `site` only matters for the moves that a site records.
+fn make(move: Move, serial: Str, site: Str = "akl") -> Reply {
+  match move {
+    :fail_in_server => record_swap(admin(), site, serial)
+    :install => report(admin(), "/sites/{site}/installs", serial)
+    :send_back => report(admin(), "/sites/{site}/returns", serial)
+    :reach_site => report(admin(), "/sites/{site}/arrivals", serial)
+    :reach_depot => report(admin(), "/depot/arrivals", serial)
+    :pass => record_test(serial, true)
+    :flunk => record_test(serial, false)
+    :mend => report(admin(), "/depot/repairs", serial)
+    :ship => ship(serial)
+    :lose => report(admin(), "/depot/losses", serial)
+    :scrap => report(admin(), "/depot/scrap", serial)
+  }
 }
 
 fn empty_bays(site: Str) -> Int {
@@ -316,6 +378,9 @@ test "a new count keeps the empty bays, and can't be below them" {
     _ = admin().put("/sites/akl/installed/drive", `{"installed":9,"empty_bays":2,"models":[]}`)
     expect put_drives("akl", 2).int_at("empty_bays") == 2
     expect put_drives("akl", 1).text_at("code") == "too_many_empty"
+
+    with_nulls = `{"installed":5,"models":[],"empty_bays":null,"since":null}`
+    expect admin().put("/sites/akl/installed/drive", with_nulls).int_at("empty_bays") == 2
   })
 }
 
@@ -1014,15 +1079,13 @@ fn date_of_day(number: Int) -> time.Date {
 // 21 + 14 + 21 days.
 fn with_twin_sites(scene: fn()) {
   with_catalog(() => {
-    for family in ["drive", "psu"] {
-      _ = request(:quote_family(family, plain.Family { percent: 2, repair_days: 14 }))
-    }
+    for family in ["drive", "psu"] { _ = put_family(family, percent: 2, repair_days: 14) }
 
     go_to_day(0)
     for site in ["akl", "bog"] {
       add_site(site, transit_days: 21)
       _ = put_drives(site, 240)
-      _ = admin().put("/sites/{site}/installed/psu", `{"installed":240,"models":["ps-a"]}`)
+      _ = put_installed(site, "psu", 240, ["ps-a"])
     }
 
     scene()
@@ -1119,7 +1182,7 @@ test "any trip or repair counts for as long as it takes, and for 365 days more" 
 
 test "a failed part that's left on a shelf earns its site no more spares" {
   with_twin_sites(() => {
-    _ = request(:swap("bog", "P1", "ps-a", none))
+    _ = record_swap(admin(), "bog", "P1", model: "ps-a")
     go_to_day(300)
     expect turnarounds("bog") == [56.0, 56.0] and serials("is_overdue=true") == ["P1"]
     for i in 0..6 { add_spare("S{i}") }
@@ -1179,11 +1242,6 @@ test "time on a shelf doesn't count in what an older build recorded" {
   })
 }
 
-fn put_drives_since(site: Str, installed: Int, since: Str) -> Reply {
-  details = json.object().put("installed", installed).put("models", ["hd-a"]).put("since", since)
-  admin().put("/sites/{site}/installed/drive", details.finish())
-}
-
 // Returns the drives' failure rate at akl, and at bog.
 fn drive_rates() -> List<Text> {
   ["akl", "bog"].map(site => risks_at(site)[0].annual_failure_percent.to_fixed(3))
@@ -1197,7 +1255,7 @@ test "a mistyped count can be put right, as far back as the site's first" {
     expect drive_rates() == ["0.488", "0.488"]
 
     for since in ["{date_of_day(0)}", "2000-01-01", "0000-01-01"] {
-      expect put_drives_since("akl", 240, since).status() == 200
+      expect put_drives("akl", 240, since: since).status() == 200
       expect drive_rates() == ["1.884", "1.884"]
     }
   })
@@ -1206,7 +1264,7 @@ test "a mistyped count can be put right, as far back as the site's first" {
 test "a count can be backdated, but only to a real day that has begun" {
   with_twin_sites(() => {
     go_to_day(100)
-    expect put_drives_since("akl", 480, "{date_of_day(50)}").int_at("installed") == 480
+    expect put_drives("akl", 480, since: "{date_of_day(50)}").int_at("installed") == 480
     expect drive_rates() == ["0.954", "0.954"]
 
     scenarios.move_clock(day - 1m)  // It's nearly tomorrow.
@@ -1230,7 +1288,7 @@ test "a count can be backdated, but only to a real day that has begun" {
     expect drive_rates() == before
     expect admin().get("/sites/akl/installed").json_at("items.0")
       == `{"site":"akl","family":"drive","installed":480,"empty_bays":0,"models":["hd-a"]}`
-    expect put_drives_since("akl", 9000, "{date_of_day(100)}").status() == 200
+    expect put_drives("akl", 9000, since: "{date_of_day(100)}").status() == 200
   })
 }
 
@@ -1238,7 +1296,7 @@ test "of two corrections that are made at once, one stands for the whole stretch
   with_twin_sites(() => {
     go_to_day(100)
     statuses = tasks.map_index(2, i => {
-      put_drives_since("akl", [480, 120][i], "{date_of_day(50)}").status()
+      put_drives("akl", [480, 120][i], since: "{date_of_day(50)}").status()
     })
 
     expect statuses == [200, 200]
@@ -1262,7 +1320,7 @@ test "counts that have been replaced leave no trace in any failure rate" (
     since = "{date_of_day(first_day)}"
     for typo in typos {
       reply = if typo.is_backdated {
-        put_drives_since("akl", typo.installed, since)
+        put_drives("akl", typo.installed, since: since)
       } else {
         put_drives("akl", typo.installed)
       }
@@ -1271,7 +1329,7 @@ test "counts that have been replaced leave no trace in any failure rate" (
       scenarios.move_clock(day * typo.left_for_days)
     }
 
-    expect put_drives_since("akl", 240, since).status() == 200
+    expect put_drives("akl", 240, since: since).status() == 200
     for site in ["akl", "bog"] {
       risks = risks_at(site)
       expect is_near(risks[0].annual_failure_percent, risks[1].annual_failure_percent)
@@ -1346,8 +1404,8 @@ test "a failed part that's left on a shelf is overdue, until it's sent back" {
 test "an untested part on a shelf is overdue by today's transit days, even if it's corrected" {
   with_twin_sites(() => {
     add_spare("W1", site: "akl")
-    _ = request(:register("U1", "hd-a", "akl", is_tested: false))
-    _ = request(:register("D1", "hd-a", none, is_tested: false))
+    add_untested("U1", site: "akl")
+    add_untested("D1")
     go_to_day(30)
     expect correct("U1", "hd-b").status() == 200
     expect overdue_on(43) == ["U1"]
@@ -1359,7 +1417,7 @@ test "an untested part on a shelf is overdue by today's transit days, even if it
 test "time on a shelf is counted from when the part was last put there" {
   with_twin_sites(() => {
     add_spare("S1", site: "akl")
-    _ = request(:recount("akl", "drive", 240, ["hd-a"], empty_bays: 1, since: none))
+    _ = put_drives("akl", 240, empty_bays: 1)
     expect make(:install, "S1").status() == 200
     go_to_day(100)
     _ = make(:fail_in_server, "S1")
@@ -1375,7 +1433,7 @@ test "time on a shelf is counted from when the part was last put there" {
 test "a failed part that an older build left on a shelf is overdue, even if it's corrected" {
   test_db.run(main, database.Migrations.steps[..18], inserts: [timed_from_the_swap], () => {
     expect serials("is_overdue=true") == ["P1"]
-    _ = admin().put("/models/ps-b", `{"name":"Another power supply","family":"psu"}`)
+    add_model("ps-b", "psu")
     expect correct("P1", "ps-b").status() == 200 and serials("is_overdue=true") == ["P1"]
   })
 }
@@ -1430,7 +1488,7 @@ fn transfer(serial: Str, site: Str = "akl", client: TestClient = admin()) -> Rep
 // site's chance of running out is 0.521 with a cover of 0, and then 0.169, 0.039, 0.007 and 0.001.
 fn with_neighbors(scene: fn()) {
   with_catalog(() => {
-    _ = request(:quote_family("drive", plain.Family { percent: 2, repair_days: 14 }))
+    _ = put_family("drive", percent: 2, repair_days: 14)
     go_to_day(0)
     for site in ["akl", "mel", "syd"] {
       add_site(site, transit_days: 21)
@@ -1448,7 +1506,7 @@ fn stock_shelf(site: Str, spares: Int) {
 }
 
 fn leave_a_bay_empty(site: Str, models: [Text] = ["hd-a"]) {
-  expect request(:recount(site, "drive", 240, models, 1, none)).status() == 200
+  expect put_drives(site, 240, models, empty_bays: 1).status() == 200
 }
 
 data Effect { chance_before: F64, chance_after: F64 }
@@ -1526,7 +1584,7 @@ test "a working part that doesn't fit its site goes for nothing, to one that it 
     _ = put_drives("mel", 240, ["hd-a", "hd-b"])
     leave_a_bay_empty("akl")
     add_spare("B1", "hd-b", "akl")
-    _ = request(:register("B2", "hd-b", "akl", is_tested: false))
+    add_untested("B2", "hd-b", "akl")
     expect outcome(transfer("B1")) == "not_needed"
 
     _ = open_lane("akl", "mel")
@@ -1685,7 +1743,7 @@ test "a transfer and a shipment that are made at once count each other" {
 
 test "a site that sends two spares at once still keeps one for its empty bay" {
   with_neighbors(() => {
-    _ = request(:recount("akl", "drive", 1, ["hd-a"], 1, none))
+    _ = put_drives("akl", 1, empty_bays: 1)
     stock_shelf("akl", 2)
     outcomes = tasks.map_index(2, i => outcome(transfer("A{i + 1}")))
     expect outcomes.sorted() == ["needed_here", "syd 0.521 to 0.169 for 0.003"]
@@ -1788,7 +1846,7 @@ test "the list has a flagged unit after those that cost as much, and no untested
     _ = ship("F1")
     _ = make(:reach_site, "F1")
     add_spare("S1", site: "akl")
-    _ = request(:register("A1", "hd-a", "akl", is_tested: false))
+    add_untested("A1", site: "akl")
 
     _ = put_drives("akl", 100, [])
     _ = put_drives("nan", 200)
@@ -1819,7 +1877,7 @@ fn actions(serial: Str) -> List<Text> {
 // A site's chance of running out is 0.521 with a cover of 0, and 0.169 with 1.
 fn with_a_model_each(scene: fn()) {
   with_catalog(() => {
-    _ = request(:quote_family("drive", plain.Family { percent: 2, repair_days: 14 }))
+    _ = put_family("drive", percent: 2, repair_days: 14)
     go_to_day(0)
     for (site, model) in [("akl", "hd-a"), ("syd", "hd-b")] {
       add_site(site, transit_days: 21)
@@ -1953,7 +2011,7 @@ test "a transfer that's corrected on its way keeps its sender, and is overdue ju
   with_neighbors(() => {
     stock_shelf("akl", 4)
     _ = transfer("A1")
-    _ = request(:set_lane("akl", "syd", each(none, some(1), some(30))))
+    _ = each(close_lane("akl", "syd"), open_lane("akl", "syd", 1), open_lane("akl", "syd", 30))
     scenarios.move_clock(day * 5)
     expect correct("A1", "hd-b").text_at("from_site") == "akl" and risk("syd", "on_the_way") == "0"
     expect correct("A1", "hd-a").text_at("from_site") == "akl" and risk("syd", "on_the_way") == "1"
@@ -2019,7 +2077,7 @@ test "a swap has to name a corrected unit's new model" {
     _ = record_swap(admin(), "akl", "F1", "A1")
     expect correct("A1", "hd-b").text_at("place") == "installed"
     expect record_swap(admin(), "akl", "A1").text_at("code") == "other_model"
-    expect request(:swap("akl", "A1", "hd-b", none)).text_at("failed.model") == "hd-b"
+    expect record_swap(admin(), "akl", "A1", model: "hd-b").text_at("failed.model") == "hd-b"
   })
 }
 
@@ -2075,7 +2133,7 @@ test "whatever fails, a correction is saved once, along with its entry" {
 
 test "a unit that an older build recorded can be corrected" {
   test_db.run(main, database.Migrations.steps[..18], inserts: [timed_from_the_swap], () => {
-    _ = admin().put("/models/hd-b", `{"name":"Another drive","family":"drive"}`)
+    add_model("hd-b", "drive")
     expect correct("D1", "hd-b").text_at("model") == "hd-b" and whereabouts("D1") == "depot suspect"
     expect actions("D1") == ["register", "pull", "send_back", "arrive", "correct_model"]
     expect admin().get("/units/D1/history").text_at("items.4.old_model") == "hd-a"
@@ -2312,8 +2370,8 @@ test "no route carries out a write again when it's repeated with its key within 
 
     // Without these later changes, a PUT or a DELETE could be done again and leave no sign.
     _ = [admin().post("/accounts/5/token", ""), open_lane("akl", "syd", 4)]
-    _ = request(:quote_family("fan", plain.Family { percent: 6, repair_days: 6 }))
-    _ = request(:recount("akl", "fan", 10, [], empty_bays: none, since: none))
+    _ = put_family("fan", percent: 6, repair_days: 6)
+    _ = put_installed("akl", "fan", 10, [])
     _ = admin().put("/models/fan-a", `{"name":"Renamed","family":"fan"}`)
     add_site("syd")
 
@@ -2380,23 +2438,6 @@ test "no sequence of requests breaks a rule of the database's, or gets a 500" (
 }
 
 // ## The server against a plain model
-// Only "akl" takes the units here, so it needs no estimates to know where they're shipped.
-
-fn make(move: Move, serial: Str, site: Str = "akl") -> Reply {
-  match move {
-    :fail_in_server => record_swap(admin(), site, serial)
-    :install => report(admin(), "/sites/{site}/installs", serial)
-    :send_back => report(admin(), "/sites/{site}/returns", serial)
-    :reach_site => report(admin(), "/sites/{site}/arrivals", serial)
-    :reach_depot => report(admin(), "/depot/arrivals", serial)
-    :pass => record_test(serial, true)
-    :flunk => record_test(serial, false)
-    :mend => report(admin(), "/depot/repairs", serial)
-    :ship => ship(serial)
-    :lose => report(admin(), "/depot/losses", serial)
-    :scrap => report(admin(), "/depot/scrap", serial)
-  }
-}
 
 type Which = Int where 0 <= it <= 1
 
@@ -2405,6 +2446,7 @@ type Which = Int where 0 <= it <= 1
 type Step = attempt(Which, Move) | advance(Which) | change_fit
 type Steps = List<Step> where it.size <= 30
 
+// Only "akl" takes the units here, so the model needs no estimates to know where they're shipped.
 test "the server agrees with a plain model of two units" (steps: Steps) {
   set_time_limit(5m)
   with_network(() => {
@@ -2454,35 +2496,20 @@ test "the server agrees with a plain model of two units" (steps: Steps) {
 
 // ## The server against a plain model of a network
 
+// Sends the server the request that a change to the model stands for.
 fn request(change: Change) -> Reply {
   match change {
-    :register(serial, model, site, is_tested) => {
-      unit = json.object().put("serial", serial).put("model", model).put("site", site)
-      admin().post("/units", unit.put("is_tested", is_tested).finish())
-    }
+    :register(serial, model, site, is_tested) => register(serial, model, site, is_tested)
     :move(serial, move, site) => make(move, serial, site)
-    :swap(site, failed, model, replacement) => {
-      swap = json.object().put("failed", failed).put("failed_model", model)
-      admin().post("/sites/{site}/swaps", swap.put("replacement", replacement).finish())
-    }
+    :swap(site, failed, model, spare) => record_swap(admin(), site, failed, spare, model)
     :recount(site, family, installed, models, empty_bays, since) => {
       date = since.map(number => "{time.date(Moment.epoch() + day * number)}")
-      base = json.object().put("installed", installed).put("models", models).put("since", date)
-      admin().put("/sites/{site}/installed/{family}", base.put("empty_bays", empty_bays).finish())
+      put_installed(site, family, installed, models, empty_bays, date)
     }
-    :quote_site(site, days) => {
-      details = json.object().put("name", site).put("transit_days", days)
-      admin().put("/sites/{site}", details.finish())
-    }
-    :quote_family(family, quoted) => {
-      details = json.object().put("name", family).put("annual_failure_percent", quoted.percent)
-      admin().put("/families/{family}", details.put("repair_days", quoted.repair_days).finish())
-    }
-    :set_lane(site, to, days) => if days is some(quoted) {
-      open_lane(site, to, quoted)
-    } else {
-      close_lane(site, to)
-    }
+    :quote_site(site, days) => put_site(site, days)
+    :quote_family(family, quoted) => put_family(family, quoted.percent, quoted.repair_days)
+    :set_lane(site, to, some(days)) => open_lane(site, to, days)
+    :set_lane(site, to, none) => close_lane(site, to)
     :transfer(serial, site, _) => transfer(serial, site)
     :correct(serial, model) => correct(serial, model)
   }
@@ -2654,10 +2681,7 @@ fn begin_both(edit rng: random.Rng) -> Network {
     change_both(edit network, walk.quote_family(edit rng, family))
   }
 
-  for model in walk.models {
-    details = json.object().put("name", model).put("family", plain.family_of(model)).finish()
-    expect admin().put("/models/{model}", details).status() == 200
-  }
+  for model in walk.models { add_model(model, plain.family_of(model)) }
 
   // One site is left to be counted later.
   for site in walk.sites[1..] {
