@@ -850,14 +850,29 @@ test "a slow return counts before it arrives, even after a year" {
 
 // ## Risk
 
-// Returns one field of the risk to a site's drives, as JSON.
-fn risk(site: Str, field: Str) -> Text {
-  admin().get("/sites/{site}/risk").json_at("items.0.{field}")
+data Risk {
+  site: Text,
+  family: Text,
+  installed: Int,
+  on_shelf: Int,
+  on_the_way: Int,
+  empty_bays: Int,
+  annual_failure_percent: F64,
+  turnaround_days: F64,
+  expected_failures: F64,
+  chance_of_running_out: F64,
+  expected_shortfall: F64,
 }
 
-// Time moves a little between a test's requests, so this rounds an estimate.
-fn estimate(site: Str, field: Str) -> Text {
-  (risk(site, field).to_float() else panic("it's a number")).to_fixed(2)
+data Risks is Json { items: List<Risk> }
+
+// Reads a site's report or a family's. Time moves a little between a test's requests, so round an
+// estimate before you compare it.
+fn risks(path: Str) -> List<Risk> { json.decode<Risks>(admin().get(path).body).items }
+
+fn risk(site: Str, family: Str = "drive") -> Risk {
+  risks("/sites/{site}/risk").first_where(found => found.family == family)
+    else panic("the site has that family")
 }
 
 test "with no history, the risk comes from the maker's rate and the quoted times" {
@@ -865,10 +880,13 @@ test "with no history, the risk comes from the maker's rate and the quoted times
     // 146 drives at 10% a year lose two in 20 + 10 + 20 days.
     _ = put_drives("nan", 146)
     for i in 0..3 { add_spare("S{i}", site: "nan") }
-    expect risk("nan", "turnaround_days") == "50.0"
-      and estimate("nan", "expected_failures") == "2.00"
-    expect risk("nan", "chance_of_running_out") == "0.142877"
-    expect estimate("nan", "expected_shortfall") == "0.22"
+    expect risk("nan").expected_failures.to_fixed(2) == "2.00"
+    expect risk("nan").expected_shortfall.to_fixed(2) == "0.22"
+
+    // Days are written to one place, and chances to six.
+    shown = admin().get("/sites/nan/risk")
+    expect shown.json_at("items.0.turnaround_days") == "50.0"
+    expect shown.json_at("items.0.chance_of_running_out") == "0.142877"
 
     _ = put_drives("akl", 1)
     listed = admin().get("/families/drive/risk")
@@ -886,12 +904,12 @@ test "an untested, failed or incompatible part isn't a spare" {
     add_spare("MISFIT", "hd-b", "akl")
     add_spare("PSU", "ps-a", "akl")
     add_spare("ELSEWHERE", site: "nan")
-    expect risk("akl", "on_shelf") == "0" and risk("akl", "empty_bays") == "1"
-    expect risk("akl", "chance_of_running_out") == "1.000000"
+    expect risk("akl").on_shelf == 0 and risk("akl").empty_bays == 1
+    expect admin().get("/sites/akl/risk").json_at("items.0.chance_of_running_out") == "1.000000"
 
     _ = put_drives("akl", 100, ["hd-b"])
     _ = put_drives("nan", 100, ["hd-b"])
-    expect risk("akl", "on_shelf") == "1" and risk("nan", "on_shelf") == "0"
+    expect risk("akl").on_shelf == 1 and risk("nan").on_shelf == 0
   })
 }
 
@@ -904,12 +922,12 @@ test "failures are set against the parts that were running then, for a year" {
 
     // Akl has had 9 failures in 60 part-years, and nan none in 40. So akl's rate is
     // (3 + 9) / (30 + 40 + 60), and nan's is 3 / (3 / ((3 + 9) / (30 + 60)) + 40).
-    expect estimate("akl", "annual_failure_percent") == "9.23"
-    expect estimate("nan", "annual_failure_percent") == "4.80"
+    expect risk("akl").annual_failure_percent.to_fixed(2) == "9.23"
+    expect risk("nan").annual_failure_percent.to_fixed(2) == "4.80"
 
     // In the last year there have been none in 200 + 100 part-years.
     pass_days(300)
-    expect estimate("akl", "annual_failure_percent") == "0.91"
+    expect risk("akl").annual_failure_percent.to_fixed(2) == "0.91"
   })
 }
 
@@ -932,11 +950,11 @@ test "a repaired part goes to the site that needs it most, once it's tested" {
     shipment = ship("F1")
     expect shipment.text_at("unit.site") == "nan"
     expect shipment.json_at("effect.chance_before") == "1.000000"
-    expect shipment.json_at("effect.chance_after") == risk("nan", "chance_of_running_out")
+    expect shipment.json_at("effect.chance_after") == risk("nan").chance_of_running_out.to_fixed(6)
     expect ship("F1").text_at("code") == "wrong_place"
     expect report(admin(), "/sites/akl/arrivals", "F1").text_at("code") == "wrong_place"
     expect report(admin(), "/sites/nan/arrivals", "F1").status() == 200
-    expect risk("nan", "on_shelf") == "1" and risk("nan", "on_the_way") == "0"
+    expect risk("nan").on_shelf == 1 and risk("nan").on_the_way == 0
   })
 }
 
@@ -971,7 +989,7 @@ test "a site whose deliveries are slow is given more" {
     _ = report(admin(), "/sites/akl/arrivals", "S1")
     pass_days(50)
     _ = report(admin(), "/sites/nan/arrivals", "S2")
-    expect risk("akl", "turnaround_days") == "45.0" and risk("nan", "turnaround_days") == "70.0"
+    expect risk("akl").turnaround_days == 45.0 and risk("nan").turnaround_days == 70.0
     expect ship("S3").text_at("unit.site") == "nan"
   })
 }
@@ -999,7 +1017,7 @@ test "a clerk whose reply is lost can ask again, and is told the same site" {
     clerk = add_clerk().with_header("idempotency-key", "k")
     _ = simulate(() => ship("S1", clerk))
     expect ship("S1", clerk).text_at("unit.site") == "akl"
-    expect risk("akl", "on_the_way") == "1" and risk("nan", "on_the_way") == "0"
+    expect risk("akl").on_the_way == 1 and risk("nan").on_the_way == 0
   })
 }
 
@@ -1092,13 +1110,12 @@ fn with_twin_sites(scene: fn()) {
   })
 }
 
-// Returns the risk to a site's drives, and then to its power supplies.
-fn risks_at(site: Str) -> List<Reported> {
-  risks = json.decode<Report>(admin().get("/sites/{site}/risk").body).items
-  risks.sorted_by(risk => risk.family[..])
+// Returns the days for a site's drives, and then for any power supplies.
+fn turnarounds(site: Str) -> List<F64> {
+  risks("/sites/{site}/risk")
+    .sorted_by(found => found.family[..])
+    .map(found => found.turnaround_days)
 }
-
-fn turnarounds(site: Str) -> List<F64> { risks_at(site).map(risk => risk.turnaround_days) }
 
 fn ship_a_drive_to_akl(serial: Str) {
   add_spare(serial)
@@ -1113,9 +1130,9 @@ test "a shipment that never arrives counts until it's reported lost" {
       expect turnarounds("akl") == [days, days]
     }
 
-    expect risks_at("akl")[0].on_the_way == 1
+    expect risk("akl").on_the_way == 1
     _ = report(admin(), "/depot/losses", "S1")
-    expect turnarounds("akl") == [56.0, 56.0] and risks_at("akl")[0].on_the_way == 0
+    expect turnarounds("akl") == [56.0, 56.0] and risk("akl").on_the_way == 0
   })
 }
 
@@ -1244,7 +1261,7 @@ test "time on a shelf doesn't count in what an older build recorded" {
 
 // Returns the drives' failure rate at akl, and at bog.
 fn drive_rates() -> List<Text> {
-  ["akl", "bog"].map(site => risks_at(site)[0].annual_failure_percent.to_fixed(3))
+  ["akl", "bog"].map(site => risk(site).annual_failure_percent.to_fixed(3))
 }
 
 test "a mistyped count can be put right, as far back as the site's first" {
@@ -1300,7 +1317,7 @@ test "of two corrections that are made at once, one stands for the whole stretch
     })
 
     expect statuses == [200, 200]
-    rate = if risks_at("akl")[0].installed == 480 { "0.954" } else { "1.132" }
+    rate = if risk("akl").installed == 480 { "0.954" } else { "1.132" }
     expect drive_rates() == [rate, rate]
   })
 }
@@ -1331,8 +1348,7 @@ test "counts that have been replaced leave no trace in any failure rate" (
 
     expect put_drives("akl", 240, since: since).status() == 200
     for site in ["akl", "bog"] {
-      risks = risks_at(site)
-      expect is_near(risks[0].annual_failure_percent, risks[1].annual_failure_percent)
+      expect is_near(risk(site).annual_failure_percent, risk(site, "psu").annual_failure_percent)
     }
   })
 }
@@ -1511,14 +1527,18 @@ fn leave_a_bay_empty(site: Str, models: [Text] = ["hd-a"]) {
 
 data Effect { chance_before: F64, chance_after: F64 }
 data Receiver { site: Text }
-data Sent is Json { unit: Receiver, effect: Effect, cost: F64 }
 
-// Returns a refusal's code, or a line such as "syd 0.521 to 0.169 for 0.007".
+// The reply to a transfer, or with no `cost` to a shipment.
+data Sent is Json { unit: Receiver, effect: Effect, cost: F64? }
+
+// Returns a refusal's code, or a line such as "syd 0.521 to 0.169 for 0.007". A shipment's has no
+// "for".
 fn outcome(reply: Reply) -> Text {
   if reply.status() == 409 { return reply.text_at("code") }
   sent = json.decode<Sent>(reply.body)
   (before, after) = (sent.effect.chance_before.to_fixed(3), sent.effect.chance_after.to_fixed(3))
-  "{sent.unit.site} {before} to {after} for {sent.cost.to_fixed(3)}"
+  cost = sent.cost.map(chance => " for {chance.to_fixed(3)}") else ""
+  "{sent.unit.site} {before} to {after}{cost}"
 }
 
 data Listed {
@@ -1551,7 +1571,7 @@ test "a site passes spares on while they do more good there, and the depot count
     expect outcome(transfer("A2")) == "syd 0.169 to 0.039 for 0.039"
     expect listed() == []
     expect outcome(transfer("A3")) == "not_needed" and whereabouts("A3") == "shelf working"
-    expect risk("akl", "on_shelf") == "2" and risk("syd", "on_the_way") == "2"
+    expect risk("akl").on_shelf == 2 and risk("syd").on_the_way == 2
 
     for i in 0..3 { add_spare("D{i}") }
     expect List.filled_by(3, i => ship("D{i}").text_at("unit.site")) == ["mel", "mel", "akl"]
@@ -1705,7 +1725,7 @@ test "a transfer that's lost counts for neither site, and has to be tested again
     stock_shelf("akl", 4)
     _ = transfer("A1")
     expect make(:lose, "A1").json_at("from_site") == "null" and whereabouts("A1") == "lost untested"
-    expect risk("akl", "on_shelf") == "3" and risk("syd", "on_the_way") == "0"
+    expect risk("akl").on_shelf == 3 and risk("syd").on_the_way == 0
   })
 }
 
@@ -1725,7 +1745,7 @@ test "of two sites that send a neighbor its last worthwhile spare at once, one k
       () => outcome(transfer("M1", "mel", at_mel)),
     )
     expect [first, second].sorted() == ["not_needed", "syd 0.169 to 0.039 for 0.007"]
-    expect risk("syd", "on_the_way") == "1"
+    expect risk("syd").on_the_way == 1
   })
 }
 
@@ -1737,7 +1757,7 @@ test "a transfer and a shipment that are made at once count each other" {
       tasks.all(() => outcome(transfer("A1")), () => ship("D1").text_at("unit.site"))
     expect (sent, shipped) == ("not_needed", "syd")
       or (sent, shipped) == ("syd 0.169 to 0.039 for 0.007", "mel")
-    expect risk("syd", "on_the_way") == "1"
+    expect risk("syd").on_the_way == 1
   })
 }
 
@@ -1765,7 +1785,7 @@ test "whatever fails, a transfer is saved once, and a retry is told the same sit
     }
 
     expect_saved_once(after, technician => transfer("S1", "akl", technician))
-    expect risk("nan", "on_the_way") == "1"
+    expect risk("nan").on_the_way == 1
   })
 }
 
@@ -1806,7 +1826,7 @@ test "the list takes each spare from the site that will miss it least, and saves
     stock_shelf("mel", 5)
     leave_a_bay_empty("syd")
     add_spare("D1")  // It counts for nothing while it's at the depot.
-    risks = admin().get("/families/drive/risk").body
+    before = admin().get("/families/drive/risk").body
 
     lines: List<Text> = [
       "M1 mel to syd for 0.001",
@@ -1814,7 +1834,7 @@ test "the list takes each spare from the site that will miss it least, and saves
       "M2 mel to syd for 0.007",
     ]
     expect listed() == lines and listed("?limit=2") == lines[..2]
-    expect admin().get("/families/drive/risk").body == risks
+    expect admin().get("/families/drive/risk").body == before
 
     reader = add_technician("syd")
     expect reader.get("/families/drive/transfers").text_at("items.0.model") == "hd-a"
@@ -1888,10 +1908,6 @@ fn with_a_model_each(scene: fn()) {
   })
 }
 
-fn chance_at(site: Str) -> Text { risks_at(site)[0].chance_of_running_out.to_fixed(3) }
-
-data Shipped is Json { unit: Receiver, effect: Effect }
-
 test "a corrected unit is listed, planned and shipped as its new model, and its history says so" {
   with_a_model_each(() => {
     add_spare("X1")
@@ -1903,10 +1919,7 @@ test "a corrected unit is listed, planned and shipped as its new model, and its 
     expect serials("model=hd-a") == [] and serials("model=hd-b") == ["X1"]
     expect plan() == [("X1", "syd")]
 
-    shipped = json.decode<Shipped>(ship("X1").body)
-    expect shipped.unit.site == "syd"
-    expect shipped.effect.chance_before.to_fixed(3) == "0.521"
-    expect shipped.effect.chance_after.to_fixed(3) == "0.169"
+    expect outcome(ship("X1")) == "syd 0.521 to 0.169"
 
     expect actions("X1") == ["register", "correct_model", "ship"]
     history = admin().get("/units/X1/history")
@@ -1923,9 +1936,9 @@ test "a corrected unit is listed, planned and shipped as its new model, and its 
 test "a unit that's corrected to a model that fits its site is a spare there" {
   with_a_model_each(() => {
     add_spare("A1", "hd-b", "akl")
-    expect risk("akl", "on_shelf") == "0" and chance_at("akl") == "0.521"
+    expect risk("akl").on_shelf == 0 and risk("akl").chance_of_running_out.to_fixed(3) == "0.521"
     expect correct("A1", "hd-a").status() == 200
-    expect risk("akl", "on_shelf") == "1" and chance_at("akl") == "0.169"
+    expect risk("akl").on_shelf == 1 and risk("akl").chance_of_running_out.to_fixed(3) == "0.169"
     expect record_swap(admin(), "akl", "F1", "A1").text_at("replacement.place") == "installed"
   })
 }
@@ -1934,9 +1947,10 @@ test "a unit that's corrected to a model that doesn't fit its site can be passed
   with_a_model_each(() => {
     _ = open_lane("akl", "syd")
     add_spare("A1", site: "akl")
-    expect listed() == [] and chance_at("akl") == "0.169"
+    expect listed() == [] and risk("akl").chance_of_running_out.to_fixed(3) == "0.169"
     expect correct("A1", "hd-b").status() == 200
-    expect listed() == ["A1 akl to syd for 0.000"] and chance_at("akl") == "0.521"
+    expect listed() == ["A1 akl to syd for 0.000"]
+      and risk("akl").chance_of_running_out.to_fixed(3) == "0.521"
     expect record_swap(admin(), "akl", "F1", "A1").text_at("code") == "incompatible"
     expect outcome(transfer("A1")) == "syd 0.521 to 0.169 for 0.000"
   })
@@ -1946,9 +1960,9 @@ test "a correction leaves a failure counted, and a repair under way" {
   with_a_model_each(() => {
     for move in [Move.fail_in_server, :send_back, :reach_depot] { _ = make(move, "F1") }
     go_to_day(20)
-    before = drive_risks()
+    before = risks("/families/drive/risk").sorted_by(found => found.site[..])
     expect correct("F1", "hd-b").text_at("condition") == "suspect"
-    for at, after in drive_risks() {
+    for at, after in risks("/families/drive/risk").sorted_by(found => found.site[..]) {
       expect is_near(after.annual_failure_percent, before[at].annual_failure_percent)
       expect after.turnaround_days == before[at].turnaround_days
     }
@@ -2013,8 +2027,8 @@ test "a transfer that's corrected on its way keeps its sender, and is overdue ju
     _ = transfer("A1")
     _ = each(close_lane("akl", "syd"), open_lane("akl", "syd", 1), open_lane("akl", "syd", 30))
     scenarios.move_clock(day * 5)
-    expect correct("A1", "hd-b").text_at("from_site") == "akl" and risk("syd", "on_the_way") == "0"
-    expect correct("A1", "hd-a").text_at("from_site") == "akl" and risk("syd", "on_the_way") == "1"
+    expect correct("A1", "hd-b").text_at("from_site") == "akl" and risk("syd").on_the_way == 0
+    expect correct("A1", "hd-a").text_at("from_site") == "akl" and risk("syd").on_the_way == 1
     scenarios.move_clock(day - 1m)
     expect serials("is_overdue=true") == []
     scenarios.move_clock(2m)
@@ -2064,9 +2078,9 @@ test "a unit that's corrected on its way is replaced, and is no spare when it ar
     for serial in ["X1", "X2"] { add_spare(serial) }
     _ = ship("X1")
     _ = correct("X1", "hd-b")
-    expect risk("akl", "on_the_way") == "0" and risk("syd", "on_the_way") == "0"
-    expect json.decode<Shipped>(ship("X2").body).effect.chance_before.to_fixed(3) == "0.521"
-    expect make(:reach_site, "X1").status() == 200 and risk("akl", "on_shelf") == "0"
+    expect risk("akl").on_the_way == 0 and risk("syd").on_the_way == 0
+    expect outcome(ship("X2")) == "akl 0.521 to 0.169"
+    expect make(:reach_site, "X1").status() == 200 and risk("akl").on_shelf == 0
     expect record_swap(admin(), "akl", "F1", "X1").text_at("code") == "incompatible"
   })
 }
@@ -2485,11 +2499,11 @@ test "the server agrees with a plain model of two units" (steps: Steps) {
         expect listed.int_at("items.{at}.no_fault_returns") == unit.no_fault_returns
       }
 
-      counted = admin().get("/sites/akl/risk")
+      counted = risk("akl")
       spares = model.filter(unit => fits and unit.condition == "working")
-      expect counted.int_at("items.0.on_shelf") == spares.count(unit => unit.place == "shelf")
-      expect counted.int_at("items.0.on_the_way") == spares.count(unit => unit.place == "to_site")
-      expect counted.int_at("items.0.empty_bays") == empty
+      expect counted.on_shelf == spares.count(unit => unit.place == "shelf")
+      expect counted.on_the_way == spares.count(unit => unit.place == "to_site")
+      expect counted.empty_bays == empty
     }
   })
 }
@@ -2563,8 +2577,9 @@ fn checked_receiver(network: Network, serial: Str, site: Str, reply: Reply) -> T
 
   sent = json.decode<Sent>(reply.body)
   expect bar is none and network.is_right_transfer(unit.model, site, sent.unit.site)
+  cost = sent.cost else panic("a transfer has a cost")
   expect network.cost(unit.model, site, 1.0 - plain.drift)
-    <= (sent.cost * 1e6).round()
+    <= (cost * 1e6).round()
     <= network.cost(unit.model, site, 1.0 + plain.drift)
   sent.unit.site
 }
@@ -2585,40 +2600,24 @@ fn expect_same_units(network: Network) {
   }
 }
 
-data Reported is Json {
-  site: Text,
-  family: Text,
-  installed: Int,
-  on_shelf: Int,
-  on_the_way: Int,
-  empty_bays: Int,
-  annual_failure_percent: F64,
-  turnaround_days: F64,
-  expected_failures: F64,
-  chance_of_running_out: F64,
-  expected_shortfall: F64,
-}
-
 // `rounding` is what the report's own rounding may add to that.
 fn is_near(reported: F64, expected: F64, rounding: F64 = 0.000001) -> Bool {
   (reported - expected).abs() <= expected * plain.drift + rounding
 }
 
-data Report is Json { items: List<Reported> }
-
 // Expects the report at `path` to have just these bases, each as the model has it.
 fn expect_same_risks(network: Network, path: Str, bases: [plain.Base]) {
-  risks = json.decode<Report>(admin().get(path).body).items
-  expect risks.map(risk => (risk.site, risk.family)).sorted()
+  reported = risks(path)
+  expect reported.map(risk => (risk.site, risk.family)).sorted()
     == bases.map(base => (base.site, base.family)).sorted()
 
-  expect risks
+  expect reported
     .map(risk => {
       (-risk.chance_of_running_out, risk.on_shelf + risk.on_the_way - risk.empty_bays, risk.site)
     })
     .is_sorted()
 
-  for risk in risks {
+  for risk in reported {
     base = network.base(risk.site, risk.family)
     expect risk.installed == base.installed and risk.empty_bays == base.empty_bays
     expect risk.on_shelf == network.spares(base, "shelf")
@@ -2787,11 +2786,6 @@ test "whatever has happened, no part that isn't working lies on a shelf for year
   })
 }
 
-fn drive_risks() -> List<Reported> {
-  json.decode<Report>(admin().get("/families/drive/risk").body).items
-    .sorted_by(risk => risk.site[..])
-}
-
 // A walk has few spares, so its lists are short. These shelves are full.
 test "on any shelves, the list comes true, and each transfer does good and leaves no bay waiting" (
   seed: u64,
@@ -2810,11 +2804,11 @@ test "on any shelves, the list comes true, and each transfer does good and leave
     expect_same_transfers(network, "drive")
 
     for line in worth_sending() {
-      before = drive_risks()
+      before = risks("/families/drive/risk").sorted_by(found => found.site[..])
       expect json.decode<Sent>(transfer(line.serial, line.from_site).body)
         == Sent { unit: Receiver { site: line.site }, effect: line.effect, cost: line.cost }
 
-      after = drive_risks()
+      after = risks("/families/drive/risk").sorted_by(found => found.site[..])
       saved =
         before.sum(risk => risk.expected_shortfall) - after.sum(risk => risk.expected_shortfall)
       expect (saved * 1e6).round() >= 100_000.0
