@@ -158,10 +158,16 @@ fn empty_bays(site: Str) -> Int {
   admin().get("/sites/{site}/installed").int_at("items.0.empty_bays")
 }
 
-// Two sites, "akl" and "nan", that each have 100 drives and take the model "hd-a".
-fn with_network(scene: fn()) {
+fn with_catalog(scene: fn()) {
   with_server(() => {
     add_catalog()
+    scene()
+  })
+}
+
+// Two sites, "akl" and "nan", that each have 100 drives and take the model "hd-a".
+fn with_network(scene: fn()) {
+  with_catalog(() => {
     for site in ["akl", "nan"] {
       add_site(site)
       expect put_drives(site, 100).status() == 200
@@ -336,8 +342,7 @@ test "a technician belongs to a site that exists" {
 // ## The catalog
 
 test "a model can be renamed, but stays in its family" {
-  with_server(() => {
-    add_catalog()
+  with_catalog(() => {
     expect admin().put("/models/hd-a", `{"name":"New","family":"drive"}`).text_at("name") == "New"
     expect admin().put("/models/hd-a", `{"name":"New","family":"psu"}`).status() == 409
     expect admin().put("/models/fan-a", `{"name":"New","family":"fan"}`).status() == 404
@@ -357,8 +362,7 @@ test "a family's rated failures are above zero" {
 // ## What's installed
 
 test "a site lists the models that fit it, which have to be of the right family" {
-  with_server(() => {
-    add_catalog()
+  with_catalog(() => {
     add_site("akl")
     expect put_drives("akl", 40, ["hd-b", "HD-A", "hd-a"]).json_at("models") == `["hd-a","hd-b"]`
     expect put_drives("akl", 50, ["hd-b"]).status() == 200
@@ -372,8 +376,7 @@ test "a site lists the models that fit it, which have to be of the right family"
 }
 
 test "a new count keeps the empty bays, and can't be below them" {
-  with_server(() => {
-    add_catalog()
+  with_catalog(() => {
     add_site("akl")
     _ = admin().put("/sites/akl/installed/drive", `{"installed":9,"empty_bays":2,"models":[]}`)
     expect put_drives("akl", 2).int_at("empty_bays") == 2
@@ -387,8 +390,7 @@ test "a new count keeps the empty bays, and can't be below them" {
 // ## Units
 
 test "the depot registers a unit, which is untested unless it says otherwise" {
-  with_server(() => {
-    add_catalog()
+  with_catalog(() => {
     add_site("akl")
     unit = `{"serial":"d1","model":"hd-a"}`
     expect add_technician("akl").post("/units", unit).status() == 403
@@ -416,8 +418,7 @@ test "a null is_tested registers an untested unit, but a test has to say whether
 }
 
 test "a serial number is registered once, even in two spellings at the same time" {
-  with_server(() => {
-    add_catalog()
+  with_catalog(() => {
     bodies = [`{"serial":"d1","model":"hd-a"}`, `{"serial":"D1","model":"ps-a"}`]
     statuses = tasks.map_index(2, i => admin().post("/units", bodies[i]).status())
     expect statuses.sorted() == [201, 409]
@@ -428,8 +429,7 @@ test "a serial number is registered once, even in two spellings at the same time
 // ## The depot
 
 test "a faulty unit is repaired and tested, and its history says so" {
-  with_server(() => {
-    add_catalog()
+  with_catalog(() => {
     add_spare("D1")
     expect record_test("D1", false).text_at("condition") == "faulty"
     expect record_test("D1", true).text_at("code") == "needs_repair"
@@ -448,8 +448,7 @@ test "a faulty unit is repaired and tested, and its history says so" {
 }
 
 test "a lost unit can turn up, but a scrapped one can't" {
-  with_server(() => {
-    add_catalog()
+  with_catalog(() => {
     add_site("akl")
     add_spare("D1", site: "akl")
     expect report(admin(), "/depot/scrap", "D1").text_at("code") == "wrong_place"
@@ -468,8 +467,7 @@ test "a lost unit can turn up, but a scrapped one can't" {
 }
 
 test "the database itself refuses to move a unit unrecorded, or to rewrite its history" {
-  with_server(() => {
-    add_catalog()
+  with_catalog(() => {
     add_site("akl")
     for serial in ["D1", "D2"] { add_spare(serial) }
     _ = report(admin(), "/depot/scrap", "D2")
@@ -670,7 +668,7 @@ test "when two swaps take the same spare at once, only one gets it" {
 }
 
 // All that a swap, an install, a return, a transfer or a correction writes.
-data Written { units: List<Text>, empty_bays: Int, entries: Int, failures: Int, open_returns: Int }
+data Written { units: List<Text>, empty_bays: Int, entries: Int, failures: Int, open_legs: Int }
 
 fn written() -> Written {
   units = admin().get("/units")
@@ -681,7 +679,7 @@ fn written() -> Written {
     empty_bays: empty_bays("akl"),
     entries: test_db.rows("select 1 from event").size,
     failures: test_db.rows("select 1 from event where action = 'pull'").size,
-    open_returns: test_db.rows("select 1 from leg where ended_at is null").size,
+    open_legs: test_db.rows("select 1 from leg where ended_at is null").size,
   }
 }
 
@@ -711,7 +709,7 @@ test "whatever fails, a swap with a spare is saved once, whole or not at all" {
       empty_bays: 0,
       entries: 4,
       failures: 1,
-      open_returns: 0,
+      open_legs: 0,
     }
 
     expect_saved_once(after, technician => record_swap(technician, "akl", "F1", "S1"))
@@ -726,7 +724,7 @@ test "whatever fails, a swap with no spare empties one bay, and counts as one fa
       empty_bays: 1,
       entries: 2,
       failures: 1,
-      open_returns: 0,
+      open_legs: 0,
     }
 
     expect_saved_once(after, technician => record_swap(technician, "akl", "F1"))
@@ -743,7 +741,7 @@ test "whatever fails, an install fills one bay with one spare, or does neither" 
       empty_bays: 1,
       entries: 6,
       failures: 2,
-      open_returns: 0,
+      open_legs: 0,
     }
 
     expect_saved_once(after, technician => report(technician, "/sites/akl/installs", "S1"))
@@ -759,7 +757,7 @@ test "whatever fails, a return is saved once, along with the start of its trip" 
       empty_bays: 1,
       entries: 3,
       failures: 1,
-      open_returns: 1,
+      open_legs: 1,
     }
 
     expect_saved_once(after, technician => report(technician, "/sites/akl/returns", "F1"))
@@ -777,7 +775,7 @@ test "a swap that's sent three times at once is saved once, with a key or withou
       empty_bays: 1,
       entries: 2,
       failures: 1,
-      open_returns: 0,
+      open_legs: 0,
     }
   })
 }
@@ -1093,17 +1091,27 @@ fn date_of_day(number: Int) -> time.Date {
   time.Date.of(2027, 3, 2)?.plus_days(number) else panic("it's before the year 10000")
 }
 
-// "akl" and "bog" each have 240 drives and 240 power supplies from day 0. Every turnaround is
-// 21 + 14 + 21 days.
-fn with_twin_sites(scene: fn()) {
+// Each of these sites has 240 drives from day 0, and takes the model "hd-a". Every turnaround is
+// 21 + 14 + 21 days, and 2% of parts fail in a year. So a site's chance of running out is 0.521
+// with a cover of 0, and then 0.169, 0.039, 0.007 and 0.001.
+fn with_equal_sites(sites: [Str], scene: fn()) {
   with_catalog(() => {
     for family in ["drive", "psu"] { _ = put_family(family, percent: 2, repair_days: 14) }
-
     go_to_day(0)
-    for site in ["akl", "bog"] {
+    for site in sites {
       add_site(site, transit_days: 21)
-      _ = put_drives(site, 240)
-      _ = put_installed(site, "psu", 240, ["ps-a"])
+      expect put_drives(site, 240).status() == 200
+    }
+
+    scene()
+  })
+}
+
+// "akl" and "bog" are equal, and each has 240 power supplies too.
+fn with_twin_sites(scene: fn()) {
+  with_equal_sites(["akl", "bog"], () => {
+    for site in ["akl", "bog"] {
+      expect put_installed(site, "psu", 240, ["ps-a"]).status() == 200
     }
 
     scene()
@@ -1253,8 +1261,16 @@ const timed_from_the_swap: Sql = """
     ('P1', 'return_trip', 'akl', 'psu', now() - interval '311 days', null)
   """
 
+// That build had the migrations before "index_legs_by_end". The server runs the rest as it starts.
+const older_builds_steps = 18
+
+fn with_older_builds_data(scene: fn()) {
+  steps = database.Migrations.steps[..older_builds_steps]
+  test_db.run(main, steps, inserts: [timed_from_the_swap], scene)
+}
+
 test "time on a shelf doesn't count in what an older build recorded" {
-  test_db.run(main, database.Migrations.steps[..18], inserts: [timed_from_the_swap], () => {
+  with_older_builds_data(() => {
     expect turnarounds("bog") == [51.0, 51.0] and turnarounds("akl") == [56.0, 56.0]
   })
 }
@@ -1447,7 +1463,7 @@ test "time on a shelf is counted from when the part was last put there" {
 }
 
 test "a failed part that an older build left on a shelf is overdue, even if it's corrected" {
-  test_db.run(main, database.Migrations.steps[..18], inserts: [timed_from_the_swap], () => {
+  with_older_builds_data(() => {
     expect serials("is_overdue=true") == ["P1"]
     add_model("ps-b", "psu")
     expect correct("P1", "ps-b").status() == 200 and serials("is_overdue=true") == ["P1"]
@@ -1500,17 +1516,9 @@ fn transfer(serial: Str, site: Str = "akl", client: TestClient = admin()) -> Rep
   report(client, "/sites/{site}/transfers", serial)
 }
 
-// "akl", "mel" and "syd" each have 240 drives from day 0, and there's a lane from akl to syd. A
-// site's chance of running out is 0.521 with a cover of 0, and then 0.169, 0.039, 0.007 and 0.001.
+// "akl", "mel" and "syd" are equal, and there's a lane from akl to syd.
 fn with_neighbors(scene: fn()) {
-  with_catalog(() => {
-    _ = put_family("drive", percent: 2, repair_days: 14)
-    go_to_day(0)
-    for site in ["akl", "mel", "syd"] {
-      add_site(site, transit_days: 21)
-      _ = put_drives(site, 240)
-    }
-
+  with_equal_sites(["akl", "mel", "syd"], () => {
     expect open_lane("akl", "syd").status() == 200
     scene()
   })
@@ -1781,7 +1789,7 @@ test "whatever fails, a transfer is saved once, and a retry is told the same sit
       empty_bays: 0,
       entries: 2,
       failures: 0,
-      open_returns: 0,
+      open_legs: 0,
     }
 
     expect_saved_once(after, technician => transfer("S1", "akl", technician))
@@ -1893,17 +1901,10 @@ fn actions(serial: Str) -> List<Text> {
   List.filled_by(history.int_at("items.size"), i => history.text_at("items.{i}.action"))
 }
 
-// "akl" and "syd" each have 240 drives from day 0. Only "hd-a" fits akl, and only "hd-b" fits syd.
-// A site's chance of running out is 0.521 with a cover of 0, and 0.169 with 1.
+// "akl" and "syd" are equal, but only "hd-a" fits akl, and only "hd-b" fits syd.
 fn with_a_model_each(scene: fn()) {
-  with_catalog(() => {
-    _ = put_family("drive", percent: 2, repair_days: 14)
-    go_to_day(0)
-    for (site, model) in [("akl", "hd-a"), ("syd", "hd-b")] {
-      add_site(site, transit_days: 21)
-      _ = put_drives(site, 240, [model])
-    }
-
+  with_equal_sites(["akl", "syd"], () => {
+    expect put_drives("syd", 240, ["hd-b"]).status() == 200
     scene()
   })
 }
@@ -2146,7 +2147,7 @@ test "whatever fails, a correction is saved once, along with its entry" {
 }
 
 test "a unit that an older build recorded can be corrected" {
-  test_db.run(main, database.Migrations.steps[..18], inserts: [timed_from_the_swap], () => {
+  with_older_builds_data(() => {
     add_model("hd-b", "drive")
     expect correct("D1", "hd-b").text_at("model") == "hd-b" and whereabouts("D1") == "depot suspect"
     expect actions("D1") == ["register", "pull", "send_back", "arrive", "correct_model"]
@@ -2305,13 +2306,6 @@ fn set_up_site(name: Str) -> Customer {
       (clerk, "/accounts/*"),
     ],
   }
-}
-
-fn with_catalog(scene: fn()) {
-  with_server(() => {
-    add_catalog()
-    scene()
-  })
 }
 
 // One request for each route that writes, with the account that sends it. In this order, each
