@@ -6,152 +6,37 @@ import sql
 import tasks
 import time
 import server/access_test { Customer }
-import server/db { Schema }
+import server/db { Db, Schema }
 import server/request_search
-import server/scenarios { Reply, TestClient, anonymous, as_user, day, kill, start, wait }
+import server/scenarios { Reply, TestClient, anonymous, day, kill, start, wait }
 import server/test_db
 import ./legs
 import ./names { Code }
 import ./plain { Change, Move, Network, Tracked }
+import ./scenes/support/requests {
+  add_admin, add_catalog, add_clerk, add_model, add_site, add_spare, add_technician, add_untested,
+  admin, close_lane, correct, leave_a_bay_empty, make, open_lane, put_back, put_drives, put_family,
+  put_installed, put_site, record_swap, record_test, register, report, return_with_no_fault,
+  send_across, ship, stock_shelf, transfer, with_token,
+}
 import ./walk
 
 with scenarios
 
-const admin_token: Str = "the admin's token for tests"
+pub const admin_token: Str = "the admin's token for tests"
 
 // The test database accepts any client, so its password is empty.
-with Keys, KeyChecks =
-  FakeKeys.with_keys([("DATABASE_URL", "".bytes), ("ADMIN_TOKEN", admin_token.bytes)])
-
-fn with_server(scene: fn()) { test_db.run(main, database.Migrations.steps, scene) }
-
-fn with_token(name: Str, token: Str) -> TestClient {
-  as_user(name).with_header("authorization", "Bearer {token}")
+fn with_server_on(migrations: [db.Step], inserts: [Sql], scene: fn()) {
+  keys = FakeKeys.with_keys([("DATABASE_URL", "".bytes), ("ADMIN_TOKEN", admin_token.bytes)])
+  with Keys, KeyChecks = take keys { test_db.run(main, migrations, inserts: inserts, scene) }
 }
 
-fn admin() -> TestClient { with_token("admin", admin_token) }
-
-fn put_site(site: Str, transit_days: Int) -> Reply {
-  details = json.object().put("name", site).put("transit_days", transit_days)
-  admin().put("/sites/{site}", details.finish())
-}
-
-fn add_site(site: Str, transit_days: Int = 20) {
-  expect put_site(site, transit_days).status() == 200
-}
-
-fn add_account(name: Str, details: Str) -> TestClient {
-  id = admin().post("/accounts", details).int_at("id")
-  with_token(name, admin().post("/accounts/{id}/token", "").text_at("token"))
-}
-
-fn add_admin() -> TestClient { add_account("second admin", `{"name":"Ann","role":"admin"}`) }
-fn add_clerk() -> TestClient { add_account("clerk", `{"name":"Clerk","role":"depot"}`) }
-
-fn add_technician(site: Str) -> TestClient {
-  details = json.object().put("name", site).put("role", "technician").put("site", site)
-  add_account(site, details.finish())
-}
-
-fn put_family(family: Str, percent: Int, repair_days: Int) -> Reply {
-  details = json.object().put("name", family).put("annual_failure_percent", percent)
-  admin().put("/families/{family}", details.put("repair_days", repair_days).finish())
-}
-
-fn add_model(model: Str, family: Str) {
-  details = json.object().put("name", model).put("family", family)
-  expect admin().put("/models/{model}", details.finish()).status() == 200
-}
-
-// Drives of the models "hd-a" and "hd-b", and power supplies of the model "ps-a".
-fn add_catalog() {
-  for family in ["drive", "psu"] {
-    expect put_family(family, percent: 10, repair_days: 10).status() == 200
-  }
-
-  for (model, family) in [("hd-a", "drive"), ("hd-b", "drive"), ("ps-a", "psu")] {
-    add_model(model, family)
-  }
-}
-
-fn put_installed(
-  site: Str,
-  family: Str,
-  installed: Int,
-  models: [Text],
-  empty_bays: Int? = none,
-  since: Text? = none,
-) -> Reply {
-  var base = json.object().put("installed", installed).put("models", models)
-  if empty_bays is some(bays) { base = base.put("empty_bays", bays) }
-  if since is some(date) { base = base.put("since", date) }
-  admin().put("/sites/{site}/installed/{family}", base.finish())
-}
-
-fn put_drives(
-  site: Str,
-  installed: Int,
-  models: [Text] = ["hd-a"],
-  empty_bays: Int? = none,
-  since: Text? = none,
-) -> Reply {
-  put_installed(site, "drive", installed, models, empty_bays, since)
-}
-
-// A unit with no `site` is at the depot, and any other is on that site's shelf.
-fn register(serial: Str, model: Str, site: Text?, is_tested: Bool) -> Reply {
-  unit = json.object().put("serial", serial).put("model", model).put("site", site)
-  admin().post("/units", unit.put("is_tested", is_tested).finish())
-}
-
-fn add_spare(serial: Str, model: Str = "hd-a", site: Text? = none) {
-  expect register(serial, model, site, is_tested: true).status() == 201
-}
-
-fn add_untested(serial: Str, model: Str = "hd-a", site: Text? = none) {
-  expect register(serial, model, site, is_tested: false).status() == 201
-}
+fn with_server(scene: fn()) { with_server_on(database.Migrations.steps, [], scene) }
 
 // Returns a unit's place and condition, as in "shelf working".
 fn whereabouts(serial: Str) -> Text {
   unit = admin().get("/units/{serial}")
   "{unit.text_at("place")} {unit.text_at("condition")}"
-}
-
-fn report(client: TestClient, path: Str, serial: Str) -> Reply {
-  client.post(path, json.object().put("serial", serial).finish())
-}
-
-fn record_test(serial: Str, passed: Bool) -> Reply {
-  admin().post("/depot/tests", json.object().put("serial", serial).put("passed", passed).finish())
-}
-
-fn record_swap(
-  client: TestClient,
-  site: Str,
-  failed: Str,
-  replacement: Text? = none,
-  model: Str = "hd-a",
-) -> Reply {
-  swap = json.object().put("failed", failed).put("failed_model", model)
-  client.post("/sites/{site}/swaps", swap.put("replacement", replacement).finish())
-}
-
-// Has the admin record a move. `site` only matters for the moves that a site records.
-fn make(move: Move, serial: Str, site: Str = "akl") -> Reply {
-  match move {
-    :fail_in_server => record_swap(admin(), site, serial)
-    :install => report(admin(), "/sites/{site}/installs", serial)
-    :send_back => report(admin(), "/sites/{site}/returns", serial)
-    :reach_site => report(admin(), "/sites/{site}/arrivals", serial)
-    :reach_depot => report(admin(), "/depot/arrivals", serial)
-    :pass => record_test(serial, true)
-    :flunk => record_test(serial, false)
-    :mend => report(admin(), "/depot/repairs", serial)
-    :ship => ship(serial)
-    :lose => report(admin(), "/depot/losses", serial)
-    :scrap => report(admin(), "/depot/scrap", serial)
-  }
 }
 
 fn empty_bays(site: Str) -> Int {
@@ -266,7 +151,7 @@ test "the first admin's token is a setting, so a request to end it is refused" {
 test "the first admin has no second token, even if an older build stored one" {
   store_token: Sql = "update account set token_hash = sha256('a second token') where id = 1"
   through_accounts = database.Migrations.steps[..4]
-  test_db.run(main, through_accounts, inserts: [store_token], () => {
+  with_server_on(through_accounts, [store_token], () => {
     expect with_token("old", "a second token").get("/sites").status() == 401
     expect refusal(store_token).contains("first_admin_has_no_stored_token")
   })
@@ -303,20 +188,6 @@ test "a token works until the service says that it has ended, and no longer" (
       for client in ended { expect client.get("/sites").status() == 401 }
     }
   })
-}
-
-// The request's headers arrive while the client's token works, and its body after `end_token`.
-fn send_across(client: TestClient, request: (Str, Str, Str), end_token: concurrent fn()) -> Reply {
-  (method, path, body) = request
-  (reply, _) = tasks.all(
-    () => client.with_slow_body(2s).call(method, path, body),
-    () => {
-      wait(1s)
-      end_token()
-    },
-  )
-
-  reply
 }
 
 test "a dismissed admin can't get a new token by a request that they began earlier" {
@@ -931,10 +802,6 @@ test "failures are set against the parts that were running then, for a year" {
 
 // ## Shipments
 
-fn ship(serial: Str, client: TestClient = admin()) -> Reply {
-  report(client, "/depot/shipments", serial)
-}
-
 test "a repaired part goes to the site that needs it most, once it's tested" {
   with_network(() => {
     _ = record_swap(admin(), "nan", "F1")
@@ -1017,19 +884,6 @@ test "a clerk whose reply is lost can ask again, and is told the same site" {
     expect ship("S1", clerk).text_at("unit.site") == "akl"
     expect risk("akl").on_the_way == 1 and risk("nan").on_the_way == 0
   })
-}
-
-fn return_with_no_fault(serial: Str) {
-  _ = record_swap(admin(), "akl", serial)
-  _ = report(admin(), "/sites/akl/returns", serial)
-  _ = report(admin(), "/depot/arrivals", serial)
-  expect record_test(serial, true).status() == 200
-}
-
-fn put_back(serial: Str) {
-  _ = ship(serial)
-  _ = report(admin(), "/sites/akl/arrivals", serial)
-  expect report(admin(), "/sites/akl/installs", serial).status() == 200
 }
 
 test "a unit that keeps coming back with no fault found is flagged" {
@@ -1266,7 +1120,7 @@ const older_builds_steps = 18
 
 fn with_older_builds_data(scene: fn()) {
   steps = database.Migrations.steps[..older_builds_steps]
-  test_db.run(main, steps, inserts: [timed_from_the_swap], scene)
+  with_server_on(steps, [timed_from_the_swap], scene)
 }
 
 test "time on a shelf doesn't count in what an older build recorded" {
@@ -1472,12 +1326,6 @@ test "a failed part that an older build left on a shelf is overdue, even if it's
 
 // ## Lanes
 
-fn open_lane(site: Str, to: Str, transit_days: Int = 3, client: TestClient = admin()) -> Reply {
-  client.put("/sites/{site}/lanes/{to}", json.object().put("transit_days", transit_days).finish())
-}
-
-fn close_lane(site: Str, to: Str) -> Reply { admin().delete("/sites/{site}/lanes/{to}") }
-
 test "a lane goes one way, and can be changed, listed and closed" {
   with_server(() => {
     for site in ["akl", "mel", "syd"] { add_site(site) }
@@ -1512,25 +1360,12 @@ test "a lane joins two sites that exist, and takes as many days as a site may" {
 
 // ## Transfers
 
-fn transfer(serial: Str, site: Str = "akl", client: TestClient = admin()) -> Reply {
-  report(client, "/sites/{site}/transfers", serial)
-}
-
 // "akl", "mel" and "syd" are equal, and there's a lane from akl to syd.
 fn with_neighbors(scene: fn()) {
   with_equal_sites(["akl", "mel", "syd"], () => {
     expect open_lane("akl", "syd").status() == 200
     scene()
   })
-}
-
-// At "akl", these are A1, A2 and so on.
-fn stock_shelf(site: Str, spares: Int) {
-  for number in 1..=spares { add_spare("{site[..1]}{number}", site: site) }
-}
-
-fn leave_a_bay_empty(site: Str, models: [Text] = ["hd-a"]) {
-  expect put_drives(site, 240, models, empty_bays: 1).status() == 200
 }
 
 data Effect { chance_before: F64, chance_after: F64 }
@@ -1885,13 +1720,6 @@ test "the list has a flagged unit after those that cost as much, and no untested
 }
 
 // ## Correcting a model
-
-fn correct(serial: Str, model: Str, client: TestClient = admin()) -> Reply {
-  client.post(
-    "/depot/corrections",
-    json.object().put("serial", serial).put("model", model).finish(),
-  )
-}
 
 fn model_of(serial: Str) -> Text { admin().get("/units/{serial}").text_at("model") }
 
@@ -2594,7 +2422,7 @@ fn expect_same_units(network: Network) {
   }
 }
 
-// `rounding` is what the report's own rounding may add to that.
+// An estimate may be off by the drift, and by the report's own `rounding`.
 fn is_near(reported: F64, expected: F64, rounding: F64 = 0.000001) -> Bool {
   (reported - expected).abs() <= expected * plain.drift + rounding
 }
