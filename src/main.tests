@@ -1,5 +1,5 @@
 // These tests run the real server beside an empty database, on a simulated network and clock.
-import json { Json }
+import json
 import keys { FakeKeys }
 import random
 import sql
@@ -13,11 +13,19 @@ import server/test_db
 import ./legs
 import ./names { Code }
 import ./plain { Change, Move, Network, Tracked }
+import ./scenes/support/reads {
+  Receiver, Sent, actions, empty_bays, is_already_done, is_near, listed, model_of, outcome, plan,
+  refusal, risk, risks, serials, turnarounds, whereabouts, worth_sending,
+}
 import ./scenes/support/requests {
-  add_admin, add_catalog, add_clerk, add_model, add_site, add_spare, add_technician, add_untested,
-  admin, close_lane, correct, leave_a_bay_empty, make, open_lane, put_back, put_drives, put_family,
+  add_admin, add_clerk, add_model, add_site, add_spare, add_technician, add_untested, admin,
+  close_lane, correct, leave_a_bay_empty, make, open_lane, put_back, put_drives, put_family,
   put_installed, put_site, record_swap, record_test, register, report, return_with_no_fault,
   send_across, ship, stock_shelf, transfer, with_token,
+}
+import ./scenes/support/setups {
+  begin_leg, date_of_day, go_to_day, pass_days, ship_a_drive_to_akl, with_a_model_each,
+  with_catalog, with_neighbors, with_network, with_older_builds_data, with_twin_sites,
 }
 import ./walk
 
@@ -26,48 +34,12 @@ with scenarios
 pub const admin_token: Str = "the admin's token for tests"
 
 // The test database accepts any client, so its password is empty.
-fn with_server_on(migrations: [db.Step], inserts: [Sql], scene: fn()) {
+pub fn with_server_on(migrations: [db.Step], inserts: [Sql], scene: fn()) {
   keys = FakeKeys.with_keys([("DATABASE_URL", "".bytes), ("ADMIN_TOKEN", admin_token.bytes)])
   with Keys, KeyChecks = take keys { test_db.run(main, migrations, inserts: inserts, scene) }
 }
 
-fn with_server(scene: fn()) { with_server_on(database.Migrations.steps, [], scene) }
-
-// Returns a unit's place and condition, as in "shelf working".
-fn whereabouts(serial: Str) -> Text {
-  unit = admin().get("/units/{serial}")
-  "{unit.text_at("place")} {unit.text_at("condition")}"
-}
-
-fn empty_bays(site: Str) -> Int {
-  admin().get("/sites/{site}/installed").int_at("items.0.empty_bays")
-}
-
-fn with_catalog(scene: fn()) {
-  with_server(() => {
-    add_catalog()
-    scene()
-  })
-}
-
-// Two sites, "akl" and "nan", that each have 100 drives and take the model "hd-a".
-fn with_network(scene: fn()) {
-  with_catalog(() => {
-    for site in ["akl", "nan"] {
-      add_site(site)
-      expect put_drives(site, 100).status() == 200
-    }
-
-    scene()
-  })
-}
-
-// Time passes quickest while the server is off.
-fn pass_days(days: Int) {
-  kill()
-  wait(day * days)
-  start([])
-}
+pub fn with_server(scene: fn()) { with_server_on(database.Migrations.steps, [], scene) }
 
 // ## Sites and accounts
 
@@ -126,10 +98,6 @@ test "a request for a token that's sent three times at once with one key makes o
 
 fn ask_for_token(key: Str) -> Reply {
   admin().with_header("idempotency-key", key).post("/accounts/2/token", "")
-}
-
-fn is_already_done(reply: Reply) -> Bool {
-  reply.status() == 409 and reply.text_at("code") == "already_done"
 }
 
 fn token_works(issued: Reply) -> Bool {
@@ -439,17 +407,6 @@ test "the database itself refuses a move that times a shelf, or doesn't time a r
   })
 }
 
-// Returns why the database refused a statement, or "" if it didn't.
-fn refusal(statement: Sql) -> Text {
-  with db.Pool = db.new_pool(), Db = test_db.of_scene() {
-    db.transaction(tx => tx.execute(db.unchecked(statement))) catch e {
-      return e.operator_message()
-    }
-  }
-
-  ""
-}
-
 // ## The sites
 
 test "a swap installs the spare, and the failed unit goes back to the depot" {
@@ -719,31 +676,6 @@ test "a slow return counts before it arrives, even after a year" {
 
 // ## Risk
 
-data Risk {
-  site: Text,
-  family: Text,
-  installed: Int,
-  on_shelf: Int,
-  on_the_way: Int,
-  empty_bays: Int,
-  annual_failure_percent: F64,
-  turnaround_days: F64,
-  expected_failures: F64,
-  chance_of_running_out: F64,
-  expected_shortfall: F64,
-}
-
-data Risks is Json { items: List<Risk> }
-
-// Reads a site's report or a family's. Time moves a little between a test's requests, so round an
-// estimate before you compare it.
-fn risks(path: Str) -> List<Risk> { json.decode<Risks>(admin().get(path).body).items }
-
-fn risk(site: Str, family: Str = "drive") -> Risk {
-  risks("/sites/{site}/risk").first_where(found => found.family == family)
-    else panic("the site has that family")
-}
-
 test "with no history, the risk comes from the maker's rate and the quoted times" {
   with_network(() => {
     // 146 drives at 10% a year lose two in 20 + 10 + 20 days.
@@ -899,14 +831,6 @@ test "a unit that keeps coming back with no fault found is flagged" {
   })
 }
 
-// Returns each planned shipment's serial number and site.
-fn plan(query: Str = "", family: Str = "drive") -> List<(Text, Text)> {
-  reply = admin().get("/families/{family}/plan{query}")
-  List.filled_by(reply.int_at("items.size"), i => {
-    (reply.text_at("items.{i}.serial"), reply.text_at("items.{i}.site"))
-  })
-}
-
 test "the plan saves a part that fits anywhere for the site that has no other, and comes true" {
   with_network(() => {
     _ = put_drives("akl", 110, ["hd-a", "hd-b"])
@@ -934,55 +858,6 @@ test "the plan has flagged units last, and leaves out those that no site needs" 
 }
 
 // ## Stray parts and typos
-
-// Moves the clock on to 00:00 UTC on that day, unless the day has begun.
-fn go_to_day(number: Int) {
-  scenarios.move_clock(max(date_of_day(number).start_of_day() - Clock.now(), 0s))
-}
-
-// Day 0 is the day after a scene begins.
-fn date_of_day(number: Int) -> time.Date {
-  time.Date.of(2027, 3, 2)?.plus_days(number) else panic("it's before the year 10000")
-}
-
-// Each of these sites has 240 drives from day 0, and takes the model "hd-a". Every turnaround is
-// 21 + 14 + 21 days, and 2% of parts fail in a year. So a site's chance of running out is 0.521
-// with a cover of 0, and then 0.169, 0.039, 0.007 and 0.001.
-fn with_equal_sites(sites: [Str], scene: fn()) {
-  with_catalog(() => {
-    for family in ["drive", "psu"] { _ = put_family(family, percent: 2, repair_days: 14) }
-    go_to_day(0)
-    for site in sites {
-      add_site(site, transit_days: 21)
-      expect put_drives(site, 240).status() == 200
-    }
-
-    scene()
-  })
-}
-
-// "akl" and "bog" are equal, and each has 240 power supplies too.
-fn with_twin_sites(scene: fn()) {
-  with_equal_sites(["akl", "bog"], () => {
-    for site in ["akl", "bog"] {
-      expect put_installed(site, "psu", 240, ["ps-a"]).status() == 200
-    }
-
-    scene()
-  })
-}
-
-// Returns the days for a site's drives, and then for any power supplies.
-fn turnarounds(site: Str) -> List<F64> {
-  risks("/sites/{site}/risk")
-    .sorted_by(found => found.family[..])
-    .map(found => found.turnaround_days)
-}
-
-fn ship_a_drive_to_akl(serial: Str) {
-  add_spare(serial)
-  expect ship(serial).text_at("unit.site") == "akl"
-}
 
 test "a shipment that never arrives counts until it's reported lost" {
   with_twin_sites(() => {
@@ -1022,21 +897,6 @@ test "a repair that's left alone counts until the unit is scrapped" {
     _ = make(:scrap, "F1")
     expect turnarounds("akl") == [56.0, 56.0] and serials("is_overdue=true") == []
   })
-}
-
-// Sets a drive off on that leg of akl's loop, and returns the days that are quoted for it.
-fn begin_leg(leg: plain.Leg, serial: Str) -> Int {
-  match leg {
-    :delivery => ship_a_drive_to_akl(serial)
-    :return_trip => for move in [Move.fail_in_server, :send_back] { _ = make(move, serial) }
-    :repair => {
-      add_spare(serial)
-      _ = make(:flunk, serial)
-      _ = make(:mend, serial)
-    }
-  }
-
-  if leg == :repair { 14 } else { 21 }
 }
 
 type LongWait = Int where 22 <= it <= 5000
@@ -1087,40 +947,6 @@ test "a working part's return is timed too" {
     _ = make(:reach_depot, "S1")
     expect turnarounds("akl") == [67.0, 67.0] and serials("is_overdue=true") == []
   })
-}
-
-// This is what a build that timed returns from the swap had saved by day 311. A drive from bog was
-// sent back on day 300, and has just reached the depot. A power supply is still on akl's shelf.
-const timed_from_the_swap: Sql = """
-  insert into site values ('akl', 'Auckland', 21), ('bog', 'Bogota', 21);
-  insert into family values ('drive', 'Drives', 2, 14), ('psu', 'Power supplies', 2, 14);
-  insert into model values ('hd-a', 'A drive', 'drive'), ('ps-a', 'A power supply', 'psu');
-  insert into base select site.code, family.code, 240, 0 from site, family;
-  insert into base_period (site, family, installed, began_at)
-    select site, family, installed, now() - interval '311 days' from base;
-  with added as (
-    insert into unit values
-      ('D1', 'hd-a', 'drive', 'depot', null, 'suspect', 0, 4),
-      ('P1', 'ps-a', 'psu', 'shelf', 'akl', 'suspect', 0, 2))
-  insert into event (serial, number, family, at, account, action, place, site, condition) values
-    ('D1', 1, 'drive', now() - interval '311 days', 1, 'register', 'installed', 'bog', 'working'),
-    ('D1', 2, 'drive', now() - interval '311 days', 1, 'pull', 'shelf', 'bog', 'suspect'),
-    ('D1', 3, 'drive', now() - interval '11 days', 1, 'send_back', 'to_depot', 'bog', 'suspect'),
-    ('D1', 4, 'drive', now(), 1, 'arrive', 'depot', null, 'suspect'),
-    ('P1', 1, 'psu', now() - interval '311 days', 1, 'register', 'installed', 'akl', 'working'),
-    ('P1', 2, 'psu', now() - interval '311 days', 1, 'pull', 'shelf', 'akl', 'suspect');
-  insert into leg (serial, kind, site, family, began_at, ended_at) values
-    ('D1', 'return_trip', 'bog', 'drive', now() - interval '311 days', now()),
-    ('D1', 'repair', null, 'drive', now(), null),
-    ('P1', 'return_trip', 'akl', 'psu', now() - interval '311 days', null)
-  """
-
-// That build had the migrations before "index_legs_by_end". The server runs the rest as it starts.
-const older_builds_steps = 18
-
-fn with_older_builds_data(scene: fn()) {
-  steps = database.Migrations.steps[..older_builds_steps]
-  with_server_on(steps, [timed_from_the_swap], scene)
 }
 
 test "time on a shelf doesn't count in what an older build recorded" {
@@ -1224,12 +1050,6 @@ test "counts that have been replaced leave no trace in any failure rate" (
 }
 
 // ## Overdue units
-
-// Returns the serial numbers on one page of units.
-fn serials(query: Str) -> List<Text> {
-  listed = admin().get("/units?{query}")
-  List.filled_by(listed.int_at("items.size"), i => listed.text_at("items.{i}.serial"))
-}
 
 test "a trip or repair is overdue from twice its quoted days, until it ends" {
   leg = each(plain.Leg.all)
@@ -1359,52 +1179,6 @@ test "a lane joins two sites that exist, and takes as many days as a site may" {
 }
 
 // ## Transfers
-
-// "akl", "mel" and "syd" are equal, and there's a lane from akl to syd.
-fn with_neighbors(scene: fn()) {
-  with_equal_sites(["akl", "mel", "syd"], () => {
-    expect open_lane("akl", "syd").status() == 200
-    scene()
-  })
-}
-
-data Effect { chance_before: F64, chance_after: F64 }
-data Receiver { site: Text }
-
-// The reply to a transfer, or with no `cost` to a shipment.
-data Sent is Json { unit: Receiver, effect: Effect, cost: F64? }
-
-// Returns a refusal's code, or a line such as "syd 0.521 to 0.169 for 0.007". A shipment's has no
-// "for".
-fn outcome(reply: Reply) -> Text {
-  if reply.status() == 409 { return reply.text_at("code") }
-  sent = json.decode<Sent>(reply.body)
-  (before, after) = (sent.effect.chance_before.to_fixed(3), sent.effect.chance_after.to_fixed(3))
-  cost = sent.cost.map(chance => " for {chance.to_fixed(3)}") else ""
-  "{sent.unit.site} {before} to {after}{cost}"
-}
-
-data Listed {
-  serial: Text,
-  from_site: Text,
-  site: Text,
-  is_flagged: Bool,
-  effect: Effect,
-  cost: F64,
-}
-
-data Listing is Json { items: List<Listed> }
-
-fn worth_sending(query: Str = "", family: Str = "drive") -> List<Listed> {
-  json.decode<Listing>(admin().get("/families/{family}/transfers{query}").body).items
-}
-
-// Returns lines such as "A1 akl to syd for 0.007".
-fn listed(query: Str = "") -> List<Text> {
-  worth_sending(query).map(line => {
-    "{line.serial} {line.from_site} to {line.site} for {line.cost.to_fixed(3)}"
-  })
-}
 
 test "a site passes spares on while they do more good there, and the depot counts them" {
   with_neighbors(() => {
@@ -1720,22 +1494,6 @@ test "the list has a flagged unit after those that cost as much, and no untested
 }
 
 // ## Correcting a model
-
-fn model_of(serial: Str) -> Text { admin().get("/units/{serial}").text_at("model") }
-
-// Returns the action of each entry in a unit's history.
-fn actions(serial: Str) -> List<Text> {
-  history = admin().get("/units/{serial}/history")
-  List.filled_by(history.int_at("items.size"), i => history.text_at("items.{i}.action"))
-}
-
-// "akl" and "syd" are equal, but only "hd-a" fits akl, and only "hd-b" fits syd.
-fn with_a_model_each(scene: fn()) {
-  with_equal_sites(["akl", "syd"], () => {
-    expect put_drives("syd", 240, ["hd-b"]).status() == 200
-    scene()
-  })
-}
 
 test "a corrected unit is listed, planned and shipped as its new model, and its history says so" {
   with_a_model_each(() => {
@@ -2420,11 +2178,6 @@ fn expect_same_units(network: Network) {
     expect listed.int_at("items.{at}.no_fault_returns") == unit.tracked.no_fault_returns
     expect listed.json_at("items.{at}.is_flagged") == "{unit.is_flagged()}"
   }
-}
-
-// An estimate may be off by the drift, and by the report's own `rounding`.
-fn is_near(reported: F64, expected: F64, rounding: F64 = 0.000001) -> Bool {
-  (reported - expected).abs() <= expected * plain.drift + rounding
 }
 
 // Expects the report at `path` to have just these bases, each as the model has it.
