@@ -1,4 +1,5 @@
-// These tests run the real server beside an empty database, on a simulated network and clock.
+// A scene runs the real server beside its own database, on a simulated network and clock. The rest
+// of them are in scenes/, by subject.
 import json
 import keys { FakeKeys }
 import random
@@ -40,191 +41,6 @@ pub fn with_server_on(migrations: [db.Step], inserts: [Sql], scene: fn()) {
 }
 
 pub fn with_server(scene: fn()) { with_server_on(database.Migrations.steps, [], scene) }
-
-// ## Sites and accounts
-
-test "a site has one row, however its code is spelled" {
-  with_server(() => {
-    details = `{"name":"Auckland","transit_days":21}`
-    expect anonymous().put("/sites/akl", details).status() == 401
-    expect admin().put("/sites/akl", details).text_at("code") == "akl"
-    expect admin().put("/sites/AKL", details.replace("21", "30")).int_at("transit_days") == 30
-    expect admin().put("/sites/akl", details.replace("21", "0")).status() == 400
-    expect test_db.rows("select code from site").size == 1
-  })
-}
-
-test "only an admin hands out tokens, and a token ends when it's replaced or revoked" {
-  with_server(() => {
-    add_site("akl")
-    (clerk, technician) = (add_clerk(), add_technician("akl"))
-    expect clerk.get("/sites").int_at("items.size") == 1
-    expect clerk.post("/accounts/3/token", "").status() == 403
-    expect technician.get("/accounts").status() == 403
-    expect admin().get("/accounts").text_at("items.2.site") == "akl"
-
-    expect admin().post("/accounts/2/token", "").status() == 201
-    expect admin().delete("/accounts/3/token").status() == 204
-    expect clerk.get("/sites").status() == 401 and technician.get("/sites").status() == 401
-  })
-}
-
-test "a request for a token that's repeated with its key changes nothing" {
-  with_server(() => {
-    _ = add_clerk()
-    first = ask_for_token("k")
-    expect first.status() == 201 and is_already_done(ask_for_token("k")) and token_works(first)
-    second = ask_for_token("k2")
-    expect second.status() == 201 and token_works(second) and not token_works(first)
-
-    expect admin().delete("/accounts/2/token").status() == 204
-    for key in ["k", "k2"] { expect is_already_done(ask_for_token(key)) }
-    expect not token_works(first) and not token_works(second)
-
-    unkeyed = List.filled_by(2, _ => admin().post("/accounts/2/token", ""))
-    expect unkeyed.all(reply => reply.status() == 201)
-    expect unkeyed.map(reply => token_works(reply)) == [false, true]
-  })
-}
-
-test "a request for a token that's sent three times at once with one key makes one token" {
-  with_server(() => {
-    _ = add_clerk()
-    replies = tasks.map_index(3, _ => ask_for_token("k"))
-    expect replies.count(reply => is_already_done(reply)) == 2
-    expect replies.any(reply => reply.status() == 201 and token_works(reply))
-  })
-}
-
-fn ask_for_token(key: Str) -> Reply {
-  admin().with_header("idempotency-key", key).post("/accounts/2/token", "")
-}
-
-fn token_works(issued: Reply) -> Bool {
-  status = with_token("holder", issued.text_at("token")).get("/sites").status()
-  expect status is 200 | 401
-  status == 200
-}
-
-test "the first admin's token is a setting, so a request to end it is refused" {
-  with_server(() => {
-    for reply in [admin().delete("/accounts/1/token"), admin().post("/accounts/1/token", "")] {
-      expect reply.status() == 409 and reply.text_at("code") == "token_is_a_setting"
-    }
-
-    expect admin().get("/accounts").status() == 200
-  })
-}
-
-test "the first admin has no second token, even if an older build stored one" {
-  store_token: Sql = "update account set token_hash = sha256('a second token') where id = 1"
-  through_accounts = database.Migrations.steps[..4]
-  with_server_on(through_accounts, [store_token], () => {
-    expect with_token("old", "a second token").get("/sites").status() == 401
-    expect refusal(store_token).contains("first_admin_has_no_stored_token")
-  })
-}
-
-type AccountId = Int where 1 <= it <= 4
-type TokenChange = replace(AccountId) | revoke(AccountId)
-type TokenChanges = List<TokenChange> where it.size <= 8
-
-test "a token works until the service says that it has ended, and no longer" (
-  changes: TokenChanges,
-) {
-  set_time_limit(5m)
-  with_server(() => {
-    add_site("akl")
-    var live = Map.of_pairs([(1, admin()), (2, add_admin()), (3, add_clerk())])
-    live[4] = add_technician("akl")
-    var ended = List<TestClient>()
-
-    for change in changes {
-      (id, reply) = match change {
-        :replace(id) => (id, admin().post("/accounts/{id}/token", ""))
-        :revoke(id) => (id, admin().delete("/accounts/{id}/token"))
-      }
-
-      is_done = reply.status() < 300
-      expect is_done or id == 1
-      if is_done {
-        if live.swap_remove(id) is some(client) { ended.push(client) }
-        if change is :replace(_) { live[id] = with_token("new", reply.text_at("token")) }
-      }
-
-      for _, client in live { expect client.get("/sites").status() == 200 }
-      for client in ended { expect client.get("/sites").status() == 401 }
-    }
-  })
-}
-
-test "a dismissed admin can't get a new token by a request that they began earlier" {
-  with_server(() => {
-    reply = send_across(add_admin(), ("POST", "/accounts/2/token", "\{}"), () => {
-      expect admin().delete("/accounts/2/token").status() == 204
-    })
-
-    expect reply.status() == 401
-    expect test_db.rows("select id from account where token_hash is not null").is_empty()
-  })
-}
-
-test "a technician belongs to a site that exists" {
-  with_server(() => {
-    expect admin().post("/accounts", `{"name":"Ann","role":"technician"}`).status() == 400
-    expect admin().post("/accounts", `{"name":"Ann","role":"depot","site":"akl"}`).status() == 400
-    reply = admin().post("/accounts", `{"name":"Ann","role":"technician","site":"akl"}`)
-    expect reply.text_at("code") == "unknown_site"
-  })
-}
-
-// ## The catalog
-
-test "a model can be renamed, but stays in its family" {
-  with_catalog(() => {
-    expect admin().put("/models/hd-a", `{"name":"New","family":"drive"}`).text_at("name") == "New"
-    expect admin().put("/models/hd-a", `{"name":"New","family":"psu"}`).status() == 409
-    expect admin().put("/models/fan-a", `{"name":"New","family":"fan"}`).status() == 404
-    expect admin().get("/models").text_at("items.0.family") == "drive"
-  })
-}
-
-test "a family's rated failures are above zero" {
-  with_server(() => {
-    family = `{"name":"Drives","annual_failure_percent":1.25,"repair_days":10}`
-    expect admin().put("/families/drive", family.replace("1.25", "0")).status() == 400
-    expect admin().put("/families/drive", family).status() == 200
-    expect admin().get("/families").json_at("items.0.annual_failure_percent") == "1.25"
-  })
-}
-
-// ## What's installed
-
-test "a site lists the models that fit it, which have to be of the right family" {
-  with_catalog(() => {
-    add_site("akl")
-    expect put_drives("akl", 40, ["hd-b", "HD-A", "hd-a"]).json_at("models") == `["hd-a","hd-b"]`
-    expect put_drives("akl", 50, ["hd-b"]).status() == 200
-    expect put_drives("akl", 60, ["hd-a", "ps-a"]).status() == 400
-    expect put_drives("nan", 60).status() == 404
-
-    listed = admin().get("/sites/akl/installed")
-    expect listed.int_at("items.0.installed") == 50
-      and listed.json_at("items.0.models") == `["hd-b"]`
-  })
-}
-
-test "a new count keeps the empty bays, and can't be below them" {
-  with_catalog(() => {
-    add_site("akl")
-    _ = admin().put("/sites/akl/installed/drive", `{"installed":9,"empty_bays":2,"models":[]}`)
-    expect put_drives("akl", 2).int_at("empty_bays") == 2
-    expect put_drives("akl", 1).text_at("code") == "too_many_empty"
-
-    with_nulls = `{"installed":5,"models":[],"empty_bays":null,"since":null}`
-    expect admin().put("/sites/akl/installed/drive", with_nulls).int_at("empty_bays") == 2
-  })
-}
 
 // ## Units
 
@@ -1141,40 +957,6 @@ test "a failed part that an older build left on a shelf is overdue, even if it's
     expect serials("is_overdue=true") == ["P1"]
     add_model("ps-b", "psu")
     expect correct("P1", "ps-b").status() == 200 and serials("is_overdue=true") == ["P1"]
-  })
-}
-
-// ## Lanes
-
-test "a lane goes one way, and can be changed, listed and closed" {
-  with_server(() => {
-    for site in ["akl", "mel", "syd"] { add_site(site) }
-    expect open_lane("akl", "syd", 1).body == `{"site":"akl","to":"syd","transit_days":1}`
-    expect open_lane("AKL", "Syd", 365).status() == 200 and open_lane("akl", "mel").status() == 200
-    expect admin().get("/sites/syd/lanes").json_at("items") == "[]"
-
-    first = add_technician("syd").get("/sites/akl/lanes?limit=1")
-    expect first.json_at("items") == `[{"site":"akl","to":"mel","transit_days":3}]`
-    expect admin().get("/sites/akl/lanes?after={first.text_at("next")}").json_at("items")
-      == `[{"site":"akl","to":"syd","transit_days":365}]`
-
-    expect open_lane("mel", "syd").status() == 200
-    expect close_lane("syd", "akl").text_at("code") == "unknown_lane"
-    expect close_lane("akl", "syd").status() == 204 and close_lane("akl", "syd").status() == 404
-    expect admin().get("/sites/akl/lanes").json_at("items") == first.json_at("items")
-    expect admin().get("/sites/mel/lanes").int_at("items.size") == 1
-  })
-}
-
-test "a lane joins two sites that exist, and takes as many days as a site may" {
-  with_network(() => {
-    for (site, to, status) in [("akl", "AKL", 400), ("akl", "syd", 404), ("syd", "akl", 404)] {
-      expect open_lane(site, to).status() == status and close_lane(site, to).status() == status
-    }
-
-    for days in [0, 366] { expect open_lane("akl", "nan", days).status() == 400 }
-    expect admin().get("/sites/syd/lanes").status() == 404
-    expect admin().get("/sites/akl/lanes").json_at("items") == "[]"
   })
 }
 
