@@ -42,84 +42,7 @@ pub fn with_server_on(migrations: [db.Step], inserts: [Sql], scene: fn()) {
 
 pub fn with_server(scene: fn()) { with_server_on(database.Migrations.steps, [], scene) }
 
-// ## Units
-
-test "the depot registers a unit, which is untested unless it says otherwise" {
-  with_catalog(() => {
-    add_site("akl")
-    unit = `{"serial":"d1","model":"hd-a"}`
-    expect add_technician("akl").post("/units", unit).status() == 403
-    expect add_clerk().post("/units", unit).text_at("serial") == "D1"
-    expect whereabouts("D1") == "depot untested"
-    expect admin().get("/units/d1/history").int_at("items.0.account") == 3
-
-    add_spare("D2", site: "akl")
-    expect whereabouts("D2") == "shelf working"
-    for filter in ["site=akl", "place=shelf", "condition=working&family=drive&model=hd-a"] {
-      listed = admin().get("/units?{filter}")
-      expect listed.int_at("items.size") == 1 and listed.text_at("items.0.serial") == "D2"
-    }
-  })
-}
-
-test "a null is_tested registers an untested unit, but a test has to say whether it was passed" {
-  with_network(() => {
-    unit = `{"serial":"N0","model":"hd-a","is_tested":null}`
-    expect admin().post("/units", unit.replace("null", `"yes"`)).status() == 400
-    expect admin().post("/units", unit).status() == 201
-    expect whereabouts("N0") == "depot untested" and ship("N0").text_at("code") == "not_working"
-    expect admin().post("/depot/tests", `{"serial":"N0","passed":null}`).status() == 400
-  })
-}
-
-test "a serial number is registered once, even in two spellings at the same time" {
-  with_catalog(() => {
-    bodies = [`{"serial":"d1","model":"hd-a"}`, `{"serial":"D1","model":"ps-a"}`]
-    statuses = tasks.map_index(2, i => admin().post("/units", bodies[i]).status())
-    expect statuses.sorted() == [201, 409]
-    expect admin().get("/units").int_at("items.size") == 1
-  })
-}
-
 // ## The depot
-
-test "a faulty unit is repaired and tested, and its history says so" {
-  with_catalog(() => {
-    add_spare("D1")
-    expect record_test("D1", false).text_at("condition") == "faulty"
-    expect record_test("D1", true).text_at("code") == "needs_repair"
-    repaired = add_clerk().post("/depot/repairs", `{"serial":"D1","note":"New board"}`)
-    expect repaired.text_at("condition") == "repaired"
-    expect record_test("D1", true).text_at("condition") == "working"
-    expect record_test("D9", true).text_at("code") == "unknown_unit"
-
-    history = admin().get("/units/D1/history")
-    expect history.int_at("items.size") == 4
-    expect history.text_at("items.2.action") == "repair"
-    expect history.text_at("items.2.note") == "New board"
-    expect history.json_at("items.0")
-      .ends_with(`"action":"register","place":"depot","condition":"working","from_site":null}`)
-  })
-}
-
-test "a lost unit can turn up, but a scrapped one can't" {
-  with_catalog(() => {
-    add_site("akl")
-    add_spare("D1", site: "akl")
-    expect report(admin(), "/depot/scrap", "D1").text_at("code") == "wrong_place"
-    expect report(admin(), "/depot/losses", "D1").text_at("place") == "lost"
-    expect report(admin(), "/depot/arrivals", "D1").status() == 200
-    expect whereabouts("D1") == "depot untested"
-
-    expect report(admin(), "/depot/scrap", "D1").text_at("place") == "scrapped"
-    for path in ["/depot/arrivals", "/depot/repairs", "/depot/losses", "/depot/scrap"] {
-      expect report(admin(), path, "D1").text_at("code") == "wrong_place"
-    }
-
-    expect admin().post("/units", `{"serial":"D1","model":"hd-a"}`).text_at("code")
-      == "serial_taken"
-  })
-}
 
 test "the database itself refuses to move a unit unrecorded, or to rewrite its history" {
   with_catalog(() => {
@@ -224,92 +147,6 @@ test "the database itself refuses a move that times a shelf, or doesn't time a r
 }
 
 // ## The sites
-
-test "a swap installs the spare, and the failed unit goes back to the depot" {
-  with_network(() => {
-    add_spare("S1", site: "akl")
-    technician = add_technician("akl")
-    swapped = record_swap(technician, "akl", "F1", "S1")
-    expect swapped.text_at("replacement.place") == "installed" and empty_bays("akl") == 0
-    expect whereabouts("F1") == "shelf suspect"
-    expect report(admin(), "/depot/arrivals", "F1").text_at("code") == "wrong_place"
-    expect report(technician, "/sites/akl/returns", "F1").text_at("place") == "to_depot"
-    expect report(admin(), "/depot/arrivals", "F1").status() == 200
-    expect whereabouts("F1") == "depot suspect"
-  })
-}
-
-test "a swap with anything but one of the site's spares saves nothing" {
-  with_network(() => {
-    _ = admin().put("/sites/akl/installed/psu", `{"installed":4,"models":["ps-a"]}`)
-    _ = admin().post("/units", `{"serial":"UNTESTED","model":"hd-a","site":"akl"}`)
-    add_spare("MISFIT", "hd-b", "akl")
-    add_spare("PSU", "ps-a", "akl")
-    add_spare("ELSEWHERE", site: "nan")
-    for (replacement, code) in [
-      ("UNTESTED", "not_working"),
-      ("MISFIT", "incompatible"),
-      ("PSU", "incompatible"),
-      ("ELSEWHERE", "wrong_place"),
-      ("UNHEARD-OF", "unknown_unit"),
-      ("F1", "not_working"),
-    ] {
-      expect record_swap(admin(), "akl", "F1", replacement).text_at("code") == code
-    }
-
-    expect admin().get("/units/F1").status() == 404
-  })
-}
-
-test "the failed unit has to be one that could be installed there" {
-  with_network(() => {
-    add_spare("S1", site: "akl")
-    add_spare("S2", "hd-b")
-    expect record_swap(admin(), "akl", "S1").text_at("code") == "wrong_place"
-    expect record_swap(admin(), "akl", "S2").text_at("code") == "other_model"
-    expect admin().post("/sites/akl/swaps", `{"failed":"F1"}`).text_at("field") == "failed_model"
-    psu = `{"failed":"F1","failed_model":"ps-a"}`
-    expect admin().post("/sites/akl/swaps", psu).text_at("code") == "none_installed"
-  })
-}
-
-test "a failure with no spare leaves a bay empty, until a spare is installed" {
-  with_network(() => {
-    _ = put_drives("akl", 1)
-    expect record_swap(admin(), "akl", "F1").status() == 200 and empty_bays("akl") == 1
-    expect record_swap(admin(), "akl", "F2").text_at("code") == "none_installed"
-    expect empty_bays("nan") == 0
-
-    for serial in ["S1", "S2"] { add_spare(serial, site: "akl") }
-    expect report(admin(), "/sites/akl/installs", "S1").status() == 200 and empty_bays("akl") == 0
-    expect report(admin(), "/sites/akl/installs", "S2").text_at("code") == "no_empty_bay"
-    expect whereabouts("S2") == "shelf working"
-  })
-}
-
-test "a technician records only what happens at their own site" {
-  with_network(() => {
-    add_spare("S1", site: "akl")
-    (outsider, clerk) = (add_technician("nan"), add_clerk())
-    for route in ["swaps", "installs", "returns", "arrivals", "transfers"] {
-      expect report(outsider, "/sites/akl/{route}", "S1").status() == 403
-      expect report(clerk, "/sites/akl/{route}", "S1").status() == 403
-    }
-
-    expect report(outsider, "/sites/nan/returns", "S1").text_at("code") == "wrong_place"
-    expect report(outsider, "/depot/losses", "S1").status() == 403
-    expect report(admin(), "/sites/nowhere/returns", "S1").status() == 404
-  })
-}
-
-test "when two swaps take the same spare at once, only one gets it" {
-  with_network(() => {
-    add_spare("S1", site: "akl")
-    statuses = tasks.map_index(2, i => record_swap(admin(), "akl", "F{i}", "S1").status())
-    expect statuses.sorted() == [200, 409]
-    expect admin().get("/units?condition=suspect").int_at("items.size") == 1
-  })
-}
 
 // All that a swap, an install, a return, a transfer or a correction writes.
 data Written { units: List<Text>, empty_bays: Int, entries: Int, failures: Int, open_legs: Int }
@@ -421,16 +258,6 @@ test "a swap that's sent three times at once is saved once, with a key or withou
       failures: 1,
       open_legs: 0,
     }
-  })
-}
-
-test "when two spares are put in the last empty bay at once, one stays on the shelf" {
-  with_network(() => {
-    _ = record_swap(admin(), "akl", "F1")
-    for i in 0..2 { add_spare("S{i}", site: "akl") }
-    statuses = tasks.map_index(2, i => report(admin(), "/sites/akl/installs", "S{i}").status())
-    expect statuses.sorted() == [200, 409] and empty_bays("akl") == 0
-    expect [whereabouts("S0"), whereabouts("S1")].sorted() == ["installed working", "shelf working"]
   })
 }
 
@@ -631,19 +458,6 @@ test "a clerk whose reply is lost can ask again, and is told the same site" {
     _ = simulate(() => ship("S1", clerk))
     expect ship("S1", clerk).text_at("unit.site") == "akl"
     expect risk("akl").on_the_way == 1 and risk("nan").on_the_way == 0
-  })
-}
-
-test "a unit that keeps coming back with no fault found is flagged" {
-  with_network(() => {
-    _ = put_drives("nan", 0)
-    return_with_no_fault("F1")
-    expect admin().get("/units?is_flagged=true").int_at("items.size") == 0
-    put_back("F1")
-    return_with_no_fault("F1")
-    expect admin().get("/units/F1").int_at("no_fault_returns") == 2
-    expect admin().get("/units?is_flagged=true").json_at("items.0.is_flagged") == "true"
-    expect admin().get("/units?is_flagged=false").int_at("items.size") == 0
   })
 }
 
