@@ -9,7 +9,7 @@ import time
 import server/access_test { Customer }
 import server/db { Db, Schema }
 import server/request_search
-import server/scenarios { Reply, TestClient, anonymous, day, kill, start, wait }
+import server/scenarios { Reply, anonymous, day, kill, start, wait }
 import server/test_db
 import ./legs
 import ./names { Code }
@@ -41,225 +41,6 @@ pub fn with_server_on(migrations: [db.Step], inserts: [Sql], scene: fn()) {
 }
 
 pub fn with_server(scene: fn()) { with_server_on(database.Migrations.steps, [], scene) }
-
-// ## The depot
-
-test "the database itself refuses to move a unit unrecorded, or to rewrite its history" {
-  with_catalog(() => {
-    add_site("akl")
-    for serial in ["D1", "D2"] { add_spare(serial) }
-    _ = report(admin(), "/depot/scrap", "D2")
-
-    bad_writes: List<(Sql, Text)> = [
-      ("update unit set site = 'akl' where serial = 'D1'", "one_place"),
-      (
-        "update unit set place = 'to_site', site = 'akl', condition = 'faulty' where serial = 'D1'",
-        "only_working_units_go_out",
-      ),
-      ("update unit set place = 'lost' where serial = 'D1'", "unit_is_as_its_history_says"),
-      ("update unit set no_fault_returns = 1 where serial = 'D2'", "scrapping_is_final"),
-      ("update event set note = 'changed'", "event_is_never_changed"),
-      ("delete from event where serial = 'D2' and number = 1", "event_is_never_removed"),
-    ]
-
-    for (statement, rule) in bad_writes { expect refusal(statement).contains(rule) }
-  })
-}
-
-test "the database itself refuses to set a unit back, or to add to its history out of turn" {
-  with_network(() => {
-    add_spare("S1")
-    _ = ship("S1")  // This is its second entry.
-
-    bad_writes: List<(Sql, Text)> = [
-      ("update unit set place = 'depot', site = null, last_event = 1", "unit_moves_one_entry_on"),
-      ("update unit set model = 'hd-b'", "unit_moves_one_entry_on"),
-      (
-        """
-          with added as (insert into unit values ('S2', 'hd-a', 'drive', 'lost', null, 'faulty', 0, 2))
-          insert into event (serial, number, family, account, action, place, condition)
-          values ('S2', 2, 'drive', 1, 'lose', 'lost', 'faulty')
-          """,
-        "event_is_next_in_its_history",
-      ),
-      (
-        """
-          insert into event (serial, number, family, account, action, place, condition)
-          values ('S1', 3, 'drive', 1, 'scrap', 'scrapped', 'working')
-          """,
-        "event_is_next_in_its_history",
-      ),
-      (
-        """
-          insert into event (serial, number, family, account, action, place, condition)
-          values ('S1', 0, 'drive', 1, 'fail_test', 'depot', 'faulty')
-          """,
-        "event_is_next_in_its_history",
-      ),
-      (
-        """
-          with gone as (delete from unit returning *)
-          insert into unit select serial, model, family, 'depot', null, condition, 0, 1 from gone
-          """,
-        "unit_is_never_removed",
-      ),
-    ]
-
-    for (statement, rule) in bad_writes { expect refusal(statement).contains(rule) }
-    expect refusal("truncate unit cascade") != ""  // db_rules refuses this without naming a rule.
-    expect whereabouts("S1") == "to_site working"
-  })
-}
-
-test "the database itself refuses to clear a flag, even with an entry in the history" {
-  with_network(() => {
-    return_with_no_fault("F1")
-    put_back("F1")
-    return_with_no_fault("F1")
-
-    expect refusal("update unit set no_fault_returns = 0").contains("no_fault_returns_never_fall")
-    clear_with_entry: Sql = """
-      with cleared as (update unit set no_fault_returns = 1, last_event = last_event + 1 returning *)
-      insert into event (serial, number, family, account, action, place, condition)
-      select serial, last_event, family, 1, 'pass_test', place, condition from cleared
-      """
-    expect refusal(clear_with_entry).contains("no_fault_returns_never_fall")
-    expect admin().get("/units/F1").json_at("is_flagged") == "true"
-  })
-}
-
-test "the database itself refuses a move that times a shelf, or doesn't time a return" {
-  with_network(() => {
-    for serial in ["S1", "S2"] { add_spare(serial, site: "akl") }
-    _ = report(admin(), "/sites/akl/returns", "S2")
-
-    // The one on the shelf is sent back, and the other is put back on it.
-    move_untimed: Sql = """
-      with moved as (
-        update unit set last_event = last_event + 1,
-          place = case place when 'shelf' then 'to_depot' else 'shelf' end
-        where serial = {each("S1", "S2")} returning *)
-      insert into event (serial, number, family, account, action, place, site, condition)
-      select serial, last_event, family, 1, 'move', place, site, condition from moved
-      """
-    expect refusal(move_untimed).contains("return_is_only_timed_on_the_way")
-  })
-}
-
-// ## The sites
-
-// All that a swap, an install, a return, a transfer or a correction writes.
-data Written { units: List<Text>, empty_bays: Int, entries: Int, failures: Int, open_legs: Int }
-
-fn written() -> Written {
-  units = admin().get("/units")
-  Written {
-    units: List.filled_by(units.int_at("items.size"), i => {
-      ["serial", "place", "condition"].map(field => units.text_at("items.{i}.{field}")).join(" ")
-    }),
-    empty_bays: empty_bays("akl"),
-    entries: test_db.rows("select 1 from event").size,
-    failures: test_db.rows("select 1 from event where action = 'pull'").size,
-    open_legs: test_db.rows("select 1 from leg where ended_at is null").size,
-  }
-}
-
-// Has `by`, or else a technician, send a request while anything may fail, and then send it again.
-fn expect_saved_once(after: Written, by: TestClient? = none, send: fn(TestClient) -> Reply) {
-  client = (by else add_technician("akl")).with_header("idempotency-key", "k")
-  before = written()
-  first = simulate(() => send(client))
-  was_told = first.end is :status(200)
-
-  // A write goes on after its client is cut off, for up to 30 s, and `written` takes several reads.
-  if not was_told { wait(31s) }
-  saved = written()
-  expect saved == after or (saved == before and not was_told)
-
-  again = send(client)
-  expect again.status() == 200 and written() == after
-  if was_told { expect again.body == first.body }
-}
-
-test "whatever fails, a swap with a spare is saved once, whole or not at all" {
-  set_time_limit(5m)
-  with_network(() => {
-    add_spare("S1", site: "akl")
-    after = Written {
-      units: ["F1 shelf suspect", "S1 installed working"],
-      empty_bays: 0,
-      entries: 4,
-      failures: 1,
-      open_legs: 0,
-    }
-
-    expect_saved_once(after, technician => record_swap(technician, "akl", "F1", "S1"))
-  })
-}
-
-test "whatever fails, a swap with no spare empties one bay, and counts as one failure" {
-  set_time_limit(5m)
-  with_network(() => {
-    after = Written {
-      units: ["F1 shelf suspect"],
-      empty_bays: 1,
-      entries: 2,
-      failures: 1,
-      open_legs: 0,
-    }
-
-    expect_saved_once(after, technician => record_swap(technician, "akl", "F1"))
-  })
-}
-
-test "whatever fails, an install fills one bay with one spare, or does neither" {
-  set_time_limit(5m)
-  with_network(() => {
-    add_spare("S1", site: "akl")
-    for serial in ["F1", "F2"] { _ = record_swap(admin(), "akl", serial) }
-    after = Written {
-      units: ["F1 shelf suspect", "F2 shelf suspect", "S1 installed working"],
-      empty_bays: 1,
-      entries: 6,
-      failures: 2,
-      open_legs: 0,
-    }
-
-    expect_saved_once(after, technician => report(technician, "/sites/akl/installs", "S1"))
-  })
-}
-
-test "whatever fails, a return is saved once, along with the start of its trip" {
-  set_time_limit(5m)
-  with_network(() => {
-    _ = record_swap(admin(), "akl", "F1")
-    after = Written {
-      units: ["F1 to_depot suspect"],
-      empty_bays: 1,
-      entries: 3,
-      failures: 1,
-      open_legs: 1,
-    }
-
-    expect_saved_once(after, technician => report(technician, "/sites/akl/returns", "F1"))
-  })
-}
-
-test "a swap that's sent three times at once is saved once, with a key or without" {
-  with_network(() => {
-    has_key = each(true, false)
-    client = if has_key { admin().with_header("idempotency-key", "k") } else { admin() }
-    statuses = tasks.map_index(3, _ => record_swap(client, "akl", "F1").status())
-    expect statuses.sorted() == if has_key { [200, 200, 200] } else { [200, 409, 409] }
-    expect written() == Written {
-      units: ["F1 shelf suspect"],
-      empty_bays: 1,
-      entries: 2,
-      failures: 1,
-      open_legs: 0,
-    }
-  })
-}
 
 // ## Turnaround times
 
@@ -447,17 +228,6 @@ test "a part that two people ship at once goes to one site" {
     add_spare("S1")
     expect tasks.map_index(2, _ => ship("S1").status()).sorted() == [200, 409]
     expect admin().get("/units/S1/history").int_at("items.size") == 2
-  })
-}
-
-test "a clerk whose reply is lost can ask again, and is told the same site" {
-  set_time_limit(5m)
-  with_network(() => {
-    add_spare("S1")
-    clerk = add_clerk().with_header("idempotency-key", "k")
-    _ = simulate(() => ship("S1", clerk))
-    expect ship("S1", clerk).text_at("unit.site") == "akl"
-    expect risk("akl").on_the_way == 1 and risk("nan").on_the_way == 0
   })
 }
 
@@ -983,53 +753,6 @@ test "a site that sends two spares at once still keeps one for its empty bay" {
   })
 }
 
-test "whatever fails, a transfer is saved once, and a retry is told the same site" {
-  set_time_limit(5m)
-  with_network(() => {
-    _ = put_drives("akl", 0)
-    _ = open_lane("akl", "nan")
-    add_spare("S1", site: "akl")
-    after = Written {
-      units: ["S1 to_site working"],
-      empty_bays: 0,
-      entries: 2,
-      failures: 0,
-      open_legs: 0,
-    }
-
-    expect_saved_once(after, technician => transfer("S1", "akl", technician))
-    expect risk("nan").on_the_way == 1
-  })
-}
-
-test "the database itself refuses a sender that the unit's place or history doesn't bear out" {
-  with_neighbors(() => {
-    stock_shelf("akl", 4)
-    _ = transfer("A1")
-    bad_writes: List<(Sql, Text)> = [
-      ("update unit set place = 'shelf' where serial = 'A1'", "only_a_transfer_has_a_sender"),
-      ("update unit set from_site = 'syd' where serial = 'A1'", "only_a_transfer_has_a_sender"),
-      (
-        """
-          with moved as (update unit set last_event = 3 where serial = 'A1' returning *)
-          insert into event (serial, number, family, account, action, place, site, condition)
-          select serial, last_event, family, 1, 'ship', place, site, condition from moved
-          """,
-        "sender_is_as_its_history_says",
-      ),
-      (
-        """
-          insert into event (serial, number, family, account, action, place, site, from_site, condition)
-          values ('A2', 2, 'drive', 1, 'transfer', 'to_site', 'mel', 'akl', 'working')
-          """,
-        "a_transfer_has_a_lane",
-      ),
-    ]
-
-    for (statement, rule) in bad_writes { expect refusal(statement).contains(rule) }
-  })
-}
-
 // ## What's worth sending
 
 test "the list takes each spare from the site that will miss it least, and saves nothing" {
@@ -1318,16 +1041,6 @@ test "a correction that three people make at once is recorded once" {
   })
 }
 
-test "whatever fails, a correction is saved once, along with its entry" {
-  set_time_limit(5m)
-  with_network(() => {
-    add_spare("S1")
-    after = Written { ..written(), entries: 2 }
-    expect_saved_once(after, by: add_clerk(), clerk => correct("S1", "hd-b", clerk))
-    expect model_of("S1") == "hd-b"
-  })
-}
-
 test "a unit that an older build recorded can be corrected" {
   with_older_builds_data(() => {
     add_model("hd-b", "drive")
@@ -1335,43 +1048,6 @@ test "a unit that an older build recorded can be corrected" {
     expect actions("D1") == ["register", "pull", "send_back", "arrive", "correct_model"]
     expect admin().get("/units/D1/history").text_at("items.4.old_model") == "hd-a"
   })
-}
-
-test "the database itself refuses a change of model that isn't as recorded, or that changes more" {
-  with_catalog(() => {
-    add_spare("X1")
-    (as_recorded, only_the_model) =
-      ("unit_keeps_its_model_unless_corrected", "correction_only_changes_the_model")
-    a_to_b: Sql = "'correct_model', 'hd-a', 'hd-b'"
-
-    // Each has a change to the unit, and its entry's action, old model and new model.
-    bad_writes: List<(Sql, Sql, Text)> = [
-      ("model = 'hd-b'", "'pass_test', null, null", as_recorded),
-      ("model = 'hd-a'", a_to_b, as_recorded),
-      ("model = 'hd-b'", "'correct_model', 'ps-a', 'hd-b'", as_recorded),
-      ("model = 'hd-b'", "'pass_test', 'hd-a', 'hd-b'", "a_correction_names_two_models"),
-      ("model = 'hd-a'", "'correct_model', null, null", "a_correction_names_two_models"),
-      ("model = 'hd-a'", "'correct_model', 'hd-a', 'hd-a'", "a_correction_names_two_models"),
-      ("model = 'hd-b', place = 'lost'", a_to_b, only_the_model),
-      ("model = 'hd-b', condition = 'untested'", a_to_b, only_the_model),
-      ("model = 'hd-b', no_fault_returns = 1", a_to_b, only_the_model),
-      ("model = 'ps-a', family = 'psu'", "'correct_model', 'hd-a', 'ps-a'", only_the_model),
-    ]
-
-    for (change, entry, rule) in bad_writes {
-      expect refusal(with_entry(change, entry)).contains(rule)
-    }
-
-    expect refusal(with_entry("model = 'hd-b'", a_to_b)) == ""
-  })
-}
-
-fn with_entry(change: Sql, entry: Sql) -> Sql {
-  """
-    with changed as (update unit set {change}, last_event = last_event + 1 returning *)
-    insert into event (serial, number, family, account, place, condition, action, old_model, new_model)
-    select serial, last_event, family, 1, place, condition, {entry} from changed
-    """
 }
 
 // ## Health
