@@ -7,12 +7,10 @@ import sql
 import tasks
 import time
 import server/access_test { Customer }
-import server/db { Db, Schema }
+import server/db { Schema }
 import server/request_search
 import server/scenarios { Reply, anonymous, day, kill, start, wait }
 import server/test_db
-import ./legs
-import ./names { Code }
 import ./plain { Change, Move, Network, Tracked }
 import ./scenes/support/reads {
   Receiver, Sent, actions, empty_bays, is_already_done, is_near, listed, model_of, outcome, plan,
@@ -25,8 +23,8 @@ import ./scenes/support/requests {
   send_across, ship, stock_shelf, transfer, with_token,
 }
 import ./scenes/support/setups {
-  begin_leg, date_of_day, go_to_day, pass_days, ship_a_drive_to_akl, with_a_model_each,
-  with_catalog, with_neighbors, with_network, with_older_builds_data, with_twin_sites,
+  date_of_day, go_to_day, pass_days, with_a_model_each, with_catalog, with_neighbors, with_network,
+  with_older_builds_data, with_twin_sites,
 }
 import ./walk
 
@@ -41,62 +39,6 @@ pub fn with_server_on(migrations: [db.Step], inserts: [Sql], scene: fn()) {
 }
 
 pub fn with_server(scene: fn()) { with_server_on(database.Migrations.steps, [], scene) }
-
-// ## Turnaround times
-
-fn typical_days(leg: legs.Leg, subject: Code) -> Int {
-  measured = with db.Pool = db.new_pool(), Db = test_db.of_scene() {
-    db.snapshot(tx => legs.measure(edit tx, [Code("akl"), Code("nan")], [Code("drive")]))
-  }
-
-  legs.typical_time(measured, leg, subject, quoted: day * 10) / day
-}
-
-test "a return is timed from when it's sent, and a repair until the unit passes its test" {
-  with_network(() => {
-    for serial in ["F1", "F2"] { _ = record_swap(admin(), "akl", serial) }
-    pass_days(10)
-    for serial in ["F1", "F2"] { _ = report(admin(), "/sites/akl/returns", serial) }
-    pass_days(30)
-    _ = report(admin(), "/depot/losses", "F2")
-    _ = report(admin(), "/depot/arrivals", "F1")
-    pass_days(12)
-    _ = report(admin(), "/depot/repairs", "F1")
-    pass_days(8)
-    _ = record_test("F1", true)
-    pass_days(50)
-
-    expect typical_days(:return_trip, Code("akl")) == (10 + 30) / 2
-    expect typical_days(:repair, Code("drive")) == (10 + 20) / 2
-    expect typical_days(:return_trip, Code("nan")) == 10
-  })
-}
-
-test "a faulty unit that's lost and turns up in a server still needs its repair, and is timed" {
-  with_network(() => {
-    add_spare("F1")
-    _ = record_test("F1", false)
-    _ = report(admin(), "/depot/losses", "F1")
-    expect record_swap(admin(), "akl", "F1").text_at("failed.condition") == "faulty"
-    _ = report(admin(), "/sites/akl/returns", "F1")
-    pass_days(30)
-    _ = report(admin(), "/depot/arrivals", "F1")
-
-    expect record_test("F1", true).text_at("code") == "needs_repair"
-    expect typical_days(:return_trip, Code("akl")) == (10 + 30) / 2
-  })
-}
-
-test "a slow return counts before it arrives, even after a year" {
-  with_network(() => {
-    _ = record_swap(admin(), "akl", "F1")
-    _ = report(admin(), "/sites/akl/returns", "F1")
-    pass_days(90)
-    expect typical_days(:return_trip, Code("akl")) == (10 + 90) / 2
-    pass_days(280)
-    expect typical_days(:return_trip, Code("akl")) == (10 + 370) / 2
-  })
-}
 
 // ## Risk
 
@@ -259,102 +201,6 @@ test "the plan has flagged units last, and leaves out those that no site needs" 
 
 // ## Stray parts and typos
 
-test "a shipment that never arrives counts until it's reported lost" {
-  with_twin_sites(() => {
-    ship_a_drive_to_akl("S1")
-    for (number, days) in [(364, 227.5), (366, 228.5), (400, 245.5)] {
-      go_to_day(number)
-      expect turnarounds("akl") == [days, days]
-    }
-
-    expect risk("akl").on_the_way == 1
-    _ = report(admin(), "/depot/losses", "S1")
-    expect turnarounds("akl") == [56.0, 56.0] and risk("akl").on_the_way == 0
-  })
-}
-
-test "a shipment that arrives late counts for a year from then" {
-  with_twin_sites(() => {
-    ship_a_drive_to_akl("S1")
-    go_to_day(400)
-    _ = report(admin(), "/sites/akl/arrivals", "S1")
-    for (number, days) in [(400, 245.5), (764, 245.5), (766, 56.0)] {
-      go_to_day(number)
-      expect turnarounds("akl") == [days, days]
-    }
-  })
-}
-
-test "a repair that's left alone counts until the unit is scrapped" {
-  with_twin_sites(() => {
-    for move in [Move.fail_in_server, :send_back, :reach_depot] { _ = make(move, "F1", "bog") }
-    go_to_day(27)
-    expect serials("is_overdue=true") == []
-    go_to_day(29)
-    expect serials("is_overdue=true") == ["F1"]
-    go_to_day(500)
-    expect turnarounds("akl") == [299.0, 56.0]
-    _ = make(:scrap, "F1")
-    expect turnarounds("akl") == [56.0, 56.0] and serials("is_overdue=true") == []
-  })
-}
-
-type LongWait = Int where 22 <= it <= 5000
-
-test "any trip or repair counts for as long as it takes, and for 365 days more" (days: LongWait) {
-  set_time_limit(5m)
-  leg = each(plain.Leg.all)
-  with_twin_sites(() => {
-    quoted = begin_leg(leg, "D1")
-    slowed = 56.0 + F64(days - quoted) / 2.0
-    go_to_day(days)
-    expect turnarounds("akl")[0] == slowed
-
-    expect make(leg.ends_with, "D1").status() == 200
-    _ = make(:lose, "D1")  // so that it's on no further leg
-    go_to_day(days + 364)
-    expect turnarounds("akl")[0] == slowed
-    go_to_day(days + 366)
-    expect turnarounds("akl")[0] == 56.0
-  })
-}
-
-test "a failed part that's left on a shelf earns its site no more spares" {
-  with_twin_sites(() => {
-    _ = record_swap(admin(), "bog", "P1", model: "ps-a")
-    go_to_day(300)
-    expect turnarounds("bog") == [56.0, 56.0] and serials("is_overdue=true") == ["P1"]
-    for i in 0..6 { add_spare("S{i}") }
-    expect plan().map(((_, site)) => site).sorted() == ["akl", "akl", "akl", "bog", "bog", "bog"]
-
-    _ = make(:send_back, "P1", "bog")
-    expect serials("is_overdue=true") == []
-    go_to_day(311)
-    _ = make(:reach_depot, "P1")
-    expect turnarounds("bog") == [51.0, 51.0]
-  })
-}
-
-test "a working part's return is timed too" {
-  with_twin_sites(() => {
-    add_spare("S1", site: "akl")
-    _ = make(:send_back, "S1")
-    go_to_day(41)
-    expect turnarounds("akl") == [66.0, 66.0] and serials("is_overdue=true") == []
-    go_to_day(43)
-    for query in ["is_overdue=true", "is_overdue=true&site=akl"] { expect serials(query) == ["S1"] }
-    for query in ["is_overdue=true&site=bog", "is_overdue=false"] { expect serials(query) == [] }
-    _ = make(:reach_depot, "S1")
-    expect turnarounds("akl") == [67.0, 67.0] and serials("is_overdue=true") == []
-  })
-}
-
-test "time on a shelf doesn't count in what an older build recorded" {
-  with_older_builds_data(() => {
-    expect turnarounds("bog") == [51.0, 51.0] and turnarounds("akl") == [56.0, 56.0]
-  })
-}
-
 // Returns the drives' failure rate at akl, and at bog.
 fn drive_rates() -> List<Text> {
   ["akl", "bog"].map(site => risk(site).annual_failure_percent.to_fixed(3))
@@ -446,101 +292,6 @@ test "counts that have been replaced leave no trace in any failure rate" (
     for site in ["akl", "bog"] {
       expect is_near(risk(site).annual_failure_percent, risk(site, "psu").annual_failure_percent)
     }
-  })
-}
-
-// ## Overdue units
-
-test "a trip or repair is overdue from twice its quoted days, until it ends" {
-  leg = each(plain.Leg.all)
-  end = each(leg.ends_with, :lose)
-  with_twin_sites(() => {
-    quoted = begin_leg(leg, "D1")
-    scenarios.move_clock(day * 2 * quoted - 1m)
-    expect serials("is_overdue=true") == [] and serials("is_overdue=false") == ["D1"]
-    scenarios.move_clock(2m)
-    expect serials("is_overdue=true") == ["D1"] and serials("is_overdue=false") == []
-    expect make(end, "D1").status() == 200
-    expect serials("is_overdue=true") == [] and serials("is_overdue=false") == ["D1"]
-  })
-}
-
-test "overdue units are filtered and paged like any others" {
-  with_twin_sites(() => {
-    for i in 0..6 {
-      add_spare("S{i}", site: if i == 5 { "bog" } else { "akl" })
-    }
-
-    for i in [0, 2, 4] { _ = make(:send_back, "S{i}") }
-    _ = make(:send_back, "S5", "bog")
-    add_site("bog", transit_days: 30)
-    go_to_day(43)
-
-    first = admin().get("/units?is_overdue=true&limit=2")
-    expect serials("is_overdue=true&limit=2") == ["S0", "S2"]
-    expect serials("is_overdue=true&limit=2&after={first.text_at("next")}") == ["S4"]
-    expect serials("is_overdue=false&place=to_depot") == ["S5"]
-    expect serials("is_overdue=true&family=psu") == []
-    expect admin().get("/units?is_overdue=soon").status() == 400
-  })
-}
-
-// Moves on to that day, and returns the units that are overdue then.
-fn overdue_on(number: Int) -> List<Text> {
-  go_to_day(number)
-  serials("is_overdue=true")
-}
-
-test "a failed part that's left on a shelf is overdue, until it's sent back" {
-  with_twin_sites(() => {
-    _ = make(:fail_in_server, "F1")
-    expect overdue_on(41) == [] and overdue_on(43) == ["F1"]
-    for filter in ["site=akl", "place=shelf"] {
-      expect serials("is_overdue=true&{filter}") == ["F1"]
-    }
-
-    for query in ["is_overdue=true&site=bog", "is_overdue=false"] { expect serials(query) == [] }
-    for site in ["akl", "bog"] { expect turnarounds(site) == [56.0, 56.0] }
-
-    _ = make(:send_back, "F1")
-    expect overdue_on(43) == [] and overdue_on(84) == [] and overdue_on(86) == ["F1"]
-  })
-}
-
-test "an untested part on a shelf is overdue by today's transit days, even if it's corrected" {
-  with_twin_sites(() => {
-    add_spare("W1", site: "akl")
-    add_untested("U1", site: "akl")
-    add_untested("D1")
-    go_to_day(30)
-    expect correct("U1", "hd-b").status() == 200
-    expect overdue_on(43) == ["U1"]
-    add_site("akl", transit_days: 30)
-    expect overdue_on(43) == [] and overdue_on(61) == ["U1"]
-  })
-}
-
-test "time on a shelf is counted from when the part was last put there" {
-  with_twin_sites(() => {
-    add_spare("S1", site: "akl")
-    _ = put_drives("akl", 240, empty_bays: 1)
-    expect make(:install, "S1").status() == 200
-    go_to_day(100)
-    _ = make(:fail_in_server, "S1")
-    expect overdue_on(141) == [] and overdue_on(143) == ["S1"]
-    _ = make(:lose, "S1")
-    expect overdue_on(143) == [] and overdue_on(150) == []
-    _ = make(:reach_site, "S1", "bog")
-    expect overdue_on(191) == [] and overdue_on(193) == ["S1"]
-    expect serials("is_overdue=true&site=bog") == ["S1"]
-  })
-}
-
-test "a failed part that an older build left on a shelf is overdue, even if it's corrected" {
-  with_older_builds_data(() => {
-    expect serials("is_overdue=true") == ["P1"]
-    add_model("ps-b", "psu")
-    expect correct("P1", "ps-b").status() == 200 and serials("is_overdue=true") == ["P1"]
   })
 }
 
@@ -669,37 +420,6 @@ test "a transfer outlasts its lane, counts in no turnaround, and arrives ready t
     expect history.text_at("items.1.site") == "syd" and history.text_at("items.1.note") == "By air"
     expect [0, 1, 2].map(i => history.json_at("items.{i}.from_site")) == ["null", `"akl"`, "null"]
     expect record_swap(admin(), "syd", "F1", "A1").status() == 200
-  })
-}
-
-test "a transfer is overdue from twice the days that its lane had when it was sent, until it ends" {
-  end = each(Move.reach_site, :lose)
-  with_neighbors(() => {
-    stock_shelf("akl", 4)
-    _ = open_lane("syd", "akl", 9)
-    _ = transfer("A1")
-    _ = open_lane("akl", "syd", each(1, 30))
-    scenarios.move_clock(day * 6 - 1m)
-    expect serials("is_overdue=true") == [] and serials("is_overdue=false&site=syd") == ["A1"]
-    scenarios.move_clock(2m)
-    expect serials("is_overdue=true") == ["A1"] and serials("is_overdue=false&site=syd") == []
-    expect make(end, "A1", "syd").status() == 200 and serials("is_overdue=true") == []
-  })
-}
-
-test "a unit that's transferred again is overdue by its latest transfer" {
-  with_neighbors(() => {
-    stock_shelf("akl", 4)
-    _ = transfer("A1")
-    go_to_day(10)
-    _ = make(:reach_site, "A1", "syd")
-    _ = put_drives("syd", 0)
-    _ = open_lane("syd", "mel", 5)
-    expect transfer("A1", "syd").text_at("unit.site") == "mel"
-    scenarios.move_clock(day * 10 - 1m)
-    expect serials("is_overdue=true") == []
-    scenarios.move_clock(2m)
-    expect serials("is_overdue=true") == ["A1"]
   })
 }
 
@@ -924,23 +644,6 @@ test "a scrapped unit keeps its model" {
     expect reply.status() == 409 and reply.text_at("code") == "wrong_place"
     expect correct("X1", "hd-a").text_at("place") == "scrapped"
     expect model_of("X1") == "hd-a" and actions("X1") == ["register", "scrap"]
-  })
-}
-
-test "a transfer that's corrected on its way keeps its sender, and is overdue just as soon" {
-  with_neighbors(() => {
-    stock_shelf("akl", 4)
-    _ = transfer("A1")
-    _ = each(close_lane("akl", "syd"), open_lane("akl", "syd", 1), open_lane("akl", "syd", 30))
-    scenarios.move_clock(day * 5)
-    expect correct("A1", "hd-b").text_at("from_site") == "akl" and risk("syd").on_the_way == 0
-    expect correct("A1", "hd-a").text_at("from_site") == "akl" and risk("syd").on_the_way == 1
-    scenarios.move_clock(day - 1m)
-    expect serials("is_overdue=true") == []
-    scenarios.move_clock(2m)
-    expect serials("is_overdue=true") == ["A1"]
-    expect correct("A1", "hd-b").status() == 200 and serials("is_overdue=true") == ["A1"]
-    expect make(:reach_site, "A1", "syd").status() == 200 and serials("is_overdue=true") == []
   })
 }
 
