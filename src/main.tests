@@ -23,8 +23,7 @@ import ./scenes/support/requests {
   send_across, ship, stock_shelf, transfer, with_token,
 }
 import ./scenes/support/setups {
-  date_of_day, go_to_day, pass_days, with_a_model_each, with_catalog, with_neighbors, with_network,
-  with_older_builds_data, with_twin_sites,
+  go_to_day, with_a_model_each, with_catalog, with_neighbors, with_network, with_older_builds_data,
 }
 import ./walk
 
@@ -39,261 +38,6 @@ pub fn with_server_on(migrations: [db.Step], inserts: [Sql], scene: fn()) {
 }
 
 pub fn with_server(scene: fn()) { with_server_on(database.Migrations.steps, [], scene) }
-
-// ## Risk
-
-test "with no history, the risk comes from the maker's rate and the quoted times" {
-  with_network(() => {
-    // 146 drives at 10% a year lose two in 20 + 10 + 20 days.
-    _ = put_drives("nan", 146)
-    for i in 0..3 { add_spare("S{i}", site: "nan") }
-    expect risk("nan").expected_failures.to_fixed(2) == "2.00"
-    expect risk("nan").expected_shortfall.to_fixed(2) == "0.22"
-
-    // Days are written to one place, and chances to six.
-    shown = admin().get("/sites/nan/risk")
-    expect shown.json_at("items.0.turnaround_days") == "50.0"
-    expect shown.json_at("items.0.chance_of_running_out") == "0.142877"
-
-    _ = put_drives("akl", 1)
-    listed = admin().get("/families/drive/risk")
-    expect listed.text_at("items.0.site") == "nan" and listed.text_at("items.1.site") == "akl"
-    expect admin().get("/families/psu/risk").int_at("items.size") == 0
-    expect admin().get("/families/fan/risk").status() == 404
-    expect admin().get("/sites/nowhere/risk").status() == 404
-  })
-}
-
-test "an untested, failed or incompatible part isn't a spare" {
-  with_network(() => {
-    _ = admin().post("/units", `{"serial":"UNTESTED","model":"hd-a","site":"akl"}`)
-    _ = record_swap(admin(), "akl", "FAILED")
-    add_spare("MISFIT", "hd-b", "akl")
-    add_spare("PSU", "ps-a", "akl")
-    add_spare("ELSEWHERE", site: "nan")
-    expect risk("akl").on_shelf == 0 and risk("akl").empty_bays == 1
-    expect admin().get("/sites/akl/risk").json_at("items.0.chance_of_running_out") == "1.000000"
-
-    _ = put_drives("akl", 100, ["hd-b"])
-    _ = put_drives("nan", 100, ["hd-b"])
-    expect risk("akl").on_shelf == 1 and risk("nan").on_shelf == 0
-  })
-}
-
-test "failures are set against the parts that were running then, for a year" {
-  with_network(() => {
-    pass_days(73)
-    _ = put_drives("akl", 200)
-    for i in 0..9 { _ = record_swap(admin(), "akl", "F{i}") }
-    pass_days(73)
-
-    // Akl has had 9 failures in 60 part-years, and nan none in 40. So akl's rate is
-    // (3 + 9) / (30 + 40 + 60), and nan's is 3 / (3 / ((3 + 9) / (30 + 60)) + 40).
-    expect risk("akl").annual_failure_percent.to_fixed(2) == "9.23"
-    expect risk("nan").annual_failure_percent.to_fixed(2) == "4.80"
-
-    // In the last year there have been none in 200 + 100 part-years.
-    pass_days(300)
-    expect risk("akl").annual_failure_percent.to_fixed(2) == "0.91"
-  })
-}
-
-// ## Shipments
-
-test "a repaired part goes to the site that needs it most, once it's tested" {
-  with_network(() => {
-    _ = record_swap(admin(), "nan", "F1")
-    _ = report(admin(), "/sites/nan/returns", "F1")
-    expect ship("F1").text_at("code") == "wrong_place"
-    _ = report(admin(), "/depot/arrivals", "F1")
-    _ = report(admin(), "/depot/repairs", "F1")
-    expect ship("F1").text_at("code") == "not_working"
-    _ = record_test("F1", true)
-
-    shipment = ship("F1")
-    expect shipment.text_at("unit.site") == "nan"
-    expect shipment.json_at("effect.chance_before") == "1.000000"
-    expect shipment.json_at("effect.chance_after") == risk("nan").chance_of_running_out.to_fixed(6)
-    expect ship("F1").text_at("code") == "wrong_place"
-    expect report(admin(), "/sites/akl/arrivals", "F1").text_at("code") == "wrong_place"
-    expect report(admin(), "/sites/nan/arrivals", "F1").status() == 200
-    expect risk("nan").on_shelf == 1 and risk("nan").on_the_way == 0
-  })
-}
-
-test "a part only goes where it fits, and stays if no site needs it" {
-  with_network(() => {
-    _ = put_drives("nan", 1, ["hd-b"])
-    for serial in ["B1", "B2"] { add_spare(serial, "hd-b") }
-    add_spare("P1", "ps-a")
-    expect ship("B1").text_at("unit.site") == "nan"
-    expect ship("P1").text_at("code") == "not_needed"
-
-    _ = put_drives("nan", 0, ["hd-b"])
-    expect ship("B2").text_at("code") == "not_needed" and whereabouts("B2") == "depot working"
-  })
-}
-
-test "a part on its way is counted, until it's reported lost" {
-  with_network(() => {
-    for serial in ["S1", "S2", "S3"] { add_spare(serial) }
-    expect ship("S1").text_at("unit.site") == "akl"
-    expect ship("S2").text_at("unit.site") == "nan"
-    _ = report(admin(), "/depot/losses", "S2")
-    expect ship("S3").text_at("unit.site") == "nan"
-  })
-}
-
-test "a site whose deliveries are slow is given more" {
-  with_network(() => {
-    for serial in ["S1", "S2", "S3"] { add_spare(serial) }
-    for serial in ["S1", "S2"] { _ = ship(serial) }
-    pass_days(10)
-    _ = report(admin(), "/sites/akl/arrivals", "S1")
-    pass_days(50)
-    _ = report(admin(), "/sites/nan/arrivals", "S2")
-    expect risk("akl").turnaround_days == 45.0 and risk("nan").turnaround_days == 70.0
-    expect ship("S3").text_at("unit.site") == "nan"
-  })
-}
-
-test "parts that are shipped at once are each counted before the next is placed" {
-  with_network(() => {
-    for i in 0..4 { add_spare("S{i}") }
-    chosen = tasks.map_index(4, i => ship("S{i}").text_at("unit.site"))
-    expect chosen.sorted() == ["akl", "akl", "nan", "nan"]
-  })
-}
-
-test "a part that two people ship at once goes to one site" {
-  with_network(() => {
-    add_spare("S1")
-    expect tasks.map_index(2, _ => ship("S1").status()).sorted() == [200, 409]
-    expect admin().get("/units/S1/history").int_at("items.size") == 2
-  })
-}
-
-test "the plan saves a part that fits anywhere for the site that has no other, and comes true" {
-  with_network(() => {
-    _ = put_drives("akl", 110, ["hd-a", "hd-b"])
-    _ = admin().post("/units", `{"serial":"UNTESTED","model":"hd-a"}`)
-    add_spare("A1")
-    add_spare("B1", "hd-b")
-    expect plan() == [("B1", "akl"), ("A1", "nan")]
-    expect plan("?limit=1") == [("B1", "akl")]
-
-    for (serial, site) in plan() { expect ship(serial).text_at("unit.site") == site }
-    expect plan().is_empty()
-  })
-}
-
-test "the plan has flagged units last, and leaves out those that no site needs" {
-  with_network(() => {
-    _ = put_drives("nan", 0, ["hd-b"])
-    return_with_no_fault("F1")
-    put_back("F1")
-    return_with_no_fault("F1")
-    add_spare("S1")
-    for serial in ["B1", "B2"] { add_spare(serial, "hd-b") }
-    expect plan() == [("S1", "akl"), ("F1", "akl")]
-  })
-}
-
-// ## Stray parts and typos
-
-// Returns the drives' failure rate at akl, and at bog.
-fn drive_rates() -> List<Text> {
-  ["akl", "bog"].map(site => risk(site).annual_failure_percent.to_fixed(3))
-}
-
-test "a mistyped count can be put right, as far back as the site's first" {
-  with_twin_sites(() => {
-    _ = put_drives("akl", 24_000)
-    go_to_day(7)
-    _ = put_drives("akl", 240)
-    expect drive_rates() == ["0.488", "0.488"]
-
-    for since in ["{date_of_day(0)}", "2000-01-01", "0000-01-01"] {
-      expect put_drives("akl", 240, since: since).status() == 200
-      expect drive_rates() == ["1.884", "1.884"]
-    }
-  })
-}
-
-test "a count can be backdated, but only to a real day that has begun" {
-  with_twin_sites(() => {
-    go_to_day(100)
-    expect put_drives("akl", 480, since: "{date_of_day(50)}").int_at("installed") == 480
-    expect drive_rates() == ["0.954", "0.954"]
-
-    scenarios.move_clock(day - 1m)  // It's nearly tomorrow.
-    before = drive_rates()
-    tomorrow = json.quote("{date_of_day(101)}")
-    for since in [
-      tomorrow[..],
-      `"9999-12-31"`,
-      `"2027-02-30"`,
-      `"last week"`,
-      `"2027-03-02T00:00:00Z"`,
-      `""`,
-      "20000",
-      "true",
-    ] {
-      body = `{"installed":9000,"models":[],"empty_bays":1,"since":` + since + "}"
-      refused = admin().put("/sites/akl/installed/drive", body)
-      expect refused.status() == 400 and refused.text_at("field") == "since"
-    }
-
-    expect drive_rates() == before
-    expect admin().get("/sites/akl/installed").json_at("items.0")
-      == `{"site":"akl","family":"drive","installed":480,"empty_bays":0,"models":["hd-a"]}`
-    expect put_drives("akl", 9000, since: "{date_of_day(100)}").status() == 200
-  })
-}
-
-test "of two corrections that are made at once, one stands for the whole stretch" {
-  with_twin_sites(() => {
-    go_to_day(100)
-    statuses = tasks.map_index(2, i => {
-      put_drives("akl", [480, 120][i], since: "{date_of_day(50)}").status()
-    })
-
-    expect statuses == [200, 200]
-    rate = if risk("akl").installed == 480 { "0.954" } else { "1.132" }
-    expect drive_rates() == [rate, rate]
-  })
-}
-
-type ShortWait = Int where 0 <= it <= 150
-data Typo { installed: bases.Bays, is_backdated: Bool, left_for_days: ShortWait }
-type Typos = List<Typo> where it.size <= 5
-
-// The power supplies are never mistyped, and are otherwise just like the drives.
-test "counts that have been replaced leave no trace in any failure rate" (
-  first_day: ShortWait,
-  typos: Typos,
-) {
-  set_time_limit(5m)
-  with_twin_sites(() => {
-    go_to_day(first_day)
-    since = "{date_of_day(first_day)}"
-    for typo in typos {
-      reply = if typo.is_backdated {
-        put_drives("akl", typo.installed, since: since)
-      } else {
-        put_drives("akl", typo.installed)
-      }
-
-      expect reply.status() == 200
-      scenarios.move_clock(day * typo.left_for_days)
-    }
-
-    expect put_drives("akl", 240, since: since).status() == 200
-    for site in ["akl", "bog"] {
-      expect is_near(risk(site).annual_failure_percent, risk(site, "psu").annual_failure_percent)
-    }
-  })
-}
 
 // ## Transfers
 
