@@ -1,5 +1,5 @@
-// A plain model of the service, which main.tests compares the server with. It follows the words of
-// README.md and NOTES.md, and uses none of the server's code.
+// A plain model of the service, which scenes/against_model.tests compares the server with. It
+// follows the words of README.md and NOTES.md, and uses none of the server's code.
 
 // ## One unit
 
