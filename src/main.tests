@@ -1,6 +1,5 @@
 // A scene runs the real server beside its own database, on a simulated network and clock. The rest
 // of them are in scenes/, by subject.
-import keys { FakeKeys }
 import sql
 import tasks
 import server/db { Schema }
@@ -8,14 +7,12 @@ import server/scenarios { anonymous, wait }
 import server/test_db
 import ./scenes/support/requests { add_site, admin, open_lane }
 
-with scenarios
+with main
 
-pub const admin_token: Str = "the admin's token for tests"
-
-// The test database accepts any client, so its password is empty.
+// The database starts with those migrations and rows, and the server runs the rest of its
+// migrations.
 pub fn with_server_on(migrations: [db.Step], inserts: [Sql], scene: fn()) {
-  keys = FakeKeys.with_keys([("DATABASE_URL", "".bytes), ("ADMIN_TOKEN", admin_token.bytes)])
-  with Keys, KeyChecks = take keys { test_db.run(main, migrations, inserts: inserts, scene) }
+  test_db.run(main, migrations, inserts: inserts, scene)
 }
 
 pub fn with_server(scene: fn()) { with_server_on(database.Migrations.steps, [], scene) }

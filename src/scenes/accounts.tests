@@ -11,7 +11,7 @@ import ./support/requests {
   add_admin, add_clerk, add_site, add_technician, admin, send_across, with_token,
 }
 
-with scenarios
+with main
 
 test "a technician belongs to a site that exists" {
   with_server(() => {

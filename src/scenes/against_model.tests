@@ -17,7 +17,7 @@ import ./support/requests {
 }
 import ./support/setups { with_network }
 
-with scenarios
+with main
 
 // ## Two units
 

@@ -5,7 +5,7 @@ import /src/main { with_server }
 import ./support/requests { add_site, add_technician, admin, close_lane, open_lane, put_drives }
 import ./support/setups { with_catalog, with_network }
 
-with scenarios
+with main
 
 // ## Sites and lanes
 

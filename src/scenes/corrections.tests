@@ -2,6 +2,7 @@
 import tasks
 import server/scenarios { day, wait }
 import server/test_db
+import /src/main
 import /src/plain { Move }
 import ./support/reads {
   actions, empty_bays, is_near, listed, model_of, outcome, plan, risk, risks, serials, whereabouts,
@@ -12,7 +13,7 @@ import ./support/requests {
 }
 import ./support/setups { go_to_day, with_a_model_each, with_catalog, with_older_builds_data }
 
-with scenarios
+with main
 
 test "a corrected unit is listed, planned and shipped as its new model, and its history says so" {
   with_a_model_each(() => {

@@ -1,13 +1,13 @@
 // The rules that the database itself keeps, whoever writes to it.
 import sql
-import server/scenarios
+import /src/main
 import ./support/reads { refusal, whereabouts }
 import ./support/requests {
   add_site, add_spare, admin, put_back, report, return_with_no_fault, ship, stock_shelf, transfer,
 }
 import ./support/setups { with_catalog, with_neighbors, with_network }
 
-with scenarios
+with main
 
 test "the database itself refuses to move a unit unrecorded, or to rewrite its history" {
   with_catalog(() => {

@@ -1,6 +1,6 @@
 // Registering a unit, and what the depot records of it.
 import tasks
-import server/scenarios
+import /src/main
 import ./support/reads { whereabouts }
 import ./support/requests {
   add_clerk, add_site, add_spare, add_technician, admin, put_back, put_drives, record_test, report,
@@ -8,7 +8,7 @@ import ./support/requests {
 }
 import ./support/setups { with_catalog, with_network }
 
-with scenarios
+with main
 
 test "the depot registers a unit, which is untested unless it says otherwise" {
   with_catalog(() => {

@@ -13,7 +13,7 @@ import ./support/requests {
 }
 import ./support/setups { with_catalog, with_network }
 
-with scenarios
+with main
 
 // ## Every write
 

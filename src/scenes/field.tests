@@ -1,13 +1,13 @@
 // What a site's technicians record.
 import tasks
-import server/scenarios
+import /src/main
 import ./support/reads { empty_bays, whereabouts }
 import ./support/requests {
   add_clerk, add_spare, add_technician, admin, put_drives, record_swap, report,
 }
 import ./support/setups { with_network }
 
-with scenarios
+with main
 
 test "a swap installs the spare, and the failed unit goes back to the depot" {
   with_network(() => {

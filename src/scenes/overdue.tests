@@ -1,5 +1,6 @@
 // Which units are listed as overdue.
 import server/scenarios { day }
+import /src/main
 import /src/plain { Move }
 import ./support/reads { risk, serials, turnarounds }
 import ./support/requests {
@@ -10,7 +11,7 @@ import ./support/setups {
   begin_leg, go_to_day, with_neighbors, with_older_builds_data, with_twin_sites,
 }
 
-with scenarios
+with main
 
 // ## Trips and repairs
 

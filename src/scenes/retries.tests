@@ -3,6 +3,7 @@
 import tasks
 import server/scenarios { Reply, TestClient, wait }
 import server/test_db
+import /src/main
 import ./support/reads { empty_bays, model_of, risk }
 import ./support/requests {
   add_clerk, add_spare, add_technician, admin, correct, open_lane, put_drives, record_swap, report,
@@ -10,7 +11,7 @@ import ./support/requests {
 }
 import ./support/setups { with_network }
 
-with scenarios
+with main
 
 // All that a swap, an install, a return, a transfer or a correction writes.
 data Written { units: List<Text>, empty_bays: Int, entries: Int, failures: Int, open_legs: Int }

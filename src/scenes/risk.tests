@@ -3,11 +3,12 @@ import json
 import tasks
 import server/scenarios { day }
 import /src/bases
+import /src/main
 import ./support/reads { is_near, risk }
 import ./support/requests { add_spare, admin, put_drives, record_swap }
 import ./support/setups { date_of_day, go_to_day, pass_days, with_network, with_twin_sites }
 
-with scenarios
+with main
 
 test "with no history, the risk comes from the maker's rate and the quoted times" {
   with_network(() => {

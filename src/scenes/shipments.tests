@@ -1,6 +1,6 @@
 // Where the depot's working parts go.
 import tasks
-import server/scenarios
+import /src/main
 import ./support/reads { plan, risk, whereabouts }
 import ./support/requests {
   add_spare, admin, put_back, put_drives, record_swap, record_test, report, return_with_no_fault,
@@ -8,7 +8,7 @@ import ./support/requests {
 }
 import ./support/setups { pass_days, with_network }
 
-with scenarios
+with main
 
 test "a repaired part goes to the site that needs it most, once it's tested" {
   with_network(() => {

@@ -1,6 +1,6 @@
 // Passing spares from one site to another.
 import tasks
-import server/scenarios
+import /src/main
 import ./support/reads { listed, outcome, risk, serials, turnarounds, whereabouts, worth_sending }
 import ./support/requests {
   add_clerk, add_site, add_spare, add_technician, add_untested, admin, close_lane,
@@ -9,7 +9,7 @@ import ./support/requests {
 }
 import ./support/setups { go_to_day, with_neighbors, with_network }
 
-with scenarios
+with main
 
 test "a site passes spares on while they do more good there, and the depot counts them" {
   with_neighbors(() => {

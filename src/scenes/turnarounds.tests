@@ -3,6 +3,7 @@ import server/db { Db }
 import server/scenarios { day }
 import server/test_db
 import /src/legs
+import /src/main
 import /src/names { Code }
 import /src/plain { Move }
 import ./support/reads { plan, risk, serials, turnarounds }
@@ -12,7 +13,7 @@ import ./support/setups {
   with_twin_sites,
 }
 
-with scenarios
+with main
 
 // ## Timing each leg
 

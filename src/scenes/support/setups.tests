@@ -141,7 +141,7 @@ const timed_from_the_swap: Sql = """
     ('P1', 'return_trip', 'akl', 'psu', now() - interval '311 days', null)
   """
 
-// That build had the migrations before "index_legs_by_end". The server runs the rest as it starts.
+// That build had the migrations before "index_legs_by_end".
 const older_builds_steps = 18
 
 pub fn with_older_builds_data(scene: fn()) {
