@@ -3,9 +3,9 @@ import tasks
 import /src/main
 import ./support/reads { empty_bays, whereabouts }
 import ./support/requests {
-  add_clerk, add_spare, add_technician, admin, put_drives, record_swap, report,
+  add_clerk, add_spare, add_technician, admin, make, put_drives, record_swap, report,
 }
-import ./support/setups { with_network }
+import ./support/setups { with_equal_sites, with_network }
 
 with main
 
@@ -68,6 +68,18 @@ test "a failure with no spare leaves a bay empty, until a spare is installed" {
     expect report(admin(), "/sites/akl/installs", "S1").status() == 200 and empty_bays("akl") == 0
     expect report(admin(), "/sites/akl/installs", "S2").text_at("code") == "no_empty_bay"
     expect whereabouts("S2") == "shelf working"
+  })
+}
+
+test "losing an installed unit leaves its bay filled, and it may be pulled at another site" {
+  with_equal_sites(["akl", "syd"], () => {
+    add_spare("S1", site: "akl")
+    expect record_swap(admin(), "akl", "F1", "S1").status() == 200
+    expect make(:lose, "S1").status() == 200 and empty_bays("akl") == 0
+    expect record_swap(admin(), "syd", "S1").text_at("failed.site") == "syd"
+    expect whereabouts("S1") == "shelf suspect"
+      and empty_bays("syd") == 1
+      and empty_bays("akl") == 0
   })
 }
 

@@ -2,16 +2,22 @@
 import server/scenarios { day }
 import /src/main
 import /src/plain { Move }
-import ./support/reads { risk, serials, turnarounds }
+import ./support/reads { risk, serials, turnarounds, whereabouts }
 import ./support/requests {
   add_model, add_site, add_spare, add_untested, admin, close_lane, correct, make, open_lane,
-  put_drives, stock_shelf, transfer,
+  put_drives, put_family, stock_shelf, transfer,
 }
 import ./support/setups {
-  begin_leg, go_to_day, with_neighbors, with_older_builds_data, with_twin_sites,
+  begin_leg, go_to_day, with_equal_sites, with_neighbors, with_older_builds_data, with_twin_sites,
 }
 
 with main
+
+// Moves on to that day, and returns the units that are overdue then.
+fn overdue_on(number: Int) -> List<Text> {
+  go_to_day(number)
+  serials("is_overdue=true")
+}
 
 // ## Trips and repairs
 
@@ -26,6 +32,27 @@ test "a trip or repair is overdue from twice its quoted days, until it ends" {
     expect serials("is_overdue=true") == ["D1"] and serials("is_overdue=false") == []
     expect make(end, "D1").status() == 200
     expect serials("is_overdue=true") == [] and serials("is_overdue=false") == ["D1"]
+  })
+}
+
+test "a backlog that's registered as untested is no failure, and its repair is timed from a test" {
+  with_equal_sites(["akl", "syd"], () => {
+    for serial in ["B1", "B2"] { add_untested(serial, site: "akl") }
+    for site in ["akl", "syd"] {
+      expect risk(site).annual_failure_percent.to_fixed(2) == "2.00"
+      expect risk(site).on_shelf == 0 and risk(site).on_the_way == 0 and risk(site).empty_bays == 0
+    }
+
+    for serial in ["B1", "B2"] {
+      for move in [Move.send_back, :reach_depot] { expect make(move, serial).status() == 200 }
+    }
+
+    expect make(:pass, "B1").int_at("no_fault_returns") == 0
+    expect whereabouts("B1") == "depot working" and overdue_on(100) == []
+    expect make(:flunk, "B2").status() == 200
+    expect overdue_on(127) == [] and overdue_on(129) == ["B2"]
+    expect put_family("drive", percent: 2, repair_days: 15).status() == 200
+    expect overdue_on(129) == [] and overdue_on(131) == ["B2"]
   })
 }
 
@@ -100,12 +127,6 @@ test "a transfer that's corrected on its way keeps its sender, and is overdue ju
 }
 
 // ## Shelves
-
-// Moves on to that day, and returns the units that are overdue then.
-fn overdue_on(number: Int) -> List<Text> {
-  go_to_day(number)
-  serials("is_overdue=true")
-}
 
 test "a failed part that's left on a shelf is overdue, until it's sent back" {
   with_twin_sites(() => {

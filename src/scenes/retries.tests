@@ -4,12 +4,12 @@ import tasks
 import server/scenarios { Reply, TestClient, wait }
 import server/test_db
 import /src/main
-import ./support/reads { empty_bays, model_of, risk }
+import ./support/reads { actions, empty_bays, model_of, outcome, risk }
 import ./support/requests {
-  add_clerk, add_spare, add_technician, admin, correct, open_lane, put_drives, record_swap, report,
-  ship, transfer,
+  add_clerk, add_spare, add_technician, admin, correct, make, open_lane, put_drives, record_swap,
+  report, ship, transfer,
 }
-import ./support/setups { with_network }
+import ./support/setups { with_equal_sites, with_network }
 
 with main
 
@@ -163,5 +163,25 @@ test "a swap that's sent three times at once is saved once, with a key or withou
       failures: 1,
       open_legs: 0,
     }
+  })
+}
+
+test "a key belongs to one account and one request, and a refusal doesn't use it up" {
+  with_equal_sites(["akl", "syd"], () => {
+    (first, second) = (add_clerk(), add_clerk())
+    unit = `{"serial":"K1","model":"hd-a"}`
+    with_key = first.with_header("idempotency-key", "k")
+    expect with_key.post("/units", unit).status() == 201
+    reused = with_key.post("/units", unit.replace("K1", "K2"))
+    expect outcome(reused) == "key_reused" and admin().get("/units/K2").status() == 404
+    others = second.with_header("idempotency-key", "k")
+    expect others.post("/units", unit.replace("K1", "K2")).status() == 201
+
+    shipper = first.with_header("idempotency-key", "k2")
+    expect outcome(ship("K1", shipper)) == "not_working"
+    _ = make(:pass, "K1")
+    (shipped, again) = (ship("K1", shipper), ship("K1", shipper))
+    expect shipped.status() == 200 and again.status() == 200 and again.body == shipped.body
+    expect actions("K1") == ["register", "pass_test", "ship"]
   })
 }

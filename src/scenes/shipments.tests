@@ -1,12 +1,12 @@
 // Where the depot's working parts go.
 import tasks
 import /src/main
-import ./support/reads { plan, risk, whereabouts }
+import ./support/reads { outcome, plan, risk, whereabouts }
 import ./support/requests {
-  add_spare, admin, put_back, put_drives, record_swap, record_test, report, return_with_no_fault,
-  ship,
+  add_spare, add_untested, admin, put_back, put_drives, record_swap, record_test, report,
+  return_with_no_fault, ship,
 }
-import ./support/setups { pass_days, with_network }
+import ./support/setups { pass_days, with_equal_sites, with_network }
 
 with main
 
@@ -41,6 +41,16 @@ test "a part only goes where it fits, and stays if no site needs it" {
 
     _ = put_drives("nan", 0, ["hd-b"])
     expect ship("B2").text_at("code") == "not_needed" and whereabouts("B2") == "depot working"
+  })
+}
+
+test "a shipment is refused for its place or its condition before its need" {
+  with_equal_sites(["akl", "syd"], () => {
+    add_untested("N1", "hd-b")
+    add_untested("N2", "hd-b", "akl")
+    add_spare("N3", "hd-b")
+    expect ["N1", "N2", "N3"].map(serial => outcome(ship(serial)))
+      == ["not_working", "wrong_place", "not_needed"]
   })
 }
 

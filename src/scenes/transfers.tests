@@ -7,7 +7,7 @@ import ./support/requests {
   leave_a_bay_empty, make, open_lane, put_back, put_drives, record_swap, report,
   return_with_no_fault, ship, stock_shelf, transfer,
 }
-import ./support/setups { go_to_day, with_neighbors, with_network }
+import ./support/setups { go_to_day, with_equal_sites, with_neighbors, with_network }
 
 with main
 
@@ -91,6 +91,17 @@ test "a site keeps the spare that its empty bay is waiting for, whatever is on i
     add_spare("A2", site: "akl")
     expect listed() == ["A1 akl to syd for 0.001"]
     expect outcome(transfer("A1")) == "syd 0.521 to 0.169 for 0.001"
+  })
+}
+
+test "a transfer is refused for its place, its condition or an empty bay before it needs a lane" {
+  with_equal_sites(["akl", "syd"], () => {
+    add_untested("N1", "hd-b")
+    add_untested("N2", "hd-b", "akl")
+    leave_a_bay_empty("akl")
+    add_spare("N4", site: "akl")
+    expect ["N1", "N2", "N4"].map(serial => outcome(transfer(serial)))
+      == ["wrong_place", "not_working", "needed_here"]
   })
 }
 

@@ -53,7 +53,7 @@ pub fn with_network(scene: fn()) {
 // Each of these sites has 240 drives from day 0, and takes the model "hd-a". Every turnaround is
 // 21 + 14 + 21 days, and 2% of parts fail in a year. So a site's chance of running out is 0.521
 // with a cover of 0, and then 0.169, 0.039, 0.007 and 0.001.
-fn with_equal_sites(sites: [Str], scene: fn()) {
+pub fn with_equal_sites(sites: [Str], scene: fn()) {
   with_catalog(() => {
     for family in ["drive", "psu"] { _ = put_family(family, percent: 2, repair_days: 14) }
     go_to_day(0)
