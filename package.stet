@@ -7,6 +7,7 @@ limits src/main.stet
 
   // One file says which rows a statement can reach. Plain SQL can reach any (stet doc POSTGRES).
   only src/access may use server/tables
-  only src/units may use src/access.units_for, src/access.events_for
+  only src/units may use src/access.units_for, src/history.add
+  only src/history may use src/access.events_for
   only src/legs may use src/access.legs_for
   nobody may use db.unchecked

@@ -4,6 +4,7 @@ import sql { Row }
 import server/db { Tx }
 import ./access { Recorder, Units }
 import ./estimates { Timings }
+import ./history
 import ./lifecycle { State }
 import ./names { Code, Serial }
 
@@ -104,7 +105,7 @@ pub fn is_overdue() -> sql.Where<Units> {
       when unit.from_site is not null or unit.place = 'shelf' then (
         select now() - event.at > 2 * interval '24 hours' * coalesce(
           event.lane_days, (select transit_days from {access.sites()} where site.code = unit.site))
-        from {access.events()} where event.serial = unit.serial and event.action <> 'correct_model'
+        from {history.moves()} where event.serial = unit.serial
         order by event.number desc limit 1)
       else (
         select now() - leg.began_at > 2 * interval '24 hours' * case leg.kind

@@ -17,6 +17,7 @@ import ./catalog
 import ./database
 import ./depot
 import ./field
+import ./history
 import ./lanes
 import ./names { Code }
 import ./reports
@@ -94,6 +95,7 @@ fn add_routes(edit router: http.Router<Login>) {
   catalog.add_routes(edit router)
   bases.add_routes(edit router)
   units.add_routes(edit router)
+  history.add_routes(edit router)
   depot.add_routes(edit router)
   field.add_routes(edit router)
 

@@ -1,6 +1,5 @@
 // Each unit's row and its history. Only this module writes them.
 import error
-import format { Flat }
 import json { Json }
 import sql { Row }
 import server/db { Page, Tx }
@@ -10,6 +9,7 @@ import server/verbs { Verbs }
 import ./access { Login, Recorder, Units }
 import ./bases
 import ./catalog
+import ./history
 import ./legs
 import ./lifecycle { Action, Condition, Place, Refusal, State }
 import ./names { Code, Serial }
@@ -18,7 +18,6 @@ import ./paging { Paging }
 pub fn add_routes(edit router: http.Router<Login>) {
   router.read("GET /units", list_units)
   router.query("GET /units/:serial", show_unit)
-  router.query("GET /units/:serial/history", list_history)
 }
 
 pub type Note = Text where it.char_count() <= 1000
@@ -42,7 +41,7 @@ pub fn register(edit tx: Tx, by: Recorder, serial: Serial, model: Code, state: S
 
   unit = Unit { serial, model, family, state, last_event: 1 }
   tx.insert(access.units_for(by), unit)
-  add_event(edit tx, by, unit, "register", none)
+  history.add(edit tx, by, unit, :register, none)
   unit
 }
 
@@ -69,7 +68,7 @@ pub fn apply(edit tx: Tx, by: Recorder, unit: Unit, action: Action, note: Note?)
 
   changed = Unit { ..copy unit, state, last_event: unit.last_event + 1 }
   tx.save(access.units_for(by), unit, changed)
-  add_event(edit tx, by, changed, name_in_history(action), note)
+  history.add(edit tx, by, changed, history.kind_of(action), note)
   legs.follow(edit tx, by, unit.serial, unit.family, unit.state, state)
   changed
 }
@@ -94,7 +93,7 @@ pub fn correct_model(edit tx: Tx, by: Recorder, unit: Unit, model: Code, note: N
   }
 
   // Naming the model that it has adds no entry.
-  claim if model == unit.model { add_event never called }
+  claim if model == unit.model { history.add never called }
 
   if catalog.family_of(edit tx, model) != unit.family {
     fail error.conflict("that model is in another family", code: "other_family")
@@ -105,7 +104,7 @@ pub fn correct_model(edit tx: Tx, by: Recorder, unit: Unit, model: Code, note: N
 
   corrected = Unit { ..copy unit, model, last_event: unit.last_event + 1 }
   tx.save(access.units_for(by), unit, corrected)
-  add_event(edit tx, by, corrected, "correct_model", note, old_model: unit.model)
+  history.add(edit tx, by, corrected, :correct_model, note, old_model: unit.model)
   corrected
 }
 
@@ -121,53 +120,12 @@ pub fn refused(refusal: Refusal, state: State) -> error.Error {
   }
 }
 
-table name_in_history(action: Action) -> Str {
-  :pull(_)                               => "pull"
-  :install(_)                            => "install"
-  :send_back(_)                          => "send_back"
-  :arrive_at_site(_) or :arrive_at_depot => "arrive"
-  :pass_test                             => "pass_test"
-  :fail_test                             => "fail_test"
-  :repair                                => "repair"
-  :ship(_)                               => "ship"
-  :transfer(..)                          => "transfer"
-  :scrap                                 => "scrap"
-  :lose                                  => "lose"
-}
-
 // A request that names a unit and has nothing else to say of it.
 pub data Report is Json { serial: Serial, note: Note? }
 
 pub fn record(edit tx: Tx, by: Recorder, report: Report, action: Action) -> UnitView {
   unit = get(edit tx, report.serial)
   apply(edit tx, by, unit, action, report.note).view()
-}
-
-// A transfer's entry keeps its lane's `transit_days`, since the lane may be changed or closed. A
-// correction on the way takes them from the entry before it.
-fn add_event(
-  edit tx: Tx,
-  by: Recorder,
-  unit: Unit,
-  action: Str,
-  note: Note?,
-  old_model: Code? = none,
-) {
-  new_model = old_model.map(_ => unit.model)
-  tx.execute("""
-    insert into {access.events_for(by)}
-      (serial, number, family, account, action, place, site, from_site, condition, note,
-        old_model, new_model, lane_days)
-    values ({unit.serial}, {unit.last_event}, {unit.family}, {by.account}, {action},
-      {unit.state.place}, {unit.state.site}, {unit.state.from_site}, {unit.state.condition}, {note},
-      {old_model}, {new_model},
-      coalesce(
-        (select event.lane_days from {access.events()}
-         where event.serial = {unit.serial} and event.number = {unit.last_event - 1}
-           and event.from_site = {unit.state.from_site}),
-        (select lane.transit_days from {access.lanes()}
-         where lane.site = {unit.state.from_site} and lane.to_site = {unit.state.site})))
-    """)
 }
 
 // ## Reading
@@ -236,36 +194,4 @@ fn list_units(_: SignedIn<Login>, filter: Filter, paging: Paging) -> Page<UnitVi
   }
 
   Page { items: page.items.map(unit => unit.view()), next: page.next }
-}
-
-// An event has the unit's place and condition as the action left them.
-data Event is Row {
-  number: Int,
-  at: Moment,
-  account: Int,
-  action: Text,
-  place: Place,
-  site: Code?,
-  from_site: Code?,
-  condition: Condition,
-  note: Text?,
-  old_model: Code?,  // Only a correction has these two.
-  new_model: Code?,
-}
-
-// An entry leaves out whatever it doesn't have, but shows a null for no sender.
-Event is Json { skip from_site }
-data EventView { event: Flat<Event>, from_site: Code? }
-EventView is Json { writes_null = true }
-
-fn list_history(
-  _: SignedIn<Login>,
-  edit tx: Tx,
-  serial: Serial,
-  paging: Paging,
-) -> Page<EventView> {
-  _ = get(edit tx, serial)
-  page = tx.page<Event>(access.events().where("serial = {serial}"), "number", paging.page())
-  items = page.items.map(event => EventView { event: Flat(event), from_site: event.from_site })
-  Page { items, next: page.next }
 }
