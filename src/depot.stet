@@ -4,10 +4,11 @@ import server/db { Tx }
 import server/http { Created }
 import server/verbs { Verbs }
 import ./access { AtDepot, Login }
-import ./lifecycle { State }
+import ./lifecycle { Action, State }
 import ./names { Code, Serial }
 import ./sites
-import ./units { Note, Report, UnitView }
+import ./unit_view { UnitView }
+import ./units { Note, Report }
 
 pub fn add_routes(edit router: http.Router<Login>) {
   router.change("POST /units", register)
@@ -30,41 +31,37 @@ fn register(caller: AtDepot, edit tx: Tx, new: NewUnit) -> Created<UnitView> {
     condition: if new.is_tested == some(true) { :working } else { :untested },
   }
 
-  Created(units.register(edit tx, caller.recorder, new.serial, new.model, state).view())
+  Created(UnitView(units.register(edit tx, caller.recorder, new.serial, new.model, state)))
 }
 
 fn receive(caller: AtDepot, edit tx: Tx, report: Report) -> UnitView {
-  units.record(edit tx, caller.recorder, report, :arrive_at_depot)
+  UnitView(units.record(edit tx, caller.recorder, report, :arrive_at_depot))
 }
 
 data TestResult is Json { serial: Serial, passed: Bool, note: Note? }
 
 fn record_test(caller: AtDepot, edit tx: Tx, tested: TestResult) -> UnitView {
   report = Report { serial: tested.serial, note: tested.note }
-  units.record(
-    edit tx,
-    caller.recorder,
-    report,
-    if tested.passed { :pass_test } else { :fail_test },
-  )
+  action: Action = if tested.passed { :pass_test } else { :fail_test }
+  UnitView(units.record(edit tx, caller.recorder, report, action))
 }
 
 fn repair(caller: AtDepot, edit tx: Tx, report: Report) -> UnitView {
-  units.record(edit tx, caller.recorder, report, :repair)
+  UnitView(units.record(edit tx, caller.recorder, report, :repair))
 }
 
 fn scrap(caller: AtDepot, edit tx: Tx, report: Report) -> UnitView {
-  units.record(edit tx, caller.recorder, report, :scrap)
+  UnitView(units.record(edit tx, caller.recorder, report, :scrap))
 }
 
 // For any unit that isn't where it's recorded as being, such as a shipment that never arrives.
 fn lose(caller: AtDepot, edit tx: Tx, report: Report) -> UnitView {
-  units.record(edit tx, caller.recorder, report, :lose)
+  UnitView(units.record(edit tx, caller.recorder, report, :lose))
 }
 
 data Correction is Json { serial: Serial, model: Code, note: Note? }
 
 fn correct_model(caller: AtDepot, edit tx: Tx, correction: Correction) -> UnitView {
   unit = units.get(edit tx, correction.serial)
-  units.correct_model(edit tx, caller.recorder, unit, correction.model, correction.note).view()
+  UnitView(units.correct_model(edit tx, caller.recorder, unit, correction.model, correction.note))
 }

@@ -8,7 +8,8 @@ import ./access { AtSite, Login }
 import ./bases
 import ./lifecycle { State }
 import ./names { Code, Serial }
-import ./units { Note, Report, Unit, UnitView }
+import ./unit_view { UnitView }
+import ./units { Note, Report, Unit }
 
 pub fn add_routes(edit router: http.Router<Login>) {
   router.change("POST /sites/:site/swaps", swap_unit)
@@ -32,7 +33,7 @@ fn swap_unit(caller: AtSite, edit tx: Tx, swap: Swap) -> Swapped {
   pulled = units.apply(edit tx, caller.recorder, failed, :pull(caller.site), swap.note)
   serial = swap.replacement else {
     bases.empty_a_bay(caller, edit tx, pulled.family)
-    return Swapped { failed: pulled.view(), replacement: none }
+    return Swapped { failed: UnitView(pulled), replacement: none }
   }
 
   spare = units.get(edit tx, serial)
@@ -41,7 +42,7 @@ fn swap_unit(caller: AtSite, edit tx: Tx, swap: Swap) -> Swapped {
   }
 
   installed = units.apply(edit tx, caller.recorder, spare, :install(caller.site), swap.note)
-  Swapped { failed: pulled.view(), replacement: installed.view() }
+  Swapped { failed: UnitView(pulled), replacement: UnitView(installed) }
 }
 
 // The parts that came in a site's servers are only counted, so one is registered when it first
@@ -64,13 +65,13 @@ fn failed_unit(caller: AtSite, edit tx: Tx, swap: Swap) -> Unit {
 fn install(caller: AtSite, edit tx: Tx, report: Report) -> UnitView {
   installed = units.record(edit tx, caller.recorder, report, :install(caller.site))
   bases.fill_a_bay(caller, edit tx, installed.family)
-  installed
+  UnitView(installed)
 }
 
 fn send_back(caller: AtSite, edit tx: Tx, report: Report) -> UnitView {
-  units.record(edit tx, caller.recorder, report, :send_back(caller.site))
+  UnitView(units.record(edit tx, caller.recorder, report, :send_back(caller.site)))
 }
 
 fn receive(caller: AtSite, edit tx: Tx, report: Report) -> UnitView {
-  units.record(edit tx, caller.recorder, report, :arrive_at_site(caller.site))
+  UnitView(units.record(edit tx, caller.recorder, report, :arrive_at_site(caller.site)))
 }

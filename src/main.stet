@@ -25,6 +25,8 @@ import ./sharing
 import ./shipments
 import ./sites
 import ./transfers
+import ./unit_list
+import ./unit_view
 import ./units
 
 // These hold for every route, including any that's added later.
@@ -94,7 +96,8 @@ fn add_routes(edit router: http.Router<Login>) {
   accounts.add_routes(edit router)
   catalog.add_routes(edit router)
   bases.add_routes(edit router)
-  units.add_routes(edit router)
+  unit_list.add_routes(edit router)
+  unit_view.add_routes(edit router)
   history.add_routes(edit router)
   depot.add_routes(edit router)
   field.add_routes(edit router)

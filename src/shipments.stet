@@ -11,7 +11,8 @@ import ./forecast
 import ./lifecycle
 import ./names { Code, Serial }
 import ./reports { Figure }
-import ./units { Report, Unit, UnitView }
+import ./unit_view { UnitView }
+import ./units { Report, Unit }
 
 pub fn add_routes(edit router: http.Router<Login>) {
   router.change("POST /depot/shipments", ship)
@@ -35,7 +36,7 @@ fn ship(caller: AtDepot, edit tx: Tx, report: Report) -> Shipment {
     else fail error.conflict("no site that the unit fits is at any risk", code: "not_needed")
 
   shipped = units.apply(edit tx, caller.recorder, unit, :ship(site), report.note)
-  Shipment { unit: shipped.view(), effect }
+  Shipment { unit: UnitView(shipped), effect }
 }
 
 pub type PlanSize = Int where 1 <= it <= 200

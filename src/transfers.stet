@@ -15,7 +15,8 @@ import ./names { Code, Serial }
 import ./reports { Figure }
 import ./sharing { Refusal, Sender, Spare }
 import ./shipments { Effect, PlanRequest }
-import ./units { Report, Unit, UnitView }
+import ./unit_view { UnitView }
+import ./units { Report, Unit }
 
 pub fn add_routes(edit router: http.Router<Login>) {
   router.change("POST /sites/:site/transfers", transfer)
@@ -41,7 +42,7 @@ fn transfer(caller: AtSite, edit tx: Tx, report: Report) -> Transfer {
   action = Action.transfer(from: caller.site, to: receiver.site)
   sent = units.apply(edit tx, caller.recorder, unit, action, report.note)
   Transfer {
-    unit: sent.view(),
+    unit: UnitView(sent),
     effect: shipments.effect_on(receiver),
     cost: Figure.units(made.cost),
   }

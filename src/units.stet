@@ -1,24 +1,16 @@
-// Each unit's row and its history. Only this module writes them.
+// Each unit's row, and the three ways to write it: registering, moving and correcting its model.
+// Each adds an entry to its history.
 import error
 import json { Json }
 import sql { Row }
-import server/db { Page, Tx }
-import server/http { SignedIn }
-import server/row_ids { Id }
-import server/verbs { Verbs }
-import ./access { Login, Recorder, Units }
+import server/db { Tx }
+import ./access { Recorder, Units }
 import ./bases
 import ./catalog
 import ./history
 import ./legs
-import ./lifecycle { Action, Condition, Place, Refusal, State }
+import ./lifecycle { Action, Refusal, State }
 import ./names { Code, Serial }
-import ./paging { Paging }
-
-pub fn add_routes(edit router: http.Router<Login>) {
-  router.read("GET /units", list_units)
-  router.query("GET /units/:serial", show_unit)
-}
 
 pub type Note = Text where it.char_count() <= 1000
 
@@ -123,75 +115,7 @@ pub fn refused(refusal: Refusal, state: State) -> error.Error {
 // A request that names a unit and has nothing else to say of it.
 pub data Report is Json { serial: Serial, note: Note? }
 
-pub fn record(edit tx: Tx, by: Recorder, report: Report, action: Action) -> UnitView {
+pub fn record(edit tx: Tx, by: Recorder, report: Report, action: Action) -> Unit {
   unit = get(edit tx, report.serial)
-  apply(edit tx, by, unit, action, report.note).view()
-}
-
-// ## Reading
-
-pub data UnitView {
-  serial: Id<Units>,
-  model: Code,
-  family: Code,
-  place: Place,
-  site: Code?,
-  from_site: Code?,
-  condition: Condition,
-  no_fault_returns: Int,
-  is_flagged: Bool,
-}
-
-pub UnitView is Json { writes_null = true }
-
-pub fn Unit.view(self) -> UnitView {
-  UnitView {
-    serial: Id<Units>(@serial),
-    model: @model,
-    family: @family,
-    place: @state.place,
-    site: @state.site,
-    from_site: @state.from_site,
-    condition: @state.condition,
-    no_fault_returns: @state.no_fault_returns,
-    is_flagged: @state.is_flagged(),
-  }
-}
-
-fn show_unit(_: SignedIn<Login>, edit tx: Tx, serial: Serial) -> UnitView {
-  get(edit tx, serial).view()
-}
-
-data Filter is http.Query {
-  family: Code?,
-  model: Code?,
-  site: Code?,
-  place: Place?,
-  condition: Condition?,
-  is_flagged: Bool?,
-  is_overdue: Bool?,
-}
-
-fn list_units(_: SignedIn<Login>, filter: Filter, paging: Paging) -> Page<UnitView> {
-  var rows = access.units()
-  if filter.family is some(family) { rows = rows.where("family = {family}") }
-  if filter.model is some(model) { rows = rows.where("model = {model}") }
-  if filter.site is some(site) { rows = rows.where("site = {site}") }
-  if filter.place is some(place) { rows = rows.where("place = {place}") }
-  if filter.condition is some(condition) { rows = rows.where("condition = {condition}") }
-  if filter.is_flagged is some(is_flagged) {
-    rows = rows.where("(no_fault_returns >= {lifecycle.returns_to_flag}) = {is_flagged}")
-  }
-
-  page = if filter.is_overdue is some(is_overdue) {
-    db.snapshot(tx => {
-      // Postgres would take ten times as long to compile this condition as to run it.
-      _ = tx.one<Text>("select set_config('jit', 'off', true)")
-      tx.page<Unit>(rows.where("({legs.is_overdue()}) = {is_overdue}"), "serial", paging.page())
-    })
-  } else {
-    db.page<Unit>(rows, "serial", paging.page())
-  }
-
-  Page { items: page.items.map(unit => unit.view()), next: page.next }
+  apply(edit tx, by, unit, action, report.note)
 }
