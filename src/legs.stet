@@ -2,9 +2,8 @@
 // replacement when there are none to spare.
 import sql { Row }
 import server/db { Tx }
-import ./access { Recorder, Units }
+import ./access { Recorder }
 import ./estimates { Timings }
-import ./history
 import ./lifecycle { State }
 import ./names { Code, Serial }
 
@@ -90,28 +89,4 @@ pub fn measure(edit tx: Tx, sites: [Code], families: [Code]) -> Measured {
 pub fn typical_time(measured: Measured, leg: Leg, subject: Code, quoted: Duration) -> Duration {
   timings = measured.get((leg, subject)) else return quoted
   Duration.from_seconds(estimates.typical_seconds(quoted.seconds(), timings))
-}
-
-// A unit is overdue once its present trip or repair has lasted more than twice the days that are
-// quoted for it, or it has lain on a shelf, not working, for more than twice the site's. Neither a
-// transfer nor a shelf is a leg of the loop, so those are timed from the unit's last move.
-//
-// Each subquery finds one row by its key. With a join, Postgres would plan by how many units it
-// expects, and for a new family it would go through all that's under way once for each of them.
-pub fn is_overdue() -> sql.Where<Units> {
-  """
-    case
-      when unit.condition = 'working' and unit.place not in ('to_site', 'to_depot') then false
-      when unit.from_site is not null or unit.place = 'shelf' then (
-        select now() - event.at > 2 * interval '24 hours' * coalesce(
-          event.lane_days, (select transit_days from {access.sites()} where site.code = unit.site))
-        from {history.moves()} where event.serial = unit.serial
-        order by event.number desc limit 1)
-      else (
-        select now() - leg.began_at > 2 * interval '24 hours' * case leg.kind
-          when 'repair' then (select repair_days from {access.families()} where family.code = leg.family)
-          else (select transit_days from {access.sites()} where site.code = leg.site) end
-        from {access.legs()} where leg.serial = unit.serial and leg.ended_at is null)
-    end is true
-    """
 }

@@ -3,13 +3,15 @@ import server/db { Page }
 import server/http { SignedIn }
 import server/verbs { Verbs }
 import ./access { Login }
-import ./legs
 import ./lifecycle { Condition, Place }
 import ./names { Code }
+import ./overdue
 import ./paging { Paging }
 import ./unit_view { UnitView }
 import ./units { Unit }
 
+// As a `query`, every list would be a transaction, and would wait for a connection behind slow
+// writes. Only one with `is_overdue` has to be, so that opens its own.
 pub fn add_routes(edit router: http.Router<Login>) { router.read("GET /units", list_units) }
 
 data Filter is http.Query {
@@ -34,11 +36,7 @@ fn list_units(_: SignedIn<Login>, filter: Filter, paging: Paging) -> Page<UnitVi
   }
 
   page = if filter.is_overdue is some(is_overdue) {
-    db.snapshot(tx => {
-      // Postgres would take ten times as long to compile this condition as to run it.
-      _ = tx.one<Text>("select set_config('jit', 'off', true)")
-      tx.page<Unit>(rows.where("({legs.is_overdue()}) = {is_overdue}"), "serial", paging.page())
-    })
+    overdue.page(rows, is_overdue, paging.page())
   } else {
     db.page<Unit>(rows, "serial", paging.page())
   }
