@@ -49,6 +49,11 @@ pub fn load(edit tx: Tx, scope: Scope) -> List<Forecast> {
   })
 }
 
+// The same, with only what's needed to choose a site.
+pub fn outlooks(edit tx: Tx, scope: Scope) -> List<Outlook> {
+  load(edit tx, scope).map(each => each.outlook)
+}
+
 fn predict(facts: Facts, lots: [Lot], measured: legs.Measured) -> Forecast {
   (base, site) = (facts.base, facts.base.site.value)
   failure_rate = estimates.failure_rate(

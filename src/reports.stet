@@ -5,6 +5,7 @@ import server/http { SignedIn }
 import server/verbs { Verbs }
 import ./access { Login }
 import ./catalog
+import ./figures { Figure }
 import ./forecast { Forecast }
 import ./names { Code }
 import ./sites
@@ -13,9 +14,6 @@ pub fn add_routes(edit router: http.Router<Login>) {
   router.query("GET /sites/:site/risk", site_risks)
   router.query("GET /families/:family/risk", family_risks)
 }
-
-// Its unit is a millionth, as a chance's is.
-pub type Figure = Decimal(6)
 
 type Days = Decimal(1)
 

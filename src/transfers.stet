@@ -8,13 +8,13 @@ import server/verbs { Verbs }
 import ./access { AtSite, Login }
 import ./allocation { Outlook }
 import ./catalog
+import ./figures { Effect, Figure }
 import ./forecast
 import ./lanes
 import ./lifecycle { Action }
 import ./names { Code, Serial }
-import ./reports { Figure }
+import ./paging { FirstLines }
 import ./sharing { Refusal, Sender, Spare }
-import ./shipments { Effect, PlanRequest }
 import ./unit_view { UnitView }
 import ./units { Report, Unit }
 
@@ -28,13 +28,16 @@ data Transfer is Json { unit: UnitView, effect: Effect, cost: Figure }
 // As for a shipment, the receiver is chosen in the serializable transaction that records the move.
 fn transfer(caller: AtSite, edit tx: Tx, report: Report) -> Transfer {
   unit = units.get(edit tx, report.serial)
+
+  // `State.next` checks these too, but only once there's a receiver. They come first because
+  // `sharing.transfer` takes the unit to be working and on this shelf, and would refuse any other
+  // for the wrong reason.
   if not unit.state.is_at(:shelf, caller.site) { fail units.refused(:wrong_place, unit.state) }
   if unit.state.condition != :working { fail units.refused(:not_working, unit.state) }
 
   // Only these sites are forecast, since a shorter transaction conflicts with fewer others.
   neighbors = lanes.neighbors_of(edit tx, caller.site)
-  forecasts = forecast.load(edit tx, :family_at(unit.family, neighbors + [caller.site]))
-  var sites = forecasts.map(each => each.outlook)
+  var sites = forecast.outlooks(edit tx, :family_at(unit.family, neighbors + [caller.site]))
   sender = sender_at(caller.site, neighbors, positions_of(sites))
   made = sharing.transfer(edit sites, sender, unit.model) catch refusal { fail refused(refusal) }
 
@@ -43,7 +46,7 @@ fn transfer(caller: AtSite, edit tx: Tx, report: Report) -> Transfer {
   sent = units.apply(edit tx, caller.recorder, unit, action, report.note)
   Transfer {
     unit: UnitView(sent),
-    effect: shipments.effect_on(receiver),
+    effect: figures.effect_on(receiver),
     cost: Figure.units(made.cost),
   }
 }
@@ -68,9 +71,9 @@ data Line {
 data Lines is Json { items: List<Line> }
 
 // Shows the transfers to make now, as they'd go if they were made in this order. It saves nothing.
-fn list_transfers(_: SignedIn<Login>, edit tx: Tx, family: Code, wanted: PlanRequest) -> Lines {
+fn list_transfers(_: SignedIn<Login>, edit tx: Tx, family: Code, wanted: FirstLines) -> Lines {
   _ = catalog.find_family(edit tx, family)
-  var sites = shipments.outlooks(edit tx, family), items = List<Line>()
+  var sites = forecast.outlooks(edit tx, :family(family)), items = List<Line>()
   var spares = spares_with_lanes(edit tx, family, positions_of(sites))
   while items.size < wanted.limit {
     // Each line weighs every spare, so let the core's other requests have a turn.
@@ -86,7 +89,7 @@ fn list_transfers(_: SignedIn<Login>, edit tx: Tx, family: Code, wanted: PlanReq
       is_flagged: spare.is_flagged,
       from_site: spare.sender.site,
       site: sites[made.to].site,
-      effect: shipments.effect_on(sites[made.to]),
+      effect: figures.effect_on(sites[made.to]),
       cost: Figure.units(made.cost),
     })
   }
