@@ -43,28 +43,17 @@ fn Outlook.urgency(self) -> (Int, Int) { (@chance_of_running_out(), -@stock.cove
 
 // Returns the position of the site that a part of this model should go to.
 pub fn best_site(sites: [Outlook], model: Code) -> Size? {
-  // The part fits the site that gets it, and does some good there.
-  claim if result is some(best) {
-    best < sites.size and sites[best].fitting.has(model) and sites[best].gain() > 0
-  }
-
-  // It would do no more good at any other site that it fits, and only stays if it would do none.
+  // The part goes to a site that could use it, and that no other such site outranks. It only stays
+  // if there's none. These are `best_among`'s claims, with no site left out.
+  claim if result is some(best) { best < sites.size and sites[best].could_use(model) }
   claim every site in sites {
-    if site.fitting.has(model) {
-      site.gain() <= if result is some(best) { sites[best].gain() } else { 0 }
+    if site.could_use(model) {
+      result is some(best) and sites[best].ranks_with_or_above(site)
     }
   }
 
-  // Of the sites where it would do as much good, it goes to the one with the least cover, and then
-  // to the first by code.
-  claim every site in sites {
-    if result is some(best) and site.fitting.has(model) and site.gain() == sites[best].gain() {
-      sites[best].exact_cover() <= site.exact_cover()
-        and if sites[best].exact_cover() == site.exact_cover() { sites[best].site <= site.site }
-    }
-  }
-
-  // A site that has already run out is never passed over for one that hasn't.
+  // A site that has already run out is never passed over for one that hasn't. This follows from the
+  // ranking, and is restated on purpose, so that a change to the ranking can't lose it.
   claim every site in sites {
     if site.fitting.has(model) and site.has_unfilled_bay() {
       result is some(best) and sites[best].has_unfilled_bay()

@@ -108,6 +108,38 @@ pub fn State.next(self, action: Action, fits: Bool) -> State {
     }
   }
 
+  // A unit is only shipped from the depot, so it's never on its way to two sites.
+  claim if succeeds and action is :ship(site) {
+    @place == :depot and result.place == :to_site and result.site == some(site)
+  }
+
+  // A site only transfers a unit from its own shelf. The unit names its sender until its next move.
+  claim if succeeds {
+    match action {
+      :transfer(from, to) => @place == :shelf
+        and @site == some(from)
+        and result.site == some(to)
+        and result.from_site == some(from)
+      else => result.from_site is none
+    }
+  }
+
+  // A site's other moves only touch its own units and lost ones, and don't pass them to another
+  // site.
+  claim if succeeds
+      and action is :pull(site) | :install(site) | :send_back(site) | :arrive_at_site(site) {
+    result.site == some(site) and (@site == some(site) or @place == :lost)
+  }
+
+  // A unit that was pulled as failed and then passes, with no repair, had no fault found.
+  claim if succeeds {
+    was_no_fault_found = @condition == :suspect and result.condition == :working
+    result.no_fault_returns == @no_fault_returns + if was_no_fault_found { 1 } else { 0 }
+  }
+
+  // The rest follow from those above, and are restated on purpose. Those say what each move does,
+  // and will change with the moves. These say what must never happen, whatever the moves are.
+
   // A unit that there's any reason to doubt stops being working, and so can't count as a spare.
   claim if succeeds and action is :pull(_) | :fail_test | :repair | :lose | :arrive_at_depot {
     result.condition != :working
@@ -125,38 +157,9 @@ pub fn State.next(self, action: Action, fits: Bool) -> State {
   // A unit is only put in a server from that site's own shelf, so never while it's on its way.
   claim if succeeds and result.place == :installed { @place == :shelf and @site == result.site }
 
-  // A unit is only shipped from the depot, so it's never on its way to two sites.
-  claim if succeeds and action is :ship(site) {
-    @place == :depot and result.place == :to_site and result.site == some(site)
-  }
-
-  // A site only transfers a unit from its own shelf. The unit names its sender until its next move.
-  claim if succeeds {
-    match action {
-      :transfer(from, to) => @place == :shelf
-        and @site == some(from)
-        and result.site == some(to)
-        and result.from_site == some(from)
-      else => result.from_site is none
-    }
-  }
-
   // A unit only comes to be working by passing a test at the depot.
   claim if succeeds and result.condition == :working and @condition != :working {
     action == :pass_test and @place == :depot
-  }
-
-  // A site's other moves only touch its own units and lost ones, and don't pass them to another
-  // site.
-  claim if succeeds
-      and action is :pull(site) | :install(site) | :send_back(site) | :arrive_at_site(site) {
-    result.site == some(site) and (@site == some(site) or @place == :lost)
-  }
-
-  // A unit that was pulled as failed and then passes, with no repair, had no fault found.
-  claim if succeeds {
-    was_no_fault_found = @condition == :suspect and result.condition == :working
-    result.no_fault_returns == @no_fault_returns + if was_no_fault_found { 1 } else { 0 }
   }
 
   // Nothing clears a flag.

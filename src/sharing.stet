@@ -97,6 +97,9 @@ pub fn transfer(edit sites: List<Outlook>, sender: Sender, model: Code) -> Offer
     }
   }
 
+  // The last two follow from the rules for an offer, and are restated on purpose, so that a change
+  // to those rules can't lose them.
+
   // The network as a whole is better off by at least a tenth of a part.
   claim if succeeds {
     total_shortfall(sites) <= total_shortfall(old sites) - 100_000

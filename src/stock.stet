@@ -30,6 +30,8 @@ pub fn count(lots: [Lot], fitting: [Code], empty_bays: Size) -> Stock {
   claim result.empty_bays == empty_bays
 
   // However many untested, broken or incompatible units a site has, they never hide a shortage.
+  // This follows from those above, and is restated on purpose, since it doesn't rely on
+  // `usable_units`.
   claim if lots.all(lot => lot.condition != :working or not fitting.has(lot.model)) {
     result.cover() == -empty_bays
   }
