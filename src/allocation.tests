@@ -1,7 +1,7 @@
-const good = Code("good")
-const other = Code("other")
+pub const good = Code("good")
+pub const other = Code("other")
 
-fn site(mean: F64, on_shelf: Size = 0, on_the_way: Size = 0, empty_bays: Size = 0) -> Outlook {
+pub fn site(mean: F64, on_shelf: Size = 0, on_the_way: Size = 0, empty_bays: Size = 0) -> Outlook {
   Outlook {
     site: Code("site"),
     fitting: [good],

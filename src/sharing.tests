@@ -1,17 +1,4 @@
-import ./risk { Demand }
-import ./stock { Stock }
-
-const good = Code("good")
-const other = Code("other")
-
-fn site(mean: F64, on_shelf: Size = 0, on_the_way: Size = 0, empty_bays: Size = 0) -> Outlook {
-  Outlook {
-    site: Code("site"),
-    fitting: [good],
-    stock: Stock { on_shelf, on_the_way, empty_bays },
-    demand: Demand.poisson(mean),
-  }
-}
+import ./allocation { good, other, site }
 
 fn first_to(neighbors: [Size]) -> Sender { Sender { site: Code("site"), own: 0, neighbors } }
 
