@@ -1,15 +1,15 @@
 #!/usr/bin/env python3
 """Lists and makes the transfers among 1,000 sites, with 10 lanes from each and 5,000 spares."""
 import sys
-import time
 
 sys.dont_write_bytecode = True
 from support.network import load
 from support.server import running
+from support.timing import timed
 
 # Half of the sites have ten spares each, of different models, and the rest have none. Few parts
 # have been running, so that a year with no failures doesn't take the risks down to nothing.
-NETWORK = """
+NETWORK_WITH_LANES = """
 insert into site select 's' || s, 'A site', 5 + s % 40 from generate_series(0, 999) s;
 insert into lane
   select 's' || s, 's' || (s + 37 * n) % 1000, 3 from generate_series(0, 999) s, generate_series(1, 10) n;
@@ -29,21 +29,16 @@ analyze site, lane, model, base, fit, base_period, unit, event;
 """
 
 with running() as server:
-    load(NETWORK)
-
-    def list_transfers():
-        began = time.monotonic()
-        lines = server.call("GET", "/families/drive/transfers")["items"]
-        return time.monotonic() - began, lines
+    load(NETWORK_WITH_LANES)
 
     # The quickest of three is taken, since other scripts share the machine.
-    seconds, lines = min((list_transfers() for _ in range(3)), key=lambda timed: timed[0])
-    print(f"{seconds:6.3f} s  the list")
-    assert len(lines) == 200 and seconds < 2
+    lines = server.timed_call("GET", "/families/drive/transfers", within=2, tries=3)["items"]
+    assert len(lines) == 200
 
-    began = time.monotonic()
-    for line in lines:
-        sent = server.call("POST", f"/sites/{line['from_site']}/transfers", {"serial": line["serial"]})
-        assert sent["unit"]["site"] == line["site"], (sent, line)
-        assert sent["effect"] == line["effect"] and sent["cost"] == line["cost"], (sent, line)
-    print(f"{time.monotonic() - began:6.3f} s  its 200 transfers")
+    def send_all():
+        for line in lines:
+            sent = server.call("POST", f"/sites/{line['from_site']}/transfers", {"serial": line["serial"]})
+            assert sent["unit"]["site"] == line["site"], (sent, line)
+            assert sent["effect"] == line["effect"] and sent["cost"] == line["cost"], (sent, line)
+
+    timed("its 200 transfers", send_all)

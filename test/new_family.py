@@ -2,14 +2,15 @@
 """Lists the units of a family that's added to the large network, before Postgres has counted them."""
 import itertools
 import sys
-import time
 from collections import defaultdict
 from concurrent.futures import ThreadPoolExecutor
 from urllib.parse import urlencode
 
 sys.dont_write_bytecode = True
-from support.network import NETWORK, load
+from support.network import LARGE_NETWORK, load
 from support.server import running
+
+MOST_SECONDS = 2
 
 # Postgres counts a table's rows afresh when it likes, which would hide a plan that needs it to.
 NEVER_RECOUNT = "".join(
@@ -17,8 +18,8 @@ NEVER_RECOUNT = "".join(
     for table in ["site", "family", "model", "unit", "event", "leg"]
 )
 
-# More of the new family, all round the loop, at an old site and a new one. As in NETWORK, a unit is
-# overdue if its serial number begins with X.
+# More of the new family, all round the loop, at an old site and a new one. As in LARGE_NETWORK, a
+# unit is overdue if its serial number begins with X.
 ALL_ROUND_THE_LOOP = """
 insert into site values ('new', 'A new site', 20);
 create temporary table added as
@@ -59,17 +60,11 @@ FILTERS = {
 }
 
 with running() as server:
-    load(NEVER_RECOUNT + NETWORK)
-
-    def promptly(method, path, body=None):
-        began = time.monotonic()
-        reply = server.call(method, path, body)
-        seconds = time.monotonic() - began
-        assert seconds < 2, f"{method} {path} took {seconds:.1f} s"
-        return reply
+    load(NEVER_RECOUNT + LARGE_NETWORK)
 
     def listed(query):
-        return [unit["serial"] for unit in promptly("GET", f"/units?{query}")["items"]]
+        page = server.timed_call("GET", f"/units?{query}", within=MOST_SECONDS)
+        return [unit["serial"] for unit in page["items"]]
 
     server.call("PUT", "/families/psu", {"name": "PSUs", "annual_failure_percent": 2, "repair_days": 14})
     server.call("PUT", "/models/p1", {"name": "A model", "family": "psu"})
@@ -85,7 +80,7 @@ with running() as server:
     # A technician isn't held up by people who are reading the list.
     with ThreadPoolExecutor(16) as people:
         pages = [people.submit(server.call, "GET", "/units?is_overdue=false&family=psu") for _ in range(16)]
-        promptly("POST", "/sites/s7/swaps", {"failed": "F1", "failed_model": "f0-0"})
+        server.timed_call("POST", "/sites/s7/swaps", {"failed": "F1", "failed_model": "f0-0"}, within=MOST_SECONDS)
         assert all(len(page.result()["items"]) == 200 for page in pages)
 
     # Any three filters or fewer give the right page promptly, whether their values are old or new.
@@ -93,7 +88,7 @@ with running() as server:
     matching = defaultdict(set)
     page = {"next": ""}
     while page.get("next") is not None:
-        page = promptly("GET", "/units?" + urlencode({"after": page["next"]}))
+        page = server.timed_call("GET", "/units?" + urlencode({"after": page["next"]}), within=MOST_SECONDS)
         for unit in page["items"]:
             for field in (unit | {"is_overdue": unit["serial"].startswith("X")}).items():
                 matching[field].add(unit["serial"])

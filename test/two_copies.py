@@ -9,6 +9,17 @@ from support.server import running
 
 SITES, PARTS, CLERKS = 8, 96, 12
 
+
+def check_shares(replies):
+    """Checks that the sites got as many parts each, and that each part counted those before it."""
+    shares = Counter(reply["unit"]["site"] for reply in replies)
+    assert list(shares.values()) == [PARTS // SITES] * SITES, shares
+
+    # Two parts for a site that hadn't counted each other would have seen the same chance.
+    seen = {(reply["unit"]["site"], round(reply["effect"]["chance_before"], 4)) for reply in replies}
+    assert len(seen) == PARTS, len(seen)
+
+
 with running(0) as first, running(1) as second:
     family = {"name": "Drives", "annual_failure_percent": 5, "repair_days": 10}
     first.call("PUT", "/families/drive", family)
@@ -25,12 +36,7 @@ with running(0) as first, running(1) as second:
     with ThreadPoolExecutor(CLERKS) as clerks:
         shipments = list(clerks.map(ship, range(PARTS)))
 
-    shares = Counter(shipment["unit"]["site"] for shipment in shipments)
-    assert list(shares.values()) == [PARTS // SITES] * SITES, shares
-
-    # Two shipments to a site that hadn't counted each other would have seen the same chance.
-    seen = {(s["unit"]["site"], round(s["effect"]["chance_before"], 4)) for s in shipments}
-    assert len(seen) == PARTS, len(seen)
+    check_shares(shipments)
 
     # A site that doesn't use the family sends out its shelf, while the depot ships as many again.
     first.call("PUT", "/sites/hub", {"name": "A store room", "transit_days": 20})
@@ -48,10 +54,7 @@ with running(0) as first, running(1) as second:
     with ThreadPoolExecutor(CLERKS) as people:
         sent = list(people.map(send, range(PARTS)))
 
-    shares = Counter(each["unit"]["site"] for each in sent)
-    assert list(shares.values()) == [PARTS // SITES] * SITES, shares
-    seen = {(s["unit"]["site"], round(s["effect"]["chance_before"], 4)) for s in sent}
-    assert len(seen) == PARTS, len(seen)
+    check_shares(sent)
 
     # Clerks on both copies correct one unit at once, and each entry begins where the last one ended.
     for clerk in range(CLERKS):

@@ -3,7 +3,7 @@ import os
 import subprocess
 
 # 5 families at each of 1,000 sites. 50,000 units have failed, and are now back at the depot, working.
-NETWORK = """
+LARGE_NETWORK = """
 insert into site select 's' || s, 'A site', 5 + s % 40 from generate_series(0, 999) s;
 insert into family select 'f' || f, 'A family', 2, 14 from generate_series(0, 4) f;
 insert into model select code || '-' || m, 'A model', code from family, generate_series(0, 9) m;

@@ -7,6 +7,8 @@ import time
 import urllib.error
 import urllib.request
 
+from .timing import timed
+
 ADMIN_TOKEN = "a token that is only for tests"
 
 
@@ -27,6 +29,9 @@ class Server:
                 return json.load(reply)
         except urllib.error.HTTPError as e:
             raise AssertionError(f"{method} {path}: {e.code} {e.read().decode()}") from None
+
+    def timed_call(self, method, path, body=None, within=None, tries=1):
+        return timed(f"{method} {path}", lambda: self.call(method, path, body), within, tries)
 
     def check_health(self):
         """Fails with an OSError unless the health check passes."""
