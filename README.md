@@ -1,35 +1,23 @@
 # Spares in the Repair Loop
 
-An HTTP service, on Postgres, that follows failed server parts through repair and back. It estimates
-each edge site's risk of running out of spares, sends each working part where it lowers that risk
-most, lets neighboring sites pass spares to each other, and flags units that keep coming back with no
-fault found.
+This is an HTTP service, on Postgres, for a company that keeps spare drives and power supplies at
+remote sites, where a replacement can take weeks to arrive. Technicians record the parts that they
+swap, and the depot records its repairs and tests. From those, the service estimates each site's risk
+of running out of spares, and sends each working part where it lowers that risk most. It also lets
+neighboring sites pass spares to each other, and flags units that keep coming back with no fault found.
 
-## Running it
+NOTES.md lists the rules that must always hold, and the finer ones that this page leaves out.
+
+## Trying it
+
+These commands build the service, and start it at http://127.0.0.1:8080 on a development database:
 
     stet build
     export ADMIN_TOKEN=$(openssl rand -hex 16)
     kit/bin/with-database tmp/main &
 
-That serves http://127.0.0.1:8080 on a development database. For a real one, set `DATABASE_URL`
-(Postgres 14 or later), and `HOST`, `PORT` and `HOSTS` (the names that it answers to) as needed. It
-creates its own tables, and any number of copies can share them.
-
-Point a load balancer at `GET /healthz`. It gets 503 within 10 seconds of that copy being cut off from
-the database, and 200 within 10 seconds of its return, with no restart. It waits up to 4 seconds for the
-database to answer, so give it longer than that.
-
-To upgrade from a build that timed returns from the swap, stop its copies first. This one retimes the
-recorded returns as it starts. After that, the database refuses an old copy's swaps, and an old build
-won't start.
-
-A build from before lanes can share the database with this one, but gets 400 if it records a
-transfer's arrival or loss. So replace every copy before you open a lane.
-
-So can a build from before corrections. But it shows no `old_model` or `new_model`, and times a
-corrected transfer from the correction when it lists what's overdue.
-
-Once it prints `ready`, this takes a drive round the loop:
+Once it prints `ready`, these set up a site with 240 drives and one spare. They then take a failed drive
+round the loop, from the swap to its shipment, for which the service chooses the site:
 
     api() { curl -s -X "$1" "127.0.0.1:8080$2" -H "Authorization: Bearer $ADMIN_TOKEN" ${3:+--json "$3"}; echo; }
 
@@ -46,6 +34,68 @@ Once it prints `ready`, this takes a drive round the loop:
     api POST /depot/tests '{"serial": "ZA007", "passed": true}'
     api POST /depot/shipments '{"serial": "ZA007"}'
     api GET /sites/akl/risk
+
+### Reading the risk
+
+The last request shows how Auckland now stands. The last digits of your figures may differ.
+
+    {"items": [{"site": "akl", "family": "8tb", "installed": 240,
+      "annual_failure_percent": 2.666667, "turnaround_days": 38.5, "expected_failures": 0.675068,
+      "on_shelf": 0, "on_the_way": 1, "empty_bays": 0,
+      "chance_of_running_out": 0.147187, "expected_shortfall": 0.184191}]}
+
+- The one failure has raised the failure rate from the maker's 2% a year to 2.67%.
+- A failed drive takes 38.5 days to come back as a spare. The quoted days add up to 21 + 14 + 21, but
+  this drive's return and repair took no time, which has halved the first two.
+- In those 38.5 days, 0.68 of the 240 drives can be expected to fail.
+- Auckland has one spare to meet them. It's ZA007, which counts although it's still on its way.
+- So there's a 15% chance that Auckland runs out, which it does if two or more drives fail in that time.
+  On average, 0.18 failures will find no spare.
+
+The higher a site's `chance_of_running_out`, the sooner it gets a part. `GET /families/8tb/risk` lists
+the sites in that order, and [How the risk is estimated](#how-the-risk-is-estimated) gives the method.
+
+## Putting it into use
+
+To use a real database, set `DATABASE_URL` (Postgres 14 or later) and run the program by itself. Set
+`HOST`, `PORT` and `HOSTS` (the names that it answers to) as needed. It creates its own tables,
+and any number of copies can share them.
+
+Point a load balancer at `GET /healthz`. It gets 503 within 10 seconds of that copy being cut off from
+the database, and 200 within 10 seconds of its return, with no restart. It waits up to 4 seconds for the
+database to answer, so give it longer than that.
+
+### Parts that failed before you began
+
+Register each part that failed before the service was in use by `POST /units`, with no `is_tested`, and
+with its `site` if it's on a shelf. It's then untested, so it isn't a spare, and it can be sent back,
+tested and repaired like any other. If it left a bay empty, an admin sets that site's `empty_bays`.
+
+Don't enter those parts as swaps. A swap counts as a failure on the day that it's recorded, and can't be
+undone, so a backlog of them raises the family's failure rate at every site for a year.
+
+### Upgrading from an older build
+
+To upgrade from a build that timed returns from the swap, stop its copies first. This one retimes the
+recorded returns as it starts. After that, the database refuses an old copy's swaps, and an old build
+won't start.
+
+A build from before lanes can share the database with this one, but gets 400 if it records a
+transfer's arrival or loss. So replace every copy before you open a lane.
+
+A build from before corrections can share it too. But it shows no `old_model` or `new_model`, and times
+a corrected transfer from the correction when it lists what's overdue.
+
+### How long it takes
+
+With 65,000 units, a page of them takes under a second, whatever its filters and however new the family.
+
+With 1,000 sites and 50,000 failures a year, choosing a site takes about 0.3 s. Shipments take turns,
+so send them a few at a time. At that size, with 50 at once, about a third got 503 after 30 s.
+
+With 10 lanes from each of those sites and 5,000 spares, a transfer takes about 0.06 s, and the list
+0.8 s. The list's time grows with its lines, the spares and the lanes from each site. With 100 lanes it
+takes 4 s, and with a lane to every site it runs out of time, so ask for a smaller `limit`.
 
 ## The API
 
@@ -82,14 +132,19 @@ failed), `faulty` (failed a test), `repaired` (not tested since) or `working`.
 | any | `GET /families`, `/models`, `/sites`, `/sites/:site/installed`, `/sites/:site/lanes` | |
 
 An admin may call every route, and `GET /healthz` needs no token. A POST with no body listed takes a
-`serial`, and any swap, move or correction of a unit may have a `note`. Send an `Idempotency-Key` header
-to make a retry safe for a day. Lists other than risks, plans and transfers take `limit`, and `after`
-with the last page's `next`. A move that isn't allowed gets 409, with a `code` such as `wrong_place`,
-`not_working`, `incompatible` or `not_needed`.
+`serial`, and any swap, move or correction of a unit may have a `note`. Lists other than risks, plans and
+transfers take `limit`, and `after` with the last page's `next`. A move that isn't allowed gets 409, with
+a `code` such as `wrong_place`, `not_working`, `incompatible` or `not_needed`.
 
-Once a write is saved, repeating it with its key changes nothing, and gets the first reply. But a token
-is shown only once and never stored, so a repeated `POST /accounts/:id/token` gets 409 `already_done`.
-If you lost the first reply, ask again with a new key, or with none.
+## Retrying a write
+
+Send an `Idempotency-Key` header to make a retry safe for a day. Once a write is saved, repeating it
+with its key changes nothing, and gets the first reply.
+
+A token is shown only once and never stored, so a repeated `POST /accounts/:id/token` gets 409
+`already_done`. If you lost the first reply, ask again with a new key, or with none.
+
+## Overdue units
 
 A unit is *overdue* if its present trip, to or from a site, has lasted more than twice that site's
 `transit_days`, or its present repair more than twice its family's `repair_days`. It weighs on the
@@ -101,6 +156,8 @@ A unit on a site's shelf that isn't working is overdue once it has lain there fo
 site's `transit_days`. That's counted from when it was last put there, by a swap, an arrival or being
 registered, and a correction doesn't restart it. Once it's sent back, only the trip's own time counts.
 A working spare on a shelf is never overdue, and time on a shelf counts in no turnaround.
+
+## Correcting an installed count
 
 To put a mistyped count right, send the true one with a `since`, such as `"2027-01-07"`. For the
 failure rates, it then stands from 00:00 UTC on that day until now, in place of every count for that
@@ -164,6 +221,10 @@ under way, and for 365 days after it ends.
   goes where it lowers the shortfall most, which is where that chance is highest.
 
 ## What's proved, and what isn't
+
+The rules for moving a unit, counting spares and choosing a site are proved, which means that they hold
+for every input. The database checks some more at each commit. The SQL, the estimates and the rest are
+only tested. To check it all, run `stet prove --thorough`, and then `stet test --thorough --scripts`.
 
 **Proved,** of the functions that make these decisions:
 - Every move that the loop allows is accepted, and no other, and it leaves the unit in the right place
@@ -233,7 +294,7 @@ is recorded as a failed test, or that a unit registered without `is_tested` star
 The database doesn't know which moves are allowed. Another program could make a wrong one, but only by
 adding an entry to the history.
 
-**Only tested:**
+**Only tested** are the following:
 - The SQL, the empty bays, corrected counts, the failure rates, timings and Poisson figures, which units
   are overdue, and the order of a report, a plan or a list of transfers. Besides examples, they're
   compared with a plain model (src/plain.tests) after each step of random walks, over four sites, two
@@ -256,12 +317,3 @@ adding an entry to the history.
 - That retiming the recorded returns gives the same trips as if this build had recorded them.
 - That requests made at once don't share a spare or a bay, that shipments and transfers made at
   once count each other, and that corrections made at once take turns, even on two copies.
-
-With 65,000 units, a page of them takes under a second, whatever its filters and however new the family.
-
-With 1,000 sites and 50,000 failures a year, choosing a site takes about 0.3 s. Shipments take turns,
-so send them a few at a time. At that size, with 50 at once, about a third got 503 after 30 s.
-
-With 10 lanes from each of those sites and 5,000 spares, a transfer takes about 0.06 s, and the list
-0.8 s. The list's time grows with its lines, the spares and the lanes from each site. With 100 lanes it
-takes 4 s, and with a lane to every site it runs out of time, so ask for a smaller `limit`.
