@@ -34,62 +34,52 @@ None.
 19. A write that's repeated with its key within a day is never carried out twice, on any route.
 
 ## Other rules
-- Everyone who's signed in may read everything but the accounts. An account's role and site are fixed.
-- Account 1 has no token but `ADMIN_TOKEN`. A request to replace or revoke it gets 409.
+These are the ones that README.md doesn't give.
+
+### Requests
+- An account's role and site are fixed. A request to replace or revoke account 1's token gets 409.
 - A read that has begun when its token ends may finish, and so may a write whose transaction has.
-- An `Idempotency-Key` belongs to the account that sent it. A write that was refused runs again when
-  it's repeated, and another request under a key that's been used gets 409 `key_reused`.
 - Codes and serial numbers are 1 to 64 letters, digits or `. - _`, with a letter or digit first. Case
   is ignored: codes are kept in lower case, and serial numbers in upper case.
+- In any optional field of a body, null is the same as none. A `note` has up to 1,000 characters.
+
+### Models, counts and lanes
 - A model belongs to one family for good, so a spare is never counted for two kinds of bay.
 - Whether a model fits is judged by today's list. Taking one off it stops its units counting at once,
   even those on their way.
-- The depot's word is taken that a new unit `is_tested`. Without that, it's untested.
-- An untested unit on a site's shelf has to go to the depot to be tested.
-- A working unit becomes untested when it gets back to the depot, or is lost.
-- A unit that has failed a test needs a repair before it can pass one. It stays faulty until then,
-  even if it's lost and a swap finds it in a server.
-- No fault was found if a suspect unit passes its test with no failed test or repair before it.
-- The second return with no fault found in a unit's life flags it. It may still be shipped once it has
-  passed its test.
+- The installed counts are what an admin says, up to 100,000 of a family at a site. The parts that
+  came in a server are only registered when they first fail.
+- The counts that a `since` replaces aren't kept.
+- Closing a lane that isn't open gets 404 `unknown_lane`. A lane from a site to itself gets 400, even
+  if the site is unknown or the request is to close it.
+
+### Moves and corrections
+- An entry in a unit's history has the time when it was recorded. It can't be backdated or undone,
+  and earlier history can't be imported.
+- Every swap counts as a failure, even if no fault is found, since it still needed a spare. Its
+  replacement has to be of the failed unit's family. Its `failed_model` never corrects a unit, and gets
+  409 `other_model` if it isn't the recorded one.
 - A shipment or a transfer only arrives at the site that it was sent to. To correct a unit's place,
   report it lost, and then record its arrival, or the swap that pulled it.
 - Losing an installed unit doesn't empty its bay. If the part really is gone, an admin sets
   `empty_bays`.
-- A replacement has to be of the failed unit's family. A swap is saved whole or not at all.
-- The installed counts are what an admin says, up to 100,000 of a family at a site. The parts that
-  came in a server are only registered when they first fail.
-- The counts that a `since` replaces aren't kept. A site's first count of a family stands from now,
-  whatever its `since`.
-- In any optional field of a body, null is the same as none.
-- Every swap counts as a failure, even if no fault is found, since it still needed a spare.
-- An entry in a unit's history has the time when it was recorded. It can't be backdated or undone,
-  and earlier history can't be imported.
 - A unit may be corrected to a model that doesn't fit where it is. If it's installed, it stays so, and
   its bay isn't empty. If it's on its way to a site, it still arrives there, but isn't that site's spare.
-- A request that's under way when a correction is saved may count as having come before it.
-- A correction's entry shows the unit's place, condition and any `from_site`, as they already were.
-- Naming the model that a unit already has gets 200 even if it's scrapped, and its `note` isn't kept.
-- A swap's `failed_model` never corrects a unit. If it isn't the recorded one, it gets 409 `other_model`.
+- A correction's entry shows the unit's place, condition and any `from_site`. Naming the model that a
+  unit already has gets 200 even if it's scrapped, and its `note` isn't kept. A request that's under way
+  when a correction is saved may count as having come before it.
+
+### Estimates and choices
 - A repair is timed from when a failed unit reaches the depot, or from when another fails a test or is
   mended there, until it passes a test.
 - A trip or repair that ends in a loss or in scrapping isn't counted, even if the unit turns up. If a
   failed one turns up at the depot, its repair is timed from then.
 - A shipment or a transfer counts in full as a spare until it arrives or is reported lost, however
   late it is. That also lowers the cost of a transfer from the site that's waiting for it.
-- Whether a unit is overdue is judged by today's `transit_days` or `repair_days`, unless it's on a
-  transfer. Being overdue changes nothing but which list it's in.
-- The risk to lower is the expected shortfall. The depot can't overrule the choice of site, and keeps
-  no reserve, since it may simply not ship.
-- Chances are rounded to a millionth. A tie goes to the site with the least cover, and then to the
-  first by code, in ASCII order. A part stays at the depot only if the chance is 0 at every site that
-  it fits.
-- A plan places each part by itself, so it can leave a bay empty that another order would fill.
+- Chances, gains and costs are rounded to a millionth before they're compared, and codes are compared
+  in ASCII order. A lane's `transit_days` play no part in choosing a transfer.
+- The depot can't overrule the choice of site, and keeps no reserve, since it may simply not ship.
 - A plan reserves nothing. It lists flagged units last, and otherwise begins with the models that fit
-  the fewest sites, and then goes by serial number.
-- Closing a lane that isn't open gets 404 `unknown_lane`. A lane from a site to itself gets 400, even
-  if the site is unknown or the request is to close it.
-- A lane's `transit_days` only decide when a transfer is overdue, and play no part in choosing one.
-- A transfer's gain and cost are rounded to a millionth before they're compared.
-- A flagged unit may be transferred, and a site may send any unit that would be accepted, whether or
-  not it's the next on the list.
+  the fewest sites, and then goes by serial number. It places each part by itself, so it can leave a
+  bay empty that another order would fill.
+- A site may send any unit that would be accepted, whether or not it's the next on the list.

@@ -136,10 +136,24 @@ An admin may call every route, and `GET /healthz` needs no token. A POST with no
 transfers take `limit`, and `after` with the last page's `next`. A move that isn't allowed gets 409, with
 a `code` such as `wrong_place`, `not_working`, `incompatible` or `not_needed`.
 
+## Conditions and flags
+
+Only a working unit that fits a site counts as its spare. A new unit is untested, unless the depot says
+that it `is_tested`. From then on, it only becomes working by passing a test at the depot, so an untested
+unit on a site's shelf has to be sent back. A working unit becomes untested when it gets back to the
+depot, or is lost. One that has failed a test needs a repair before it can pass one, and stays faulty
+until then, even if it's lost and a swap finds it in a server.
+
+If a suspect unit passes its test with no failed test or repair before it, that's a *return with no
+fault found*. The second in a unit's life flags it for good, and `GET /units?is_flagged=true` lists
+those. A flagged unit that's working may still be shipped or transferred.
+
 ## Retrying a write
 
 Send an `Idempotency-Key` header to make a retry safe for a day. Once a write is saved, repeating it
-with its key changes nothing, and gets the first reply.
+with its key changes nothing, and gets the first reply. A write that was refused runs again. A key
+belongs to the account that sent it, and another request under one that's been used gets 409
+`key_reused`.
 
 A token is shown only once and never stored, so a repeated `POST /accounts/:id/token` gets 409
 `already_done`. If you lost the first reply, ask again with a new key, or with none.
@@ -149,8 +163,10 @@ A token is shown only once and never stored, so a repeated `POST /accounts/:id/t
 A unit is *overdue* if its present trip, to or from a site, has lasted more than twice that site's
 `transit_days`, or its present repair more than twice its family's `repair_days`. It weighs on the
 estimates until it arrives, passes its test, or is lost or scrapped, so check
-`GET /units?is_overdue=true` now and then. A transfer is overdue once it has lasted more than twice
-its lane's `transit_days`, as they stood when it was sent.
+`GET /units?is_overdue=true` now and then. Being overdue changes nothing but which list a unit is in.
+
+A transfer is overdue once it has lasted more than twice its lane's `transit_days`, as they stood when
+it was sent. Every other unit is judged by today's days.
 
 A unit on a site's shelf that isn't working is overdue once it has lain there for more than twice that
 site's `transit_days`. That's counted from when it was last put there, by a swap, an arrival or being
