@@ -92,10 +92,12 @@ With 65,000 units, a page of them takes under a second, whatever its filters and
 
 With 1,000 sites and 50,000 failures a year, choosing a site takes about 0.3 s. Shipments take turns,
 so send them a few at a time. At that size, with 50 at once, about a third got 503 after 30 s.
+Swaps that are recorded beside so many can take 5 s.
 
 With 10 lanes from each of those sites and 5,000 spares, a transfer takes about 0.06 s, and the list
 0.8 s. The list's time grows with its lines, the spares and the lanes from each site. With 100 lanes it
-takes 4 s, and with a lane to every site it runs out of time, so ask for a smaller `limit`.
+takes 4 s, and with a lane to every site it takes 13 s or more and can run out of time, so ask for a
+smaller `limit`.
 
 ## The API
 
@@ -235,6 +237,22 @@ under way, and for 365 days after it ends.
 - **Risk.** The failures in one turnaround have a Poisson distribution. `chance_of_running_out` is the
   chance that they exceed the cover, and `expected_shortfall` is how many will have no spare. A part
   goes where it lowers the shortfall most, which is where that chance is highest.
+
+## What to watch out for
+
+- **Report a missing parcel as lost.** Until you do, a shipment still covers an empty bay, so its site
+  can be passed over, or give away its only spare. A forgotten return lengthens its site's turnaround,
+  and draws spares there.
+- **A good part that's delivered to the wrong site can't be used there.** It has to be reported lost
+  before it can arrive. That makes it untested, so it has to go back to the depot.
+- **A site's risk is too low after an installed unit is lost,** until an admin sets its `empty_bays`.
+- **Following a plan to its end can empty the depot,** since a part is sent for any chance above 0.
+  Stop where `chance_before` is too small to be worth a part.
+- **A unit that's entered in the wrong family can't be put right.** If a swap entered it, an admin can
+  reset the empty bays, but the failure still counts for that family, and the serial number stays taken.
+- **Any recorded repair hides a return with no fault found,** even if the part was only reseated.
+- **A pass that's entered by mistake can't be taken back.** A failed test then makes the unit faulty, but
+  if it was suspect, that return still counts toward its flag.
 
 ## What's proved, and what isn't
 
