@@ -59,10 +59,6 @@ These are the ones that README.md doesn't give.
 - Every swap counts as a failure, even if no fault is found, since it still needed a spare. Its
   replacement has to be of the failed unit's family. Its `failed_model` never corrects a unit, and gets
   409 `other_model` if it isn't the recorded one.
-- A shipment or a transfer only arrives at the site that it was sent to. To correct a unit's place,
-  report it lost, and then record its arrival, or the swap that pulled it.
-- Losing an installed unit doesn't empty its bay. If the part really is gone, an admin sets
-  `empty_bays`.
 - A unit may be corrected to a model that doesn't fit where it is. If it's installed, it stays so, and
   its bay isn't empty. If it's on its way to a site, it still arrives there, but isn't that site's spare.
 - A correction's entry shows the unit's place, condition and any `from_site`. Naming the model that a
@@ -74,8 +70,6 @@ These are the ones that README.md doesn't give.
   mended there, until it passes a test.
 - A trip or repair that ends in a loss or in scrapping isn't counted, even if the unit turns up. If a
   failed one turns up at the depot, its repair is timed from then.
-- A shipment or a transfer counts in full as a spare until it arrives or is reported lost, however
-  late it is. That also lowers the cost of a transfer from the site that's waiting for it.
 - Chances, gains and costs are rounded to a millionth before they're compared, and codes are compared
   in ASCII order. A lane's `transit_days` play no part in choosing a transfer.
 - The depot can't overrule the choice of site, and keeps no reserve, since it may simply not ship.

@@ -240,12 +240,16 @@ under way, and for 365 days after it ends.
 
 ## What to watch out for
 
-- **Report a missing parcel as lost.** Until you do, a shipment still covers an empty bay, so its site
-  can be passed over, or give away its only spare. A forgotten return lengthens its site's turnaround,
-  and draws spares there.
-- **A good part that's delivered to the wrong site can't be used there.** It has to be reported lost
-  before it can arrive. That makes it untested, so it has to go back to the depot.
-- **A site's risk is too low after an installed unit is lost,** until an admin sets its `empty_bays`.
+- **Report a missing parcel as lost.** Until you do, a shipment or a transfer counts in full as a spare,
+  however late it is. So a site that's waiting for one can be passed over although it has an empty bay,
+  or can transfer its only spare. A forgotten return lengthens its site's turnaround, and draws spares
+  there.
+- **A good part that's delivered to the wrong site can't be used there.** A shipment or a transfer only
+  arrives at the site that it was sent to. To correct a unit's place, report it lost, and then record its
+  arrival, or the swap that pulled it. Being lost makes a working part untested, so it has to go back to
+  the depot.
+- **Losing an installed unit doesn't empty its bay.** If the part really is gone, the site's risk is too
+  low until an admin sets its `empty_bays`.
 - **Following a plan to its end can empty the depot,** since a part is sent for any chance above 0.
   Stop where `chance_before` is too small to be worth a part.
 - **A unit that's entered in the wrong family can't be put right.** If a swap entered it, an admin can
